@@ -1,0 +1,62 @@
+// There are three kinds of place. A place on the *ground* has y running toward the viewer. The
+// ground is painted on a flat *picture*, where far things are higher and smaller. The *window*
+// shows a part of that picture, and is measured in pixels.
+import shading { Camera2d, Vec2, clamp, vec2 }
+
+const eye_distance: F32 = 46
+const eye_height: F32 = 25
+
+// The picture's edges. It has no top, since the sky goes on upward from the skyline.
+pub const half_width: F32 = 34
+pub const bottom: F32 = 13.5
+pub const skyline: F32 = -9
+
+// How much larger a thing looks at this place on the ground than at the middle.
+pub fn scale_at(ground: Vec2) -> F32 { eye_distance / (eye_distance - ground.y) }
+
+pub fn to_picture(ground: Vec2, height: F32 = 0) -> Vec2 {
+  vec2(ground.x, eye_height - height) * scale_at(ground) - vec2(0, eye_height)
+}
+
+// A place in the sky gives the ground on the skyline below it.
+pub fn to_ground(picture: Vec2) -> Vec2 {
+  scale = 1 + max(picture.y, skyline) / eye_height
+  vec2(picture.x / scale, eye_distance - eye_distance / scale)
+}
+
+pub type Camera { pub readonly window: Vec2, center: Vec2 = vec2(0, -1.5) }
+
+pub fn Camera.new(width: F32, height: F32) -> Camera {
+  var camera = Camera { window: vec2(1, 1) }
+  camera.resize(width, height)
+  camera
+}
+
+pub fn Camera.resize(edit self, width: F32, height: F32) {
+  @window = vec2(max(width, 1), max(height, 1))
+  @stay_on_picture()
+}
+
+// A narrow window gets more sky, and a very wide one gets less.
+pub fn Camera.pixels_per_unit(self) -> F32 {
+  clamp(@window.y / 30, @window.x / (2 * half_width), @window.x / 22)
+}
+
+fn Camera.stay_on_picture(edit self) {
+  half = @view().size / 2
+  spare = max(half_width - half.x, 0)
+  @center = vec2(clamp(@center.x, -spare, spare), min(max(@center.y, skyline), bottom - half.y))
+}
+
+pub fn Camera.view(self) -> Camera2d {
+  size = @window / @pixels_per_unit()
+  Camera2d { top_left: @center - size / 2, size }
+}
+
+pub fn Camera.to_window(self, picture: Vec2) -> Vec2 {
+  (picture - @view().top_left) * @pixels_per_unit()
+}
+
+pub fn Camera.from_window(self, pixel: Vec2) -> Vec2 {
+  @view().top_left + pixel / @pixels_per_unit()
+}
