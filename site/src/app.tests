@@ -51,3 +51,13 @@ test "a warm dawn over green grass gives way to a winter's night" {
   expect night.r < 90 and night.b > night.r
   expect snow.b > snow.g and snow.b > grass.b + 50
 }
+
+test "blades of grass stand out from one another" {
+  set_time_limit(3m)
+  tab = open_prairie()
+  wait(10s)
+  look(tab)
+  greens = List.filled_by(12, k => color_at(tab, vec2(-22 + F32(k) * 0.08, 9)).g)
+  roughness = List.filled_by(11, k => (greens[k + 1] - greens[k]).abs()).sum()
+  expect roughness > 50
+}

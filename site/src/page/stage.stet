@@ -3,7 +3,7 @@ import browser
 import gpu
 import graphics
 import ../picture/camera { Camera }
-import ../picture/scene
+import ../picture/scene { Scene }
 import ./play
 
 pub var camera = Camera(1280, 800)
@@ -27,6 +27,7 @@ task find_gpu {
 task animate {
   run while @has_gpu == true and @screen is some(canvas)
 
+  scenery = Scene()
   var last_frame = await Window.next_frame()
   loop {
     now = await Window.next_frame()
@@ -34,7 +35,7 @@ task animate {
     last_frame = now
     graphics.resize_to_display(canvas)
     @camera.resize(F32(canvas.client_width), F32(canvas.client_height))
-    scene.draw(canvas, play.date, @camera)
+    scenery.draw(canvas, play.date, @camera)
   }
 }
 

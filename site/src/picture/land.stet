@@ -16,7 +16,7 @@ pub fn draw(edit pass: RenderPass, light: Light) {
 // Drifts of green and of straw run through the prairie.
 pub fn turf_color(ground: Vec2, light: Light) -> Rgb {
   dryness = noise(ground * 0.13 + 7) * 0.65 + noise(ground * 0.5) * 0.35
-  light.colors.grass.mix(light.colors.straw, smoothstep(0.4, 0.95, dryness))
+  light.colors.grass.mix(light.colors.straw, smoothstep(0.35, 0.95, dryness) * 0.4)
 }
 
 fn soil(at: Vec2, light: Light) -> Rgb {
