@@ -1,0 +1,88 @@
+// A male dances around his ring in bouts, each a drum roll of stamps and then a boom, until he has
+// to go and eat.
+import math { tau }
+import shading { Vec2, direction }
+import ../rules/stamina { Stamina }
+import ./body { Body }
+import ./calendar { tick_seconds }
+import ./dice { Dice }
+import ./prairie
+
+pub const bout_ticks = 140
+pub const drumming_ticks = 84
+pub const ticks_per_peck = 12
+
+// How many stamps he puts into a bout when he's trying his hardest.
+pub type Vigor = Int where 7 <= it <= 15
+
+pub type Male {
+  pub readonly vigor: Vigor,
+  pub readonly body: Body,
+  pub readonly stamina: Stamina = Stamina(),
+  // His place in prairie.sites, which no other male has.
+  pub readonly site: Int,
+  // How far he is through his bout.
+  pub readonly beat: Int,
+  angle: F32,
+  food: Vec2,
+}
+
+pub fn Male.new(vigor: Vigor, site: Int, edit dice: Dice) -> Male {
+  food = food_near(prairie.sites[site], edit dice)
+  Male {
+    vigor,
+    body: Body { at: food },
+    site,
+    beat: dice.below(bout_ticks),
+    angle: dice.between(0, tau),
+    food,
+  }
+}
+
+fn food_near(at: Vec2, edit dice: Dice) -> Vec2 {
+  dice.near(prairie.nearest_thicket(at), prairie.thicket_radius * 0.95)
+}
+
+pub fn Male.ring(self) -> Vec2 { prairie.sites[@site] }
+pub fn Male.is_dancing(self) -> Bool { @stamina.activity == :dancing }
+
+// Returns whether he stamped.
+pub fn Male.step(edit self, is_spring: Bool, has_company: Bool, edit dice: Dice) -> Bool {
+  @beat = (@beat + 1) % bout_ticks
+  match @stamina.activity {
+    :dancing if @stamina.is_spent() or (not is_spring and @beat == 0) => @leave(edit dice)
+    :dancing => return @dance(has_company)
+    :leaving => if @body.travel(@food) { @stamina.move(:arrive) }
+    :feeding if is_spring and @stamina.is_full() and @beat == 0 => @stamina.move(:go_to_ring)
+    :feeding => @feed(edit dice)
+    :returning => if @body.travel(@place_on_ring()) { @stamina.move(:arrive) }
+  }
+
+  false
+}
+
+fn Male.place_on_ring(self) -> Vec2 { @ring() + direction(@angle) * (prairie.ring_radius * 0.8) }
+
+// With nobody to see him, he saves his strength.
+fn Male.dance(edit self, has_company: Bool) -> Bool {
+  if @beat < drumming_ticks { @angle = shading.modulo(@angle + 1.1 * tick_seconds, tau) }
+  @body.walk(@place_on_ring(), 2)
+
+  stamps = if has_company { @vigor } else { @vigor / 2 }
+  is_stamp_due(@beat, stamps) and @stamina.stamp()
+}
+
+// Spreads a bout's stamps evenly over its drum roll.
+fn is_stamp_due(beat: Int, stamps: Int) -> Bool {
+  beat < drumming_ticks and beat * stamps % drumming_ticks < stamps
+}
+
+fn Male.leave(edit self, edit dice: Dice) {
+  @food = food_near(@body.at, edit dice)
+  @stamina.move(:go_to_food)
+}
+
+fn Male.feed(edit self, edit dice: Dice) {
+  if @beat % ticks_per_peck == 0 { @stamina.peck() }
+  if @body.walk(@food, 0.5) and dice.chance(0.01) { @food = food_near(@food, edit dice) }
+}

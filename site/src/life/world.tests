@@ -1,0 +1,24 @@
+import ../rules/stamina { stamp_cost }
+
+fn expect_honest_energy(before: Male, after: Male) {
+  (at, gain) = (after.body.at, after.stamina.energy - before.stamina.energy)
+  if gain > 0 {
+    expect prairie.distance(at, prairie.nearest_thicket(at)) <= prairie.thicket_radius
+  }
+
+  if after.stamina.stamps > before.stamina.stamps {
+    expect gain == -stamp_cost
+    expect prairie.distance(at, after.ring()) <= prairie.ring_radius
+  }
+}
+
+test "a male stamps only in his ring, and gains energy only in a thicket" {
+  var world = World(each(1, 2))
+  for _ in 0..calendar.year_ticks * 2 {
+    before = copy world.males
+    world.step()
+    for id, male in world.males { expect_honest_energy(before[id], male) }
+  }
+
+  expect world.males.any(male => male.stamina.stamps > 200)
+}
