@@ -1,16 +1,21 @@
 // The lie of the land: an oval of open grass to dance on, with berry thickets well outside it.
 import shading { Vec2, direction, vec2 }
 
-pub const oval = vec2(17, 14)
-pub const ring_radius: F32 = 0.95
+const oval_center = vec2(0, -1.5)
+const oval_radii = vec2(20, 15)
+pub const ring_radius: F32 = 1.2
 pub const thicket_radius: F32 = 2.6
-pub const thickets = [vec2(-23, -12), vec2(22, -14), vec2(-17.5, 9.5), vec2(17.5, 9), vec2(-3, -20)]
+
+pub const thickets = [
+  vec2(-26, -15), vec2(25, -17), vec2(-15.3, 13.5), vec2(15.8, 13), vec2(4, -22),
+]
 
 // The places where a male may tread a ring. They're laid out as a sunflower's seeds are, which
 // keeps them apart without putting them in rows.
 pub const sites: List<Vec2> = List
-  .filled_by(90, k => direction(F32(k) * 2.39996) * (1.85 * (F32(k) + 0.5).sqrt()))
-  .filter(site => (site / oval).length() < 1)
+  .filled_by(90, k => direction(F32(k) * 2.39996) * (2.2 * (F32(k) + 0.5).sqrt()))
+  .filter(site => (site / oval_radii).length() < 1)
+  .map(site => site + oval_center)
 
 pub fn distance(a: Vec2, b: Vec2) -> F32 { (a - b).length() }
 

@@ -3,13 +3,13 @@
 // shows a part of that picture, and is measured in pixels.
 import shading { Camera2d, Vec2, clamp, vec2 }
 
-const eye_distance: F32 = 46
-const eye_height: F32 = 25
+const eye_distance: F32 = 52
+const eye_height: F32 = 28
 
 // The picture's edges. It has no top, since the sky goes on upward from the skyline.
 pub const half_width: F32 = 34
 pub const bottom: F32 = 13.5
-pub const skyline: F32 = -9
+pub const skyline: F32 = -9.5
 
 // How much larger a thing looks at this place on the ground than at the middle.
 pub fn scale_at(ground: Vec2) -> F32 { eye_distance / (eye_distance - ground.y) }

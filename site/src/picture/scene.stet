@@ -3,23 +3,26 @@ import browser
 import gpu
 import graphics { Frame }
 import shading { black }
-import ../life/calendar { Date }
+import ../life/world { World }
 import ./camera { Camera }
 import ./grass
+import ./grouse
 import ./land
 import ./light { Light }
+import ./poses
 
 // What stays on the GPU from frame to frame.
 pub type Scene { blades: gpu.Buffer<grass.Blade> }
 
 pub fn Scene.new() -> Scene { Scene { blades: grass.sow() } }
 
-pub fn Scene.draw(self, canvas: HTMLCanvasElement, date: Date, camera: Camera) {
+pub fn Scene.draw(self, canvas: HTMLCanvasElement, world: World, camera: Camera) {
   frame = Frame.new(canvas)
-  light = Light(date, camera.view().size.y / F32(frame.height))
+  light = Light(world.date, camera.view().size.y / F32(frame.height))
   frame.render_to_screen(black, (edit pass) => {
     pass.camera = camera.view()
     land.draw(edit pass, light)
+    grouse.draw(edit pass, poses.figures(world, light.time), light)
     grass.draw(edit pass, @blades, light)
   })
 }

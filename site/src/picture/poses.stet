@@ -1,0 +1,52 @@
+// Turns what each bird is doing into a figure to paint.
+import math { pi }
+import shading { saturate, sin, srgb }
+import ../life/body { Body }
+import ../life/male { Male, bout_ticks, drumming_ticks }
+import ../life/world { World }
+import ./grouse { Figure, Plumage }
+
+const male_plumage = Plumage { base: srgb(0xb97f48), bars: srgb(0x3d2112) }
+
+pub fn figures(world: World, time: F32) -> List<Figure> {
+  var all = List<Figure>()
+
+  // Each bird has a clock of its own, so that they don't all flap and peck together.
+  for id, male in world.males { all.push(of_male(male, time + F32(id) * 1.7)) }
+  all
+}
+
+fn of_male(male: Male, time: F32) -> Figure {
+  figure = Figure {
+    body: male.body,
+    plumage: male_plumage,
+    size: 1.1,
+    flap: sin(time * 30),
+    is_male: true,
+  }
+
+  match male.stamina.activity {
+    :dancing if male.beat < drumming_ticks => {
+      // A foot comes down at each stamp.
+      Figure {
+        ..figure,
+        display: 1,
+        body: Body { ..male.body, stride: (F32(male.stamina.stamps % 2) + 0.5) * pi / 7 },
+      }
+    }
+    :dancing => {
+      boom = sin(F32(male.beat - drumming_ticks) / F32(bout_ticks - drumming_ticks) * pi)
+      Figure { ..figure, display: 1, boom, stoop: boom * 0.12 }
+    }
+    :feeding => Figure {
+      ..figure,
+      stoop: pecking(time, if male.stamina.is_full() { -1 } else { 3 }),
+    }
+    :leaving | :returning => figure
+  }
+}
+
+// The hungrier a bird is, the less often it looks up.
+fn pecking(time: F32, hunger: F32) -> F32 {
+  saturate(sin(time * 1.9) * 3 + hunger) * (0.85 + sin(time * 24) * 0.15)
+}

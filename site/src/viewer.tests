@@ -1,0 +1,50 @@
+// Opens the page for a test, and keeps a twin of its world in step with it. The twin says where
+// everything should be, and the picture shows whether it's there.
+import shading { Vec2, vec2 }
+import test_tabs { BrowserTab, css, open_blank_tab, wait }
+import ./life/world { World }
+import ./picture/camera { Camera, to_picture }
+
+// The test's GPU is slow, so there are four frames a second, and it only draws the ones looked at.
+const ticks_per_frame = 15
+
+pub data Color { r: Int, g: Int, b: Int }
+pub data Viewer { tab: BrowserTab, twin: World, camera: Camera }
+
+pub fn Viewer.new() -> Viewer {
+  tab = open_blank_tab()
+  tab.add_gpu()
+  tab.resize(960, 600)
+  tab.set_frame_rate(4)
+  tab.visit("/")
+  tab.set_gpu_drawing(false)
+
+  Viewer { tab, twin: World(1), camera: Camera(960, 600) }
+}
+
+fn Viewer.next_frame(edit self) {
+  wait(250ms)
+  for _ in 0..ticks_per_frame { @twin.step() }
+}
+
+pub fn Viewer.pass(edit self, seconds: Int) {
+  for _ in 0..seconds * 4 { @next_frame() }
+}
+
+pub fn Viewer.look(edit self) {
+  @tab.set_gpu_drawing(true)
+  @next_frame()
+  @tab.set_gpu_drawing(false)
+}
+
+// The color of what's at this height above a place on the ground.
+pub fn Viewer.color(self, ground: Vec2, height: F32 = 0) -> Color {
+  pixel = @camera.to_window(to_picture(ground, height: height))
+  color = @tab.color_at(css("canvas"), pixel.x, pixel.y)
+  Color { r: color.r, g: color.g, b: color.b }
+}
+
+// The colors along a short line from left to right, for things that are patterned.
+pub fn Viewer.colors(self, ground: Vec2, height: F32, width: F32) -> List<Color> {
+  List.filled_by(7, k => @color(ground + vec2((F32(k) / 6 - 0.5) * width, 0), height: height))
+}
