@@ -1,5 +1,6 @@
 import shading { vec2 }
 import test_tabs { open_tab }
+import ./life/prairie
 import ./viewer { Color, Viewer }
 
 with test_tabs
@@ -38,4 +39,22 @@ test "dancing males show their orange air sacs on the side that they face" {
   for male in dancers {
     expect is_orange(viewer.color(male.body.at + vec2(0.56 * male.body.facing, 0), height: 0.6))
   }
+}
+
+test "last year's rings are still in the grass, and the thickets have berries" {
+  set_time_limit(5m)
+  var viewer = Viewer()
+  viewer.pass(88 + 68)
+  viewer.look()
+  sites = List
+    .filled_by(prairie.sites.size, site => site)
+    .sorted_by(site => viewer.twin.rings.depth(site))
+  (untrodden, deepest) = (prairie.sites[sites[0]], prairie.sites[sites[sites.size - 1]])
+  expect viewer.colors(deepest + vec2(0, -1), 0, 0.8).count(color => color.r > color.g - 12) >= 4
+  expect viewer.colors(untrodden + vec2(0, -1), 0, 0.8).count(color => color.r < color.g - 30) >= 4
+
+  bush = prairie.thickets[3] + vec2(0, -2.5)
+  expect [0.4, 0.6, 0.8, 1.0].any(
+    height => viewer.colors(bush, F32(height), 2).any(color => color.r > 2 * color.g)
+  )
 }

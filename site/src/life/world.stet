@@ -4,8 +4,14 @@ import ./calendar { Date }
 import ./dice { Dice }
 import ./male { Male }
 import ./prairie
+import ./rings { Rings }
 
-pub type World { pub readonly date: Date = Date {}, pub readonly males: List<Male>, dice: Dice }
+pub type World {
+  pub readonly date: Date = Date {},
+  pub readonly males: List<Male>,
+  pub readonly rings: Rings = Rings(),
+  dice: Dice,
+}
 
 pub fn World.new(seed: Int) -> World {
   var dice = Dice(seed), males = List<Male>()
@@ -24,10 +30,13 @@ pub fn World.new(seed: Int) -> World {
 
 pub fn World.step(edit self) {
   @date.ticks += 1
+  if @date.is_start_of(:spring) { @rings.regrow() }
   @move_males()
 }
 
 fn World.move_males(edit self) {
   is_spring = @date.phase() == :spring
-  for edit male in @males { _ = male.step(is_spring, false, edit @dice) }
+  for edit male in @males {
+    if male.step(is_spring, false, edit @dice) { @rings.tread(male.site, 1) }
+  }
 }

@@ -22,3 +22,11 @@ test "a male stamps only in his ring, and gains energy only in a thicket" {
 
   expect world.males.any(male => male.stamina.stamps > 200)
 }
+
+test "a ring outlasts the winter, and grass that nobody danced on stays standing" {
+  var world = World(1)
+  ring = world.males[0].site
+  while world.date.year() == 1 { world.step() }
+  expect world.rings.depth(ring) > 0.03
+  expect List.filled_by(prairie.sites.size, site => world.rings.depth(site)).has(0)
+}

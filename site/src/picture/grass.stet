@@ -2,18 +2,21 @@
 import gpu
 import graphics { RenderPass }
 import shading { Rgb, Rgba, Vec2, abs, mix, noise, random, rgb, smoothstep, vec2 }
+import ../life/prairie
 import ./camera
 import ./cutout { coverage }
 import ./land
 import ./light { Light }
+import ./trodden { Ring }
 
 const tuft_count = 9000
 const blades_per_tuft = 6
 const root_half_width: F32 = 0.038
 const flower_radius: F32 = 0.075
 
-// `luck` is a random number from 0 to 1, which sets a blade apart from its neighbors.
-pub data Blade { root: Vec2, height: F32, lean: F32, luck: F32, has_flower: Bool }
+// `luck` is a random number from 0 to 1, which sets a blade apart from its neighbors. `site` is
+// the only one whose ring can flatten it.
+pub data Blade { root: Vec2, height: F32, lean: F32, luck: F32, has_flower: Bool, site: u32 }
 
 // The blades are in order from far to near, so that their soft edges blend properly.
 pub fn sow() -> gpu.Buffer<Blade> {
@@ -33,8 +36,19 @@ pub fn sow() -> gpu.Buffer<Blade> {
       lean: fan * 0.9 + (luck - 0.5) * 0.3,
       luck,
       has_flower: luck > 1 - smoothstep(0.5, 0.9, noise(center * 0.22 + 40)) * 0.13,
+      site: nearest_site(center),
     }
   })
+}
+
+fn nearest_site(ground: Vec2) -> u32 {
+  var nearest: u32 = 0, least: F32 = 1000
+  for site, center in prairie.sites {
+    distance = prairie.distance(center, ground)
+    if distance < least { (nearest, least) = (u32(site), distance) }
+  }
+
+  nearest
 }
 
 // What a blade's corners pass to its pixels. `across` is the distance from its midrib, and `along`
@@ -49,7 +63,12 @@ data Surface {
   petals: Rgb,
 }
 
-pub fn draw(edit pass: RenderPass, blades: gpu.Buffer<Blade>, light: Light) {
+pub fn draw(
+  edit pass: RenderPass,
+  blades: gpu.Buffer<Blade>,
+  rings: gpu.Buffer<Ring>,
+  light: Light,
+) {
   view = pass.camera
   pass.draw(
     :triangle_strip,
@@ -60,7 +79,8 @@ pub fn draw(edit pass: RenderPass, blades: gpu.Buffer<Blade>, light: Light) {
       // All the blades are one strip, which is quicker than an instance each. A blade's first and
       // last corners are repeated, so that the triangles between blades have no area.
       blade = blades.items()[vertex / 10]
-      (offset, surface) = blade.corner((vertex % 10 - 1).clamp(0, 7), light)
+      flatness = rings.items()[blade.site].flatness(blade.root)
+      (offset, surface) = blade.corner((vertex % 10 - 1).clamp(0, 7), flatness, light)
       (cutout.place(view, blade.root, offset), surface)
     },
     (_, surface, _) => surface.color(),
@@ -69,7 +89,7 @@ pub fn draw(edit pass: RenderPass, blades: gpu.Buffer<Blade>, light: Light) {
 }
 
 // A blade is a strip of three pieces. It reaches a little past its tip, to leave room for a flower.
-fn Blade.corner(self, corner: Size, light: Light) -> (Vec2, Surface) {
+fn Blade.corner(self, corner: Size, flatness: F32, light: Light) -> (Vec2, Surface) {
   along = F32(corner / 2) / 3 * (if @has_flower { 1.3 } else { 1 })
   half_width = (if @has_flower { flower_radius } else { root_half_width }) + light.pixel
   across = (F32(corner % 2) * 2 - 1) * half_width
@@ -77,7 +97,8 @@ fn Blade.corner(self, corner: Size, light: Light) -> (Vec2, Surface) {
   gust = light.gust(@root)
   flutter = (light.time * 3 + @root.x + @luck * 5).sin() * 0.14
   bend = (@lean + (gust + flutter) * gust * 0.8 - 0.1) * (if @has_flower { 0.3 } else { 1 })
-  length = @height * (1 - light.snow * smoothstep(1.1, 0.8, @luck) * 0.999)
+  standing = smoothstep(0.75, 0, flatness)
+  length = @height * standing * (1 - light.snow * smoothstep(1.1, 0.8, @luck))
   offset = midrib(bend, along) * length + vec2(across, 0)
   from_tip = offset - midrib(bend, 1) * length
 
@@ -88,7 +109,7 @@ fn Blade.corner(self, corner: Size, light: Light) -> (Vec2, Surface) {
   leaf = light.shine_on(green * (0.62 + along * 0.4), sunlit, at)
   petals = light.shine_on(petal_color(@root), 0.8, at)
   pixel = light.pixel / camera.scale_at(@root) * (1 + abs(bend) * along * 0.6)
-  bloom: F32 = if @has_flower { light.bloom } else { 0 }
+  bloom: F32 = if @has_flower { light.bloom * standing } else { 0 }
   (offset, Surface { across, along, from_tip, pixel, bloom, leaf, petals })
 }
 

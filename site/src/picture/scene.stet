@@ -10,19 +10,24 @@ import ./grouse
 import ./land
 import ./light { Light }
 import ./poses
+import ./thickets
+import ./trodden
 
 // What stays on the GPU from frame to frame.
-pub type Scene { blades: gpu.Buffer<grass.Blade> }
+pub type Scene { blades: gpu.Buffer<grass.Blade>, leaves: gpu.Buffer<thickets.Leaf> }
 
-pub fn Scene.new() -> Scene { Scene { blades: grass.sow() } }
+pub fn Scene.new() -> Scene { Scene { blades: grass.sow(), leaves: thickets.plant() } }
 
 pub fn Scene.draw(self, canvas: HTMLCanvasElement, world: World, camera: Camera) {
   frame = Frame.new(canvas)
   light = Light(world.date, camera.view().size.y / F32(frame.height))
+  rings = trodden.rings(world.rings)
   frame.render_to_screen(black, (edit pass) => {
     pass.camera = camera.view()
     land.draw(edit pass, light)
+    trodden.draw(edit pass, rings, light)
+    thickets.draw(edit pass, @leaves, light)
     grouse.draw(edit pass, poses.figures(world, light.time), light)
-    grass.draw(edit pass, @blades, light)
+    grass.draw(edit pass, @blades, rings, light)
   })
 }
