@@ -13,7 +13,7 @@ test "a warm dawn over blades of grass gives way to a winter's night" {
   set_time_limit(5m)
   var viewer = Viewer()
   meadow = vec2(-21, 3)
-  viewer.pass(10)
+
   viewer.look()
   (dawn, grass) = (viewer.color(vec2(-4, 0), height: 12), viewer.colors(meadow, 0, 0.7))
   expect dawn.r > 220 and dawn.r > dawn.b + 50
@@ -21,30 +21,36 @@ test "a warm dawn over blades of grass gives way to a winter's night" {
   greens = grass.map(color => color.g).sorted()
   expect greens[6] > greens[0] + 15
 
-  viewer.pass(72)
+  viewer.pass(73)
   viewer.look()
   (night, snow) = (viewer.color(vec2(-4, 0), height: 12), viewer.color(meadow))
   expect night.r < 90 and night.b > night.r
   expect snow.b > snow.g and snow.b > 140
 }
 
+fn is_buff(color: Color) -> Bool { color.r > 210 and color.g > 185 and color.b > 140 }
 fn is_orange(color: Color) -> Bool { color.r > 220 and color.g > 120 and color.b < 110 }
 
-test "dancing males show their orange air sacs on the side that they face" {
+test "males show orange air sacs on the side that they face, and pale hens stand watching" {
   set_time_limit(5m)
   var viewer = Viewer()
+  viewer.pass(3)
   viewer.look()
-  dancers = viewer.twin.males.filter(male => male.body.facing.abs() == 1 and male.body.at.y > 0)
+  dancers = viewer.twin.males.filter(male => male.is_dancing() and viewer.sees_clearly(male.body))
   expect dancers.any(male => male.body.facing > 0) and dancers.any(male => male.body.facing < 0)
   for male in dancers {
     expect is_orange(viewer.color(male.body.at + vec2(0.56 * male.body.facing, 0), height: 0.6))
   }
+
+  hens = viewer.twin.hens.filter(hen => hen.presence == 1 and viewer.sees_clearly(hen.body))
+  expect not hens.is_empty()
+  for hen in hens { expect viewer.colors(hen.body.at, 0.55, 0.5).any(is_buff) }
 }
 
 test "last year's rings are still in the grass, and the thickets have berries" {
   set_time_limit(5m)
   var viewer = Viewer()
-  viewer.pass(88 + 68)
+  viewer.pass(88 + 59)
   viewer.look()
   sites = List
     .filled_by(prairie.sites.size, site => site)

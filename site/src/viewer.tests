@@ -2,6 +2,7 @@
 // everything should be, and the picture shows whether it's there.
 import shading { Vec2, vec2 }
 import test_tabs { BrowserTab, css, open_blank_tab, wait }
+import ./life/body { Body }
 import ./life/world { World }
 import ./picture/camera { Camera, to_picture }
 
@@ -47,4 +48,13 @@ pub fn Viewer.color(self, ground: Vec2, height: F32 = 0) -> Color {
 // The colors along a short line from left to right, for things that are patterned.
 pub fn Viewer.colors(self, ground: Vec2, height: F32, width: F32) -> List<Color> {
   List.filled_by(7, k => @color(ground + vec2((F32(k) / 6 - 0.5) * width, 0), height: height))
+}
+
+// Whether a bird stands side on, out of the haze, and with no other bird that could hide it.
+pub fn Viewer.sees_clearly(self, body: Body) -> Bool {
+  everyone = @twin.males.map(male => male.body) + @twin.hens.map(hen => hen.body)
+  overlapping = everyone.count(
+    other => (to_picture(other.at, height: other.height) - to_picture(body.at)).length() < 1.5
+  )
+  overlapping == 1 and not body.is_flying() and body.facing.abs() == 1 and body.at.y > -8
 }

@@ -25,3 +25,6 @@ pub fn closeness(a: Vec2, b: Vec2, reach: F32) -> F32 { 1 / (1 + (distance(a, b)
 pub fn nearest_thicket(at: Vec2) -> Vec2 {
   thickets.min_by(thicket => distance(thicket, at)) else panic("the prairie has no thickets")
 }
+
+// A place in the long grass just outside the oval.
+pub fn margin(angle: F32) -> Vec2 { oval_center + direction(angle) * oval_radii * 1.15 }

@@ -30,3 +30,31 @@ test "a ring outlasts the winter, and grass that nobody danced on stays standing
   expect world.rings.depth(ring) > 0.03
   expect List.filled_by(prairie.sites.size, site => world.rings.depth(site)).has(0)
 }
+
+fn expect_at_his_ring(world: World, hen: Int, male: Int) {
+  body = world.hens[hen].body
+  expect prairie.distance(body.at, world.males[male].ring()) < 2 and not body.is_flying()
+}
+
+test "each visit and each choice is made at the male's ring, and stands for the whole year" {
+  var world = World(each(1, 2))
+  while world.date.ticks < calendar.year_ticks - 1 {
+    before = copy world.season
+    world.step()
+    for id, now in world.season.hens {
+      earlier = before.hens[id]
+      for visit in now.visits[earlier.visits.size..] {
+        expect_at_his_ring(world, id, visit.male)
+        expect visit.stamps <= world.males[visit.male].vigor
+      }
+
+      if earlier.mate is not none { expect now.mate == earlier.mate }
+      if earlier.mate is none and now.mate is some(mate) {
+        expect_at_his_ring(world, id, mate)
+        expect world.males[mate].is_dancing() and opinion.favorite(now.visits, 60) == mate
+      }
+    }
+  }
+
+  expect world.season.matings.sum() >= 35
+}

@@ -2,17 +2,23 @@
 import math { pi }
 import shading { saturate, sin, srgb }
 import ../life/body { Body }
+import ../life/hen { Hen }
 import ../life/male { Male, bout_ticks, drumming_ticks }
 import ../life/world { World }
 import ./grouse { Figure, Plumage }
 
 const male_plumage = Plumage { base: srgb(0xb97f48), bars: srgb(0x3d2112) }
+const hen_plumage = Plumage { base: srgb(0xf6e3c0), bars: srgb(0xa67f55) }
 
 pub fn figures(world: World, time: F32) -> List<Figure> {
   var all = List<Figure>()
 
   // Each bird has a clock of its own, so that they don't all flap and peck together.
   for id, male in world.males { all.push(of_male(male, time + F32(id) * 1.7)) }
+  for id, hen in world.hens {
+    if hen.presence > 0 { all.push(of_hen(hen, time + F32(id) * 1.3)) }
+  }
+
   all
 }
 
@@ -43,6 +49,17 @@ fn of_male(male: Male, time: F32) -> Figure {
       stoop: pecking(time, if male.stamina.is_full() { -1 } else { 3 }),
     }
     :leaving | :returning => figure
+  }
+}
+
+fn of_hen(hen: Hen, time: F32) -> Figure {
+  stoop: F32 = if hen.plan is :preening(_) { pecking(time, -1.5) * 0.6 } else { 0 }
+  Figure {
+    body: hen.body,
+    plumage: hen_plumage,
+    size: 0.85 * hen.presence,
+    stoop,
+    flap: sin(time * 32),
   }
 }
 

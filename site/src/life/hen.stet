@@ -1,0 +1,153 @@
+// A hen's morning: she watches one bout from each of several males, goes back to her favorite, and
+// then preens beside him for a while, where other hens can see whom she chose.
+import math { tau }
+import shading { Vec2, direction, saturate }
+import ../rules/opinion { Copying, MaleId, Visit }
+import ../rules/season { Courtship, fewest_visits }
+import ./body { Body }
+import ./calendar { Date, tick_seconds, ticks_per_second }
+import ./dice { Dice }
+import ./lek { Lek }
+import ./male { bout_ticks }
+import ./prairie
+
+pub const watching_distance: F32 = 1.75
+const preening_ticks = 6 * ticks_per_second
+
+// After this second of the year, she makes do with the fewest visits that she can.
+const hurry_at: F32 = 48
+
+pub type Plan =
+  | waiting
+  | approaching(male: MaleId)
+  | watching(male: MaleId, stamps_before: Int)
+  | accepting(male: MaleId)
+  | preening(male: MaleId)
+  | going_home
+  | nesting
+
+// What she asks the season to record.
+pub type Deed = visited(Visit) | chose(MaleId)
+
+pub type Hen {
+  pub readonly body: Body,
+  pub readonly plan: Plan = :waiting,
+  pub readonly ticks_on_plan: Int = 0,
+  // This is 0 while she's hidden in the grass, and 1 once she's standing.
+  pub readonly presence: F32 = 0,
+  home: Vec2,
+  // Where she starts to look for males.
+  haunt: Vec2,
+  sets_out_at: F32,
+  visits_wanted: Int,
+  // Where she stands to watch, from the middle of a ring.
+  seat: Vec2,
+}
+
+pub fn Hen.new(home: Vec2, haunt: Vec2, edit dice: Dice) -> Hen {
+  Hen {
+    body: Body { at: home },
+    home,
+    haunt,
+    sets_out_at: dice.between(2, 36),
+    visits_wanted: fewest_visits + dice.below(3),
+    seat: direction(dice.between(0, tau)) * watching_distance,
+  }
+}
+
+// The male at whose ring she's standing.
+pub fn Hen.host(self, males: [male.Male]) -> MaleId? {
+  match @plan {
+    :watching(id, _) | :accepting(id) | :preening(id) if @body.at == males[id].ring() + @seat => id
+    else => none
+  }
+}
+
+pub fn Hen.step(
+  edit self,
+  date: Date,
+  lek: Lek,
+  courtship: Courtship,
+  copying: Copying,
+  edit dice: Dice,
+) -> Deed? {
+  @ticks_on_plan += 1
+  @presence =
+    saturate(@presence + (if @plan is :waiting | :nesting { -3 } else { 3 }) * tick_seconds)
+  if date.is_start_of(:summer) and @plan != :nesting { @begin(:going_home) }
+
+  match @plan {
+    :waiting if date.second() < @sets_out_at => {}
+    :approaching(id) if lek.males[id].is_dancing() => {
+      if @go_to(id, lek) { @begin(:watching(id, lek.males[id].stamina.stamps)) }
+    }
+    :waiting | :approaching(_) => @begin(@next_plan(date, lek, courtship, copying, edit dice))
+    :watching(id, stamps_before) => return @watch(id, stamps_before, lek)
+    :accepting(id) => return @accept(id, lek)
+    :preening(_) => if @ticks_on_plan >= preening_ticks { @begin(:going_home) }
+    :going_home => if @body.travel(@home) { @begin(:nesting) }
+    :nesting => {}
+  }
+
+  none
+}
+
+fn Hen.begin(edit self, plan: Plan) { (@plan, @ticks_on_plan) = (plan, 0) }
+
+fn Hen.go_to(edit self, id: MaleId, lek: Lek) -> Bool { @body.travel(lek.males[id].ring() + @seat) }
+
+fn Hen.next_plan(
+  self,
+  date: Date,
+  lek: Lek,
+  courtship: Courtship,
+  copying: Copying,
+  edit dice: Dice,
+) -> Plan {
+  enough = if date.second() < hurry_at { @visits_wanted } else { fewest_visits }
+  if courtship.visits.size >= enough and opinion.favorite(courtship.visits, copying) is some(id) {
+    return :accepting(id)
+  }
+
+  pulls = List.filled_by(opinion.male_count, id => if courtship.has_visited(id) {
+    F32(0)
+  } else {
+    @pull_of(id, lek, copying)
+  })
+
+  if dice.weighted(pulls) is some(id) { :approaching(id) } else { :waiting }
+}
+
+// She's drawn to a dancer who's near, who has company, or whose ring is well trodden.
+fn Hen.pull_of(self, id: MaleId, lek: Lek, copying: Copying) -> F32 {
+  dancer = lek.males[id]
+  if not dancer.is_dancing() { return 0 }
+
+  crowd = F32(min(lek.company[id].size(), 3)).powi(2) * F32(copying) / 40
+  custom = lek.rings.depth(dancer.site) * 3
+  (1 + crowd + custom) * (0.12 + prairie.closeness(@haunt, dancer.ring(), 8))
+}
+
+// If he flies off to feed in the middle of a bout, she judges him by the part that she saw.
+fn Hen.watch(edit self, id: MaleId, stamps_before: Int, lek: Lek) -> Deed? {
+  (dancer, company) = (lek.males[id], lek.company[id])
+  @body.face(dancer.ring())
+  if dancer.is_dancing() and @ticks_on_plan < bout_ticks { return none }
+
+  @haunt = dancer.ring()
+  @begin(:waiting)
+  stamps = u16(dancer.stamina.stamps - stamps_before)
+  other_hens = company.hens - 1
+  :visited(Visit { male: id, stamps, hens: other_hens, decoys: company.decoys })
+}
+
+// If he's away, she waits at his ring.
+fn Hen.accept(edit self, id: MaleId, lek: Lek) -> Deed? {
+  if not @go_to(id, lek) or not lek.males[id].is_dancing() { return none }
+  @haunt = lek.males[id].ring()
+  @begin(:preening(id))
+  :chose(id)
+}
+
+// She starts next spring's search where this one ended.
+pub fn Hen.next_spring(self, edit dice: Dice) -> Hen { Hen(@home, @haunt, edit dice) }
