@@ -64,3 +64,18 @@ test "last year's rings are still in the grass, and the thickets have berries" {
     height => viewer.colors(bush, F32(height), 2).any(color => color.r > 2 * color.g)
   )
 }
+
+fn is_decoy_blue(color: Color) -> Bool { color.b > 170 and color.b > color.r + 50 }
+
+test "a tap on the grass puts a decoy there, and a tap on the decoy takes it away" {
+  set_time_limit(5m)
+  var viewer = Viewer()
+  place = vec2(-19, 5)
+  viewer.tap(place)
+  viewer.look()
+  expect is_decoy_blue(viewer.color(place, height: 0.5))
+
+  viewer.tap(place, height: 0.5)
+  viewer.look()
+  expect not is_decoy_blue(viewer.color(place, height: 0.5))
+}

@@ -58,3 +58,10 @@ pub fn Viewer.sees_clearly(self, body: Body) -> Bool {
   )
   overlapping == 1 and not body.is_flying() and body.facing.abs() == 1 and body.at.y > -8
 }
+
+pub fn Viewer.tap(self, ground: Vec2, height: F32 = 0) {
+  pixel = @camera.to_window(to_picture(ground, height: height))
+  @tab.point_at(css("canvas"), pixel.x, pixel.y)
+  @tab.pointer_down()
+  @tab.pointer_up()
+}

@@ -3,6 +3,7 @@ import math { tau }
 import ../rules/opinion { Copying, male_count }
 import ../rules/season { Season, hen_count }
 import ./calendar { Date }
+import ./decoys { Decoys }
 import ./dice { Dice }
 import ./hen { Hen }
 import ./lek { Company, Lek }
@@ -18,6 +19,7 @@ pub type World {
   pub readonly hens: List<Hen>,
   pub readonly season: Season = Season(),
   pub readonly rings: Rings = Rings(),
+  pub decoys: Decoys = Decoys(),
   pub copying: Copying = 60,
   dice: Dice,
 }
@@ -51,6 +53,7 @@ pub fn World.company(self) -> List<Company> {
     if hen.host(@males) is some(id) { company[id].hens += 1 }
   }
 
+  for id in @decoys.hosts(@males.map(male => male.ring())) { company[id].decoys += 1 }
   company
 }
 

@@ -1,3 +1,4 @@
+import shading
 import ../rules/stamina { stamp_cost }
 
 fn expect_honest_energy(before: Male, after: Male) {
@@ -57,4 +58,33 @@ test "each visit and each choice is made at the male's ring, and stands for the 
   }
 
   expect world.season.matings.sum() >= 35
+}
+
+// A male of middling vigor, who has two decoys in front of his ring and one behind it.
+fn back_ordinary_male(edit world: World) -> Int {
+  id = world.males.find_where(male => male.vigor is 10..=11) else panic("nobody is ordinary")
+  for angle in [0.8, 2.3, 4.7] {
+    world.decoys.put(world.males[id].ring() + shading.direction(F32(angle)) * 1.6)
+  }
+
+  id
+}
+
+fn run_to_winter(edit world: World) {
+  world.step()
+  while not world.date.is_start_of(:winter) { world.step() }
+}
+
+test "three decoys win an ordinary male several times the matings that he'd have had" {
+  var alone = 0, backed = 0
+  for seed in 0..6 {
+    var plain = World(seed), meddled = World(seed)
+    id = back_ordinary_male(edit meddled)
+    run_to_winter(edit plain)
+    run_to_winter(edit meddled)
+    alone += plain.season.matings[id]
+    backed += meddled.season.matings[id]
+  }
+
+  expect backed >= 4 * alone and backed >= 6 * 10
 }

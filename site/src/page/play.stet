@@ -1,6 +1,7 @@
 // The world that the page shows, and what the viewer can do to it.
 import ../life/calendar
 import ../life/world { World }
+import ./picking { Target }
 
 // A hidden tab gets no frames, and the world shouldn't leap ahead when it's shown again.
 const longest_frame_seconds = 0.25
@@ -15,5 +16,13 @@ pub fn pass_time(seconds: F64) {
   while @unspent_ticks >= 0.5 {
     @world.step()
     @unspent_ticks -= 1.0
+  }
+}
+
+pub fn tap(target: Target) {
+  match target {
+    :grass(at) => @world.decoys.put(at)
+    :decoy(at) => @world.decoys.pick_up(at)
+    :sky => {}
   }
 }

@@ -24,7 +24,7 @@ pub fn to_ground(picture: Vec2) -> Vec2 {
   vec2(picture.x / scale, eye_distance - eye_distance / scale)
 }
 
-pub type Camera { pub readonly window: Vec2, center: Vec2 = vec2(0, -1.5) }
+pub type Camera { pub readonly window: Vec2, center: Vec2 = vec2(0, -1.5), zoom: F32 = 1 }
 
 pub fn Camera.new(width: F32, height: F32) -> Camera {
   var camera = Camera { window: vec2(1, 1) }
@@ -37,12 +37,33 @@ pub fn Camera.resize(edit self, width: F32, height: F32) {
   @stay_on_picture()
 }
 
+pub fn Camera.drag(edit self, pixels: Vec2) {
+  @center -= pixels / @pixels_per_unit()
+  @stay_on_picture()
+}
+
+// What's under the pixel stays there, unless an edge of the picture is in the way.
+pub fn Camera.zoom_at(edit self, pixel: Vec2, factor: F32) {
+  anchor = @from_window(pixel)
+  @zoom = @allowed_zoom(@zoom * factor)
+  @center += anchor - @from_window(pixel)
+  @stay_on_picture()
+}
+
+// A narrow window can zoom out until it shows the whole dancing ground.
+fn Camera.allowed_zoom(self, zoom: F32) -> F32 {
+  clamp(zoom, min(@window.x / @unzoomed_pixels_per_unit() / 46, 1), 5)
+}
+
+pub fn Camera.pixels_per_unit(self) -> F32 { @unzoomed_pixels_per_unit() * @zoom }
+
 // A narrow window gets more sky, and a very wide one gets less.
-pub fn Camera.pixels_per_unit(self) -> F32 {
+fn Camera.unzoomed_pixels_per_unit(self) -> F32 {
   clamp(@window.y / 30, @window.x / (2 * half_width), @window.x / 22)
 }
 
 fn Camera.stay_on_picture(edit self) {
+  @zoom = @allowed_zoom(@zoom)
   half = @view().size / 2
   spare = max(half_width - half.x, 0)
   @center = vec2(clamp(@center.x, -spare, spare), min(max(@center.y, skyline), bottom - half.y))

@@ -4,10 +4,28 @@ test "a place on the ground is found again from its pixel" (x: i8, y: i8) {
   expect (found - ground).length() < 0.001
 }
 
-test "no window sees past the picture's edges" (width: u16, height: u16) {
-  view = Camera(F32(width), F32(height)).view()
+test "no window sees past the picture's edges" (
+  width: u16,
+  height: u16,
+  moves: List<(i16, i16, u8)>,
+) {
+  var camera = Camera(F32(width), F32(height))
+  for (x, y, tenths) in moves {
+    camera.drag(vec2(F32(x), F32(y)))
+    camera.zoom_at(vec2(F32(y), F32(x)), F32(tenths) / 10)
+  }
+
+  view = camera.view()
   slack = view.size.length() * 0.0001
   expect view.top_left.x >= -half_width - slack
   expect view.top_left.x + view.size.x <= half_width + slack
   expect view.top_left.y + view.size.y <= bottom + slack
+}
+
+test "zooming in keeps the same place under the pointer" {
+  var camera = Camera(1280, 800)
+  before = camera.from_window(vec2(900, 500))
+  camera.zoom_at(vec2(900, 500), 3)
+  expect (camera.from_window(vec2(900, 500)) - before).length() < 0.001
+  expect (camera.view().size.y - 10).abs() < 0.001
 }

@@ -27,6 +27,7 @@ pub data Figure {
   stoop: F32 = 0,
   flap: F32 = 0,
   is_male: Bool = false,
+  is_wooden: Bool = false,
 }
 
 pub fn draw(edit pass: RenderPass, figures: [Figure], light: Light) {
@@ -67,7 +68,7 @@ fn Brush.fill_outlined(edit self, distance: F32, color: Rgb) {
 
 fn Figure.color_at(self, point: Vec2, light: Light) -> Rgba? {
   var brush = Brush { point, pixel: light.pixel / (@size * camera.scale_at(@body.at)) }
-  @paint_legs(edit brush)
+  if @is_wooden { paint_stand(edit brush) } else { @paint_legs(edit brush) }
   @paint_tail(edit brush)
   @paint_trunk(edit brush)
   @paint_wing(edit brush)
@@ -87,6 +88,11 @@ fn Figure.airborne(self) -> F32 { saturate(@body.height * 3) }
 fn Figure.head(self) -> Vec2 {
   upright = vec2(0.42 + sin(@body.stride * 7) * 0.03, 1)
   upright.mix(vec2(0.66, 0.72), max(@display, @airborne())).mix(vec2(0.66, 0.2), @stoop)
+}
+
+fn paint_stand(edit brush: Brush) {
+  brush.fill_outlined(ellipse(brush.point, vec2(0, 0), vec2(0.28, 0.09), 0), cream)
+  brush.fill_outlined(taper(brush.point, vec2(0, 0.03), vec2(0, 0.3), 0.04, 0.04), ochre)
 }
 
 fn Figure.paint_legs(self, edit brush: Brush) {

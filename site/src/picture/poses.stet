@@ -1,6 +1,6 @@
 // Turns what each bird is doing into a figure to paint.
 import math { pi }
-import shading { saturate, sin, srgb }
+import shading { Vec2, saturate, sin, srgb }
 import ../life/body { Body }
 import ../life/hen { Hen }
 import ../life/male { Male, bout_ticks, drumming_ticks }
@@ -9,6 +9,9 @@ import ./grouse { Figure, Plumage }
 
 const male_plumage = Plumage { base: srgb(0xb97f48), bars: srgb(0x3d2112) }
 const hen_plumage = Plumage { base: srgb(0xf6e3c0), bars: srgb(0xa67f55) }
+
+// Decoys are painted blue for the viewer's sake. The grouse don't seem to mind.
+const decoy_paint = Plumage { base: srgb(0x8ff4ff), bars: srgb(0x3cc0ee) }
 
 pub fn figures(world: World, time: F32) -> List<Figure> {
   var all = List<Figure>()
@@ -19,6 +22,7 @@ pub fn figures(world: World, time: F32) -> List<Figure> {
     if hen.presence > 0 { all.push(of_hen(hen, time + F32(id) * 1.3)) }
   }
 
+  for place in world.decoys.places { all.push(of_decoy(place, world.males)) }
   all
 }
 
@@ -61,6 +65,12 @@ fn of_hen(hen: Hen, time: F32) -> Figure {
     stoop,
     flap: sin(time * 32),
   }
+}
+
+fn of_decoy(at: Vec2, males: [Male]) -> Figure {
+  admired = males.map(male => male.ring()).min_by(ring => (ring - at).length()) else at
+  facing: F32 = if admired.x < at.x { -1 } else { 1 }
+  Figure { body: Body { at, facing }, plumage: decoy_paint, size: 0.9, is_wooden: true }
 }
 
 // The hungrier a bird is, the less often it looks up.
