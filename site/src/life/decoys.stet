@@ -1,40 +1,43 @@
-// The viewer's wooden hens. A decoy is only a place: it has no id in the season's record, so it has
-// no way to choose anyone.
+// The viewer's wooden hens. A decoy has no id in the season's record, so it has no way to choose
+// anyone.
 import shading { Vec2 }
 import ./prairie { distance }
 
 pub const limit = 6
+const reach: F32 = 3.2
 
-// A decoy keeps a male company if his is the nearest ring, and its middle is within this distance.
-pub const reach: F32 = 3.2
+// `ring` is the middle of the ring that it seems to be watching. That's settled when it's put down,
+// so that the males who crowd in later can't take it from the one it was meant for.
+pub data Decoy { at: Vec2, ring: Vec2? }
 
-pub type Decoys { pub readonly places: List<Vec2> = [] }
-  claim @places.size <= limit
+// It watches the nearest ring that's in use, or failing that an empty site, which may lure a male.
+pub fn Decoy.new(at: Vec2, rings_in_use: [Vec2]) -> Decoy {
+  Decoy { at, ring: nearest_in_reach(rings_in_use, at) else nearest_in_reach(prairie.sites, at) }
+}
+
+fn nearest_in_reach(rings: [Vec2], at: Vec2) -> Vec2? {
+  rings.filter(ring => distance(ring, at) <= reach).min_by(ring => distance(ring, at))
+}
+
+pub type Decoys { pub readonly all: List<Decoy> = [] }
+  claim @all.size <= limit
 
 pub fn Decoys.new() -> Decoys { Decoys {} }
 
 // If they're all out already, the one that has stood longest is moved.
-pub fn Decoys.put(edit self, at: Vec2) {
-  claim @places.size == min(old @places.size + 1, limit)
+pub fn Decoys.put(edit self, decoy: Decoy) {
+  claim @all.size == min(old @all.size + 1, limit)
 
-  if @places.size == limit { _ = @places.remove(0) }
-  @places.push(at)
+  if @all.size == limit { _ = @all.remove(0) }
+  @all.push(decoy)
 }
 
-pub fn Decoys.pick_up(edit self, at: Vec2) { @places.retain(place => place != at) }
-pub fn Decoys.gather(edit self) { @places.clear() }
-
-// For each decoy that's beside one of these rings, the position of that ring.
-pub fn Decoys.hosts(self, rings: [Vec2]) -> List<Int> {
-  @places.filter_map(place => host(place, rings))
+pub fn Decoys.surround(edit self, ring: Vec2) {
+  for angle in [0.3, 2.7, 4.3] {
+    @put(Decoy { at: ring + shading.direction(F32(angle)) * 1.9, ring })
+  }
 }
 
-// The decoys that no male has come to yet.
-pub fn Decoys.strays(self, rings: [Vec2]) -> List<Vec2> {
-  @places.filter(place => host(place, rings) is none)
-}
-
-fn host(place: Vec2, rings: [Vec2]) -> Int? {
-  nearest = try rings.min_by(ring => distance(ring, place))
-  if distance(nearest, place) <= reach { rings.find(nearest) } else { none }
-}
+pub fn Decoys.pick_up(edit self, at: Vec2) { @all.retain(decoy => decoy.at != at) }
+pub fn Decoys.gather(edit self) { @all.clear() }
+pub fn Decoys.watching(self, ring: Vec2) -> Int { @all.count(decoy => decoy.ring == ring) }

@@ -12,7 +12,7 @@ import ./male { bout_ticks }
 import ./prairie
 
 pub const watching_distance: F32 = 1.75
-const preening_ticks = 6 * ticks_per_second
+const preening_ticks = 8 * ticks_per_second
 
 // After this second of the year, she makes do with the fewest visits that she can.
 const hurry_at: F32 = 48
@@ -84,7 +84,8 @@ pub fn Hen.step(
     :waiting | :approaching(_) => @begin(@next_plan(date, lek, courtship, copying, edit dice))
     :watching(id, stamps_before) => return @watch(id, stamps_before, lek)
     :accepting(id) => return @accept(id, lek)
-    :preening(_) => if @ticks_on_plan >= preening_ticks { @begin(:going_home) }
+    :preening(id) if @ticks_on_plan < preening_ticks => @body.face(lek.males[id].ring())
+    :preening(_) => @begin(:going_home)
     :going_home => if @body.travel(@home) { @begin(:nesting) }
     :nesting => {}
   }
@@ -118,14 +119,16 @@ fn Hen.next_plan(
   if dice.weighted(pulls) is some(id) { :approaching(id) } else { :waiting }
 }
 
-// She's drawn to a dancer who's near, who has company, or whose ring is well trodden.
+// She's drawn to a dancer who's near, who has company, or whose ring is well trodden, and above all
+// to the ring where she mated last year. Only a crowd catches her eye from far off.
 fn Hen.pull_of(self, id: MaleId, lek: Lek, copying: Copying) -> F32 {
   dancer = lek.males[id]
   if not dancer.is_dancing() { return 0 }
 
-  crowd = F32(min(lek.company[id].size(), 3)).powi(2) * F32(copying) / 40
-  custom = lek.rings.depth(dancer.site) * 3
-  (1 + crowd + custom) * (0.12 + prairie.closeness(@haunt, dancer.ring(), 8))
+  crowd = F32(min(lek.company[id].size(), 4)).powi(2) * F32(copying) / 40
+  custom = lek.rings.depth(dancer.site).powi(2) * 12
+  habit: F32 = if dancer.ring() == @haunt { 100 } else { 0 }
+  (1 + crowd + custom + habit) * prairie.closeness(@haunt, dancer.ring(), 7) + crowd * 0.3
 }
 
 // If he flies off to feed in the middle of a bout, she judges him by the part that she saw.

@@ -23,6 +23,8 @@ pub type Male {
   pub readonly site: Int,
   // How far he is through his bout.
   pub readonly beat: Int,
+  // His reputation, which is about the size of the crowd that he's remembered for.
+  pub readonly fame: F32 = 0,
   angle: F32,
   food: Vec2,
 }
@@ -46,12 +48,15 @@ fn food_near(at: Vec2, edit dice: Dice) -> Vec2 {
 pub fn Male.ring(self) -> Vec2 { prairie.sites[@site] }
 pub fn Male.is_dancing(self) -> Bool { @stamina.activity == :dancing }
 
+pub fn Male.is_between_bouts(self) -> Bool { @is_dancing() and @beat == bout_ticks - 1 }
+
 // Returns whether he stamped.
-pub fn Male.step(edit self, is_spring: Bool, has_company: Bool, edit dice: Dice) -> Bool {
+pub fn Male.step(edit self, is_spring: Bool, admirers: Int, edit dice: Dice) -> Bool {
+  if is_spring { @be_seen_with(F32(admirers)) }
   @beat = (@beat + 1) % bout_ticks
   match @stamina.activity {
     :dancing if @stamina.is_spent() or (not is_spring and @beat == 0) => @leave(edit dice)
-    :dancing => return @dance(has_company)
+    :dancing => return @dance(admirers > 0)
     :leaving => if @body.travel(@food) { @stamina.move(:arrive) }
     :feeding if is_spring and @stamina.is_full() and @beat == 0 => @stamina.move(:go_to_ring)
     :feeding => @feed(edit dice)
@@ -59,6 +64,30 @@ pub fn Male.step(edit self, is_spring: Bool, has_company: Bool, edit dice: Dice)
   }
 
   false
+}
+
+// A name is made much more quickly than it's forgotten.
+fn Male.be_seen_with(edit self, admirers: F32) {
+  seconds_to_adjust: F32 = if admirers > @fame { 9 } else { 28 }
+  @fame += (admirers - @fame) * tick_seconds / seconds_to_adjust
+}
+
+pub fn Male.be_chosen(edit self) { @fame += 0.3 }
+
+pub fn Male.move_to(edit self, site: Int) {
+  @site = site
+  @stamina.move(:go_to_ring)
+}
+
+// Breaks off his dance for a duel. Returns true once he's in his place.
+pub fn Male.square_up(edit self, place: Vec2) -> Bool {
+  @stamina.move(:go_to_ring)
+  @body.travel(place)
+}
+
+pub fn Male.spar(edit self, toward: Vec2, height: F32) {
+  @body.face(toward)
+  @body.height = height
 }
 
 fn Male.place_on_ring(self) -> Vec2 { @ring() + direction(@angle) * (prairie.ring_radius * 0.8) }

@@ -2,7 +2,7 @@
 import ./prairie
 
 // A ring is trodden bare by this many stamps.
-const deepest = 900
+const deepest = 1500
 
 type Wear = Int where 0 <= it <= deepest
 

@@ -1,10 +1,12 @@
 // Everything that lives on the prairie, moved on one tick at a time. Nothing here draws.
 import math { tau }
-import ../rules/opinion { Copying, male_count }
-import ../rules/season { Season, hen_count }
+import ../rules/opinion { Copying, MaleId, male_count }
+import ../rules/season { HenId, Season, hen_count }
+import ./ambition
 import ./calendar { Date }
 import ./decoys { Decoys }
 import ./dice { Dice }
+import ./duel { Duel }
 import ./hen { Hen }
 import ./lek { Company, Lek }
 import ./male { Male }
@@ -19,6 +21,7 @@ pub type World {
   pub readonly hens: List<Hen>,
   pub readonly season: Season = Season(),
   pub readonly rings: Rings = Rings(),
+  pub readonly duels: List<Duel> = [],
   pub decoys: Decoys = Decoys(),
   pub copying: Copying = 60,
   dice: Dice,
@@ -48,12 +51,11 @@ fn young_hen(edit dice: Dice) -> Hen {
 
 // Who is standing at each male's ring.
 pub fn World.company(self) -> List<Company> {
-  var company = List.filled(male_count, Company {})
+  var company = @males.map(male => Company { decoys: u16(@decoys.watching(male.ring())) })
   for hen in @hens {
     if hen.host(@males) is some(id) { company[id].hens += 1 }
   }
 
-  for id in @decoys.hosts(@males.map(male => male.ring())) { company[id].decoys += 1 }
   company
 }
 
@@ -63,29 +65,59 @@ pub fn World.step(edit self) {
 
   company = @company()
   @move_males(company)
+  @compete_for_places(company)
   @move_hens(company)
 }
 
 fn World.move_males(edit self, company: [Company]) {
   is_spring = @date.phase() == :spring
   for id, edit male in @males {
+    if @duels.any(duel => duel.involves(id)) { continue }
+
     // The hens who shuffle around him wear the ring down too.
-    has_stamped = male.step(is_spring, company[id].size() > 0, edit @dice)
+    has_stamped = male.step(is_spring, company[id].size(), edit @dice)
     if has_stamped { @rings.tread(male.site, u8(1 + company[id].hens)) }
   }
 }
 
+// Between bouts, a male who has nobody to dance for may look around for a better place. One who has
+// company stays put, so no ring moves while a hen is watching it.
+fn World.compete_for_places(edit self, company: [Company]) {
+  for id in 0..male_count {
+    is_idle = @males[id].is_between_bouts() and company[id].size() == 0
+    if is_idle and @dice.chance(0.2) { @seek_better_place(id, company) }
+  }
+
+  for edit duel in @duels { duel.step(edit @males) }
+  @duels.retain(duel => not duel.is_over())
+}
+
+fn World.seek_better_place(edit self, id: MaleId, company: [Company]) {
+  site =
+    ambition.coveted_site(id, Lek { males: @males, company, rings: @rings }, @decoys) else return
+  holder = @males.find_where(male => male.site == site)
+  if @duels.any(duel => duel.involves(id) or duel.involves(holder else id)) { return }
+  if holder is some(rival) {
+    @duels.push(Duel { challenger: id, holder: rival })
+  } else {
+    @males[id].move_to(site)
+  }
+}
+
 fn World.move_hens(edit self, company: [Company]) {
-  lek = Lek { males: @males, company, rings: @rings }
-  for id, edit hen in @hens {
-    match hen.step(@date, lek, @season.hens[id], @copying, edit @dice) {
+  for id in 0..hen_count {
+    lek = Lek { males: @males, company, rings: @rings }
+    match @hens[id].step(@date, lek, @season.hens[id], @copying, edit @dice) {
       some(:visited(visit)) => @season.visit(id, visit)
-      some(:chose(male)) => if not @season.choose(id, male) {
-        panic("a hen broke the rules of choosing")
-      }
+      some(:chose(male)) => @mate(id, male)
       none => {}
     }
   }
+}
+
+fn World.mate(edit self, hen: HenId, male: MaleId) {
+  if not @season.choose(hen, male) { panic("a hen broke the rules of choosing") }
+  @males[male].be_chosen()
 }
 
 fn World.begin_year(edit self) {

@@ -60,12 +60,9 @@ test "each visit and each choice is made at the male's ring, and stands for the 
   expect world.season.matings.sum() >= 35
 }
 
-// A male of middling vigor, who has two decoys in front of his ring and one behind it.
 fn back_ordinary_male(edit world: World) -> Int {
   id = world.males.find_where(male => male.vigor is 10..=11) else panic("nobody is ordinary")
-  for angle in [0.8, 2.3, 4.7] {
-    world.decoys.put(world.males[id].ring() + shading.direction(F32(angle)) * 1.6)
-  }
+  world.decoys.surround(world.males[id].ring())
 
   id
 }
@@ -87,4 +84,33 @@ test "three decoys win an ordinary male several times the matings that he'd have
   }
 
   expect backed >= 4 * alone and backed >= 6 * 10
+}
+
+fn males_near(world: World, place: shading.Vec2) -> Int {
+  world.males.count(male => prairie.distance(male.ring(), place) < 7)
+}
+
+test "lesser males crowd toward a new celebrity" {
+  var newcomers = 0
+  for seed in 0..6 {
+    var world = World(seed)
+    id = back_ordinary_male(edit world)
+    ring = world.males[id].ring()
+    newcomers -= males_near(world, ring)
+    run_to_winter(edit world)
+    newcomers += males_near(world, ring)
+  }
+
+  expect newcomers >= 6 * 3
+}
+
+test "males fight over rings, but never share one" {
+  var world = World(3), has_seen_duel = false
+  for _ in 0..calendar.year_ticks * 2 {
+    world.step()
+    has_seen_duel = has_seen_duel or not world.duels.is_empty()
+    expect Set.of(world.males.map(male => male.site)).size == male_count
+  }
+
+  expect has_seen_duel
 }

@@ -7,8 +7,8 @@ pub type Target = decoy(Vec2) | grass(Vec2) | sky
 
 // `at` is a place in the picture.
 pub fn target_at(world: World, at: Vec2) -> Target {
-  if world.decoys.places.last_where(place => is_over(at, place, 0)) is some(place) {
-    return :decoy(place)
+  if world.decoys.all.last_where(decoy => is_over(at, decoy.at, 0)) is some(decoy) {
+    return :decoy(decoy.at)
   }
 
   if at.y > camera.skyline { :grass(camera.to_ground(at)) } else { :sky }

@@ -1,5 +1,6 @@
 // The world that the page shows, and what the viewer can do to it.
 import ../life/calendar
+import ../life/decoys { Decoy }
 import ../life/world { World }
 import ./picking { Target }
 
@@ -21,7 +22,7 @@ pub fn pass_time(seconds: F64) {
 
 pub fn tap(target: Target) {
   match target {
-    :grass(at) => @world.decoys.put(at)
+    :grass(at) => @world.decoys.put(Decoy(at, @world.males.map(male => male.ring())))
     :decoy(at) => @world.decoys.pick_up(at)
     :sky => {}
   }

@@ -1,7 +1,8 @@
 // Turns what each bird is doing into a figure to paint.
 import math { pi }
-import shading { Vec2, saturate, sin, srgb }
+import shading { saturate, sin, srgb }
 import ../life/body { Body }
+import ../life/decoys { Decoy }
 import ../life/hen { Hen }
 import ../life/male { Male, bout_ticks, drumming_ticks }
 import ../life/world { World }
@@ -22,7 +23,7 @@ pub fn figures(world: World, time: F32) -> List<Figure> {
     if hen.presence > 0 { all.push(of_hen(hen, time + F32(id) * 1.3)) }
   }
 
-  for place in world.decoys.places { all.push(of_decoy(place, world.males)) }
+  for decoy in world.decoys.all { all.push(of_decoy(decoy)) }
   all
 }
 
@@ -67,10 +68,9 @@ fn of_hen(hen: Hen, time: F32) -> Figure {
   }
 }
 
-fn of_decoy(at: Vec2, males: [Male]) -> Figure {
-  admired = males.map(male => male.ring()).min_by(ring => (ring - at).length()) else at
-  facing: F32 = if admired.x < at.x { -1 } else { 1 }
-  Figure { body: Body { at, facing }, plumage: decoy_paint, size: 0.9, is_wooden: true }
+fn of_decoy(decoy: Decoy) -> Figure {
+  facing: F32 = if (decoy.ring else decoy.at).x < decoy.at.x { -1 } else { 1 }
+  Figure { body: Body { at: decoy.at, facing }, plumage: decoy_paint, size: 0.9, is_wooden: true }
 }
 
 // The hungrier a bird is, the less often it looks up.
