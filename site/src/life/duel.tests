@@ -1,8 +1,10 @@
 import ./dice { Dice }
+import ./lineage { Identity }
 
 test "the male with more energy ends up with the ring, whichever of them started it" {
   var dice = Dice(1)
-  var males = [Male(10, 5, edit dice), Male(10, 6, edit dice)]
+  twin = Identity { name: "Otis", vigor: 10, last_year: 1 }
+  var males = [Male(twin, 5, edit dice), Male(twin, 6, edit dice)]
   while males[0].stamina.energy == 0 { _ = males[0].step(true, 0, edit dice) }
 
   holder = each(0, 1)

@@ -6,17 +6,15 @@ import ../rules/stamina { Stamina }
 import ./body { Body }
 import ./calendar { tick_seconds }
 import ./dice { Dice }
+import ./lineage { Identity }
 import ./prairie
 
 pub const bout_ticks = 140
 pub const drumming_ticks = 84
 pub const ticks_per_peck = 12
 
-// How many stamps he puts into a bout when he's trying his hardest.
-pub type Vigor = Int where 7 <= it <= 15
-
 pub type Male {
-  pub readonly vigor: Vigor,
+  pub readonly identity: Identity,
   pub readonly body: Body,
   pub readonly stamina: Stamina = Stamina(),
   // His place in prairie.sites, which no other male has.
@@ -29,10 +27,10 @@ pub type Male {
   food: Vec2,
 }
 
-pub fn Male.new(vigor: Vigor, site: Int, edit dice: Dice) -> Male {
+pub fn Male.new(identity: Identity, site: Int, edit dice: Dice) -> Male {
   food = food_near(prairie.sites[site], edit dice)
   Male {
-    vigor,
+    identity,
     body: Body { at: food },
     site,
     beat: dice.below(bout_ticks),
@@ -97,7 +95,7 @@ fn Male.dance(edit self, has_company: Bool) -> Bool {
   if @beat < drumming_ticks { @angle = shading.modulo(@angle + 1.1 * tick_seconds, tau) }
   @body.walk(@place_on_ring(), 2)
 
-  stamps = if has_company { @vigor } else { @vigor / 2 }
+  stamps = if has_company { @identity.vigor } else { @identity.vigor / 2 }
   is_stamp_due(@beat, stamps) and @stamina.stamp()
 }
 

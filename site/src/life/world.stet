@@ -9,6 +9,7 @@ import ./dice { Dice }
 import ./duel { Duel }
 import ./hen { Hen }
 import ./lek { Company, Lek }
+import ./lineage
 import ./male { Male }
 import ./prairie
 import ./rings { Rings }
@@ -32,8 +33,8 @@ pub fn World.new(seed: Int) -> World {
   var free_sites = List.filled_by(prairie.sites.size, site => site)
   for _ in 0..male_count {
     site = free_sites.swap_remove(dice.below(free_sites.size))
-    vigor = 7 + dice.below(5) + dice.below(5)
-    males.push(Male(vigor, site, edit dice))
+    identity = lineage.hatch(1, none, males.map(male => male.identity.name), edit dice)
+    males.push(Male(identity, site, edit dice))
   }
 
   hens = List.filled_by(hen_count, _ => young_hen(edit dice))
@@ -121,7 +122,22 @@ fn World.mate(edit self, hen: HenId, male: MaleId) {
 }
 
 fn World.begin_year(edit self) {
-  for edit hen in @hens { hen = hen.next_spring(edit @dice) }
+  for id in 0..male_count {
+    if @males[id].identity.last_year < @date.year() { @replace_with_yearling(id) }
+  }
+
+  // A young hen has no habits, so it's mostly through them that a new fashion can catch on.
+  for edit hen in @hens {
+    hen = if @dice.chance(0.35) { young_hen(edit @dice) } else { hen.next_spring(edit @dice) }
+  }
+
   @rings.regrow()
   @season = Season()
+}
+
+// Each of last spring's matings is as likely as any other to have produced him.
+fn World.replace_with_yearling(edit self, id: MaleId) {
+  father = @dice.weighted(@season.matings.map(count => F32(count))).map(k => @males[k].identity)
+  identity = lineage.hatch(@date.year(), father, @males.map(male => male.identity.name), edit @dice)
+  @males[id] = Male(identity, @males[id].site, edit @dice)
 }

@@ -46,7 +46,7 @@ test "each visit and each choice is made at the male's ring, and stands for the 
       earlier = before.hens[id]
       for visit in now.visits[earlier.visits.size..] {
         expect_at_his_ring(world, id, visit.male)
-        expect visit.stamps <= world.males[visit.male].vigor
+        expect visit.stamps <= world.males[visit.male].identity.vigor
       }
 
       if earlier.mate is not none { expect now.mate == earlier.mate }
@@ -61,7 +61,8 @@ test "each visit and each choice is made at the male's ring, and stands for the 
 }
 
 fn back_ordinary_male(edit world: World) -> Int {
-  id = world.males.find_where(male => male.vigor is 10..=11) else panic("nobody is ordinary")
+  id = world.males.find_where(male => male.identity.vigor is 10..=11)
+    else panic("nobody is ordinary")
   world.decoys.surround(world.males[id].ring())
 
   id
@@ -113,4 +114,12 @@ test "males fight over rings, but never share one" {
   }
 
   expect has_seen_duel
+}
+
+test "within eight years, every male has given way to somebody's son" {
+  var world = World(1)
+  for _ in 0..8 { run_to_winter(edit world) }
+  expect world.males.all(male => male.identity.father is not none)
+  expect Set.of(world.males.map(male => male.identity.name)).size == male_count
+  expect world.season.matings.sum() >= 35
 }
