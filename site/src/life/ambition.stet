@@ -12,7 +12,7 @@ pub fn coveted_site(id: MaleId, lek: Lek, decoys: Decoys) -> Int? {
   me = lek.males[id]
   var best: Int? = none, to_beat = worth(me.site, me, lek, decoys) * 1.3 + 0.8
   for site, place in prairie.sites {
-    nearness = 0.25 + 0.75 * closeness(me.ring(), place, 11)
+    nearness = 0.4 + 0.6 * closeness(me.ring(), place, 11)
     appeal = worth(site, me, lek, decoys) * nearness * chance_of_getting(site, me, lek)
     if appeal > to_beat { (best, to_beat) = (site, appeal) }
   }

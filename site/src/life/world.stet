@@ -3,6 +3,7 @@ import math { tau }
 import ../rules/opinion { Copying, MaleId, male_count }
 import ../rules/season { HenId, Season, hen_count }
 import ./ambition
+import ./annals { Annals, Mating }
 import ./calendar { Date }
 import ./decoys { Decoys }
 import ./dice { Dice }
@@ -23,8 +24,9 @@ pub type World {
   pub readonly season: Season = Season(),
   pub readonly rings: Rings = Rings(),
   pub readonly duels: List<Duel> = [],
+  pub readonly annals: Annals = Annals(),
   pub decoys: Decoys = Decoys(),
-  pub copying: Copying = 60,
+  pub copying: Copying = 50,
   dice: Dice,
 }
 
@@ -63,6 +65,9 @@ pub fn World.company(self) -> List<Company> {
 pub fn World.step(edit self) {
   @date.ticks += 1
   if @date.is_start_of(:spring) { @begin_year() }
+  if @date.is_start_of(:summer) {
+    @annals.close_spring(@date.year(), @males.map(male => male.identity))
+  }
 
   company = @company()
   @move_males(company)
@@ -119,6 +124,8 @@ fn World.move_hens(edit self, company: [Company]) {
 fn World.mate(edit self, hen: HenId, male: MaleId) {
   if not @season.choose(hen, male) { panic("a hen broke the rules of choosing") }
   @males[male].be_chosen()
+  ring = @males[male].ring()
+  @annals.note(Mating { male, ring, had_decoys: @decoys.watching(ring) > 0 })
 }
 
 fn World.begin_year(edit self) {

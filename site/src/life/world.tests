@@ -52,7 +52,8 @@ test "each visit and each choice is made at the male's ring, and stands for the 
       if earlier.mate is not none { expect now.mate == earlier.mate }
       if earlier.mate is none and now.mate is some(mate) {
         expect_at_his_ring(world, id, mate)
-        expect world.males[mate].is_dancing() and opinion.favorite(now.visits, 60) == mate
+        expect world.males[mate].is_dancing()
+          and opinion.favorite(now.visits, world.copying) == mate
       }
     }
   }
@@ -122,4 +123,25 @@ test "within eight years, every male has given way to somebody's son" {
   expect world.males.all(male => male.identity.father is not none)
   expect Set.of(world.males.map(male => male.identity.name)).size == male_count
   expect world.season.matings.sum() >= 35
+}
+
+fn has_decoy_tradition(world: World) -> Bool {
+  world.annals.grounds.any(
+    ground => ground.founder.had_decoys and ground.is_tradition() and ground.poor_years_running == 0
+  )
+}
+
+test "a fashion that decoys began often outlives both them and its founder" {
+  set_time_limit(2m)
+  var lasting = 0
+  for seed in 0..8 {
+    var world = World(seed)
+    _ = back_ordinary_male(edit world)
+    for _ in 0..2 { run_to_winter(edit world) }
+    world.decoys.gather()
+    for _ in 0..6 { run_to_winter(edit world) }
+    if has_decoy_tradition(world) { lasting += 1 }
+  }
+
+  expect lasting >= 3
 }
