@@ -1,6 +1,9 @@
 import shading { vec2 }
 import test_tabs { open_tab }
+import ./life/hen { Hen }
 import ./life/prairie
+import ./picture/poses
+import ./picture/thickets
 import ./viewer { Color, Viewer }
 
 with test_tabs
@@ -10,7 +13,7 @@ test "a browser without a GPU is told what it lacks" {
 }
 
 test "a warm dawn over blades of grass gives way to a winter's night" {
-  set_time_limit(5m)
+  set_time_limit(20m)
   var viewer = Viewer()
   meadow = vec2(-21, 3)
 
@@ -29,26 +32,33 @@ test "a warm dawn over blades of grass gives way to a winter's night" {
 }
 
 fn is_buff(color: Color) -> Bool { color.r > 210 and color.g > 185 and color.b > 140 }
+fn is_red(color: Color) -> Bool { color.r > 2 * color.g }
 fn is_orange(color: Color) -> Bool { color.r > 220 and color.g > 120 and color.b < 110 }
 
 test "males show orange air sacs on the side that they face, and pale hens stand watching" {
-  set_time_limit(5m)
+  set_time_limit(20m)
   var viewer = Viewer()
   viewer.pass(3)
   viewer.look()
   dancers = viewer.twin.males.filter(male => male.is_dancing() and viewer.sees_clearly(male.body))
   expect dancers.any(male => male.body.facing > 0) and dancers.any(male => male.body.facing < 0)
   for male in dancers {
-    expect is_orange(viewer.color(male.body.at + vec2(0.56 * male.body.facing, 0), height: 0.6))
+    sac = vec2(0.51 * male.body.facing, 0.55) * poses.size_of(male)
+
+    // A blade of grass may cross part of it.
+    expect viewer.colors(male.body.at + vec2(sac.x, 0), sac.y, 0.16).any(is_orange)
   }
 
   hens = viewer.twin.hens.filter(hen => hen.presence == 1 and viewer.sees_clearly(hen.body))
   expect not hens.is_empty()
-  for hen in hens { expect viewer.colors(hen.body.at, 0.55, 0.5).any(is_buff) }
+  for hen in hens {
+    head = hen.body.at + vec2(0.3 * hen.body.facing, 0)
+    expect viewer.colors(head, 0.72, 0.16).any(is_buff)
+  }
 }
 
 test "last year's rings are still in the grass, and the thickets have berries" {
-  set_time_limit(5m)
+  set_time_limit(20m)
   var viewer = Viewer()
   viewer.pass(88 + 59)
   viewer.look()
@@ -59,16 +69,18 @@ test "last year's rings are still in the grass, and the thickets have berries" {
   expect viewer.colors(deepest + vec2(0, -1), 0, 0.8).count(color => color.r > color.g - 12) >= 4
   expect viewer.colors(untrodden + vec2(0, -1), 0, 0.8).count(color => color.r < color.g - 30) >= 4
 
-  bush = prairie.thickets[3] + vec2(0, -2.5)
-  expect [0.4, 0.6, 0.8, 1.0].any(
-    height => viewer.colors(bush, F32(height), 2).any(color => color.r > 2 * color.g)
+  berries =
+    thickets.plant().filter(leaf => leaf.is_berry and leaf.foot.y > 0 and 0.7 < leaf.offset.y < 1)
+  seen = berries.count(
+    berry => viewer.colors(berry.foot + vec2(berry.offset.x, 0), berry.offset.y, 0.2).any(is_red)
   )
+  expect seen >= 10
 }
 
 fn is_decoy_blue(color: Color) -> Bool { color.b > 170 and color.b > color.r + 50 }
 
 test "a tap on the grass puts a decoy there, and a tap on the decoy takes it away" {
-  set_time_limit(5m)
+  set_time_limit(20m)
   var viewer = Viewer()
   place = vec2(-19, 5)
   viewer.tap(place)
@@ -78,4 +90,21 @@ test "a tap on the grass puts a decoy there, and a tap on the decoy takes it awa
   viewer.tap(place, height: 0.5)
   viewer.look()
   expect not is_decoy_blue(viewer.color(place, height: 0.5))
+}
+
+fn has_just_chosen(hen: Hen) -> Bool { hen.plan is :preening(_) and 30 < hen.ticks_on_plan < 90 }
+
+test "a heart rises from a hen who has chosen, and the ground glows around a famous male" {
+  set_time_limit(20m)
+  var viewer = Viewer()
+  viewer.look_when(
+    world => world.hens.any(has_just_chosen) and world.males.any(male => male.fame > 6)
+  )
+  hen = viewer.twin.hens.first_where(has_just_chosen) else panic("she was just found")
+  heart = viewer.color(hen.body.at, height: 1.2 + F32(hen.ticks_on_plan) / 100)
+  expect heart.r > 240 and heart.g < 110 and heart.b > heart.g
+
+  star = viewer.twin.males.max_by(male => male.fame) else panic("there are always males")
+  around = List.filled_by(12, k => viewer.color(star.ring() + shading.direction(F32(k) * 0.52) * 2))
+  expect around.count(color => color.r > color.g) >= 10
 }

@@ -23,18 +23,16 @@ pub fn Viewer.new() -> Viewer {
   Viewer { tab, twin: World(1), camera: Camera(960, 600) }
 }
 
-fn Viewer.next_frame(edit self) {
-  wait(250ms)
-  for _ in 0..ticks_per_frame { @twin.step() }
+fn Viewer.run_frames(edit self, frames: Int) {
+  wait(250ms * frames)
+  for _ in 0..frames * ticks_per_frame { @twin.step() }
 }
 
-pub fn Viewer.pass(edit self, seconds: Int) {
-  for _ in 0..seconds * 4 { @next_frame() }
-}
+pub fn Viewer.pass(edit self, seconds: Int) { @run_frames(seconds * 4) }
 
 pub fn Viewer.look(edit self) {
   @tab.set_gpu_drawing(true)
-  @next_frame()
+  @run_frames(1)
   @tab.set_gpu_drawing(false)
 }
 
@@ -64,4 +62,14 @@ pub fn Viewer.tap(self, ground: Vec2, height: F32 = 0) {
   @tab.point_at(css("canvas"), pixel.x, pixel.y)
   @tab.pointer_down()
   @tab.pointer_up()
+}
+
+// Goes on to the first frame of which `is_due` is true, and draws it.
+pub fn Viewer.look_when(edit self, is_due: fn(World) -> Bool) {
+  loop {
+    var ahead = copy @twin
+    for _ in 0..ticks_per_frame { ahead.step() }
+    if is_due(ahead) { return @look() }
+    @run_frames(1)
+  }
 }

@@ -7,7 +7,7 @@ pub const ring_radius: F32 = 1.2
 pub const thicket_radius: F32 = 2.6
 
 pub const thickets = [
-  vec2(-26, -15), vec2(25, -17), vec2(-15.3, 13.5), vec2(15.8, 13), vec2(4, -22),
+  vec2(-26, -15), vec2(25, -17), vec2(-13.5, 14), vec2(13.8, 13.8), vec2(4, -22),
 ]
 
 // The places where a male may tread a ring. They're laid out as a sunflower's seeds are, which

@@ -59,6 +59,7 @@ data Surface {
   from_tip: Vec2,
   pixel: F32,
   bloom: F32,
+  opacity: F32,
   leaf: Rgb,
   petals: Rgb,
 }
@@ -110,7 +111,8 @@ fn Blade.corner(self, corner: Size, flatness: F32, light: Light) -> (Vec2, Surfa
   petals = light.shine_on(petal_color(@root), 0.8, at)
   pixel = light.pixel / camera.scale_at(@root) * (1 + abs(bend) * along * 0.6)
   bloom: F32 = if @has_flower { light.bloom * standing } else { 0 }
-  (offset, Surface { across, along, from_tip, pixel, bloom, leaf, petals })
+  opacity = smoothstep(0.03, 0.18, length)
+  (offset, Surface { across, along, from_tip, pixel, bloom, opacity, leaf, petals })
 }
 
 fn midrib(bend: F32, along: F32) -> Vec2 {
@@ -133,5 +135,5 @@ fn Surface.color(self) -> Rgba {
   leaf = coverage(abs(@across) - half_width, @pixel) * smoothstep(1, 0.85, @along)
   flower =
     coverage(@from_tip.length() - flower_radius * @bloom, @pixel) * smoothstep(0, 0.3, @bloom)
-  @leaf.mix(@petals, flower).with_alpha(max(leaf, flower))
+  @leaf.mix(@petals, flower).with_alpha(max(leaf, flower) * @opacity)
 }

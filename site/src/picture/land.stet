@@ -13,6 +13,17 @@ pub fn draw(edit pass: RenderPass, light: Light) {
   })
 }
 
+// Wisps of mist lie along the far edge of the prairie.
+pub fn draw_mist(edit pass: RenderPass, light: Light) {
+  pass.fill_with_alpha(:alpha, pixel => {
+    at = pixel.position_2d()
+    band = smoothstep(-1.2, 0, at.y - skyline) * smoothstep(3.5, 0, at.y - skyline)
+    wisps = smoothstep(0.3, 0.9, noise(vec2(at.x * 0.11 - light.time * 0.05, at.y * 1.1)))
+    color = light.colors.horizon.mix(white * 0.6, 0.4 * (1 - light.night)) + light.glare(at)
+    color.with_alpha(band * band * wisps * light.colors.mist * 0.6)
+  })
+}
+
 // Drifts of green and of straw run through the prairie.
 pub fn turf_color(ground: Vec2, light: Light) -> Rgb {
   dryness = noise(ground * 0.13 + 7) * 0.65 + noise(ground * 0.5) * 0.35

@@ -93,6 +93,7 @@ fn palette_at(second: F32) -> Palette {
 pub data Light {
   colors: Palette,
   sun_at: Vec2,
+  dawn: F32,
   night: F32,
   snow: F32,
   bloom: F32,
@@ -111,6 +112,7 @@ pub fn Light.new(date: Date, pixel: F32) -> Light {
   Light {
     colors: palette_at(second),
     sun_at: vec2(-9 * cos(arc), skyline - 1 - 17 * sin(arc)),
+    dawn: smoothstep(0, 4, second) * smoothstep(67, 62, second),
     night: max(smoothstep(76, 80, second) * smoothstep(92, 84, second), smoothstep(4, -4, second)),
     snow: smoothstep(77.5, 81, second) * smoothstep(88, 84.5, second),
     bloom: smoothstep(20, 66, second) * smoothstep(76, 71, second),
@@ -123,8 +125,8 @@ pub fn Light.new(date: Date, pixel: F32) -> Light {
 // The color of a surface at this place in the picture, which catches this much of the sun.
 pub fn Light.shine_on(self, surface: Rgb, sunlit: F32, at: Vec2) -> Rgb {
   lit = surface * (@colors.shade + @colors.sun * sunlit)
-  haze = exp(min(skyline - at.y, 0) * 0.34) * (0.3 + @colors.mist * 0.3)
-  lit.mix(@colors.horizon.mix(@colors.zenith, 0.4) + @glare(at), haze)
+  haze = exp(min(skyline - at.y, 0) * 0.6) * (0.3 + @colors.mist * 0.25)
+  lit.mix(@colors.horizon.mix(@colors.zenith, 0.55) + @glare(at), haze)
 }
 
 pub fn Light.glare(self, at: Vec2) -> Rgb {

@@ -18,7 +18,12 @@ pub fn figures(world: World, time: F32) -> List<Figure> {
   var all = List<Figure>()
 
   // Each bird has a clock of its own, so that they don't all flap and peck together.
-  for id, male in world.males { all.push(of_male(male, time + F32(id) * 1.7)) }
+  for id, male in world.males {
+    figure = of_male(male, time + F32(id) * 1.7)
+    is_sparring = world.duels.any(duel => duel.involves(id) and duel.ticks > 0)
+    all.push(if is_sparring { Figure { ..figure, display: 1 } } else { figure })
+  }
+
   for id, hen in world.hens {
     if hen.presence > 0 { all.push(of_hen(hen, time + F32(id) * 1.3)) }
   }
@@ -27,11 +32,14 @@ pub fn figures(world: World, time: F32) -> List<Figure> {
   all
 }
 
+// Fame goes to his chest.
+pub fn size_of(male: Male) -> F32 { 0.92 + shading.smoothstep(0.5, 8, male.fame) * 0.5 }
+
 fn of_male(male: Male, time: F32) -> Figure {
   figure = Figure {
     body: male.body,
     plumage: male_plumage,
-    size: 1.1,
+    size: size_of(male),
     flap: sin(time * 30),
     is_male: true,
   }
@@ -62,7 +70,7 @@ fn of_hen(hen: Hen, time: F32) -> Figure {
   Figure {
     body: hen.body,
     plumage: hen_plumage,
-    size: 0.85 * hen.presence,
+    size: 0.76 * hen.presence,
     stoop,
     flap: sin(time * 32),
   }
@@ -70,7 +78,7 @@ fn of_hen(hen: Hen, time: F32) -> Figure {
 
 fn of_decoy(decoy: Decoy) -> Figure {
   facing: F32 = if (decoy.ring else decoy.at).x < decoy.at.x { -1 } else { 1 }
-  Figure { body: Body { at: decoy.at, facing }, plumage: decoy_paint, size: 0.9, is_wooden: true }
+  Figure { body: Body { at: decoy.at, facing }, plumage: decoy_paint, size: 0.82, is_wooden: true }
 }
 
 // The hungrier a bird is, the less often it looks up.

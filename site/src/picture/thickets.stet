@@ -11,13 +11,13 @@ import ./light { Light }
 
 const bushes_per_thicket = 6
 const leaves_per_bush = 110
-const berry = srgb(0xf0283c)
+const berry = srgb(0xd92a40)
 
 // `offset` is from the foot of its bush, and `exposure` says how near it is to the sunny top.
 pub data Leaf { foot: Vec2, offset: Vec2, angle: F32, exposure: F32, is_berry: Bool }
 
 // The bushes stand around the far side of each thicket, so that they don't hide the birds.
-pub fn plant() -> gpu.Buffer<Leaf> {
+pub fn plant() -> List<Leaf> {
   var leaves = List<Leaf>()
   for thicket in prairie.thickets {
     for bush in 0..bushes_per_thicket {
@@ -28,7 +28,7 @@ pub fn plant() -> gpu.Buffer<Leaf> {
     }
   }
 
-  gpu.Buffer.of(leaves.sorted_by(leaf => leaf.foot.y))
+  leaves.sorted_by(leaf => leaf.foot.y)
 }
 
 // A bush's first leaves are deep inside it and dark, and its last are the berries.
@@ -40,7 +40,7 @@ fn grow_leaf(foot: Vec2, size: F32, number: Int, seed: Int) -> Leaf {
     offset: in_dome * size,
     angle: random(seed + 2) * pi,
     exposure: in_dome.y * 0.6 + order * 0.4,
-    is_berry: order > 0.85,
+    is_berry: order > 0.91,
   }
 }
 
@@ -66,7 +66,7 @@ fn Leaf.color_at(self, point: Vec2, light: Light) -> Rgba? {
   alpha = cutout.coverage(cutout.ellipse(point, Vec2.zero(), radii, @angle), light.pixel)
   if alpha < 0.04 { return none }
 
-  green = light.colors.grass * rgb(1.1, 1.05, 1.2) * mix(0.15, 1.5, @exposure)
+  green = light.colors.grass * rgb(1.5, 0.95, 0.9) * mix(0.12, 1.6, @exposure * @exposure)
   frosted = green.mix(land.snow_color, light.snow * smoothstep(0.45, 0.7, @exposure))
   light.shine_on(if @is_berry { berry } else { frosted }, @exposure, camera.to_picture(@foot))
     .with_alpha(alpha)

@@ -29,7 +29,7 @@ fn Ring.from_track(self, ground: Vec2) -> F32 {
 // How flat the grass lies at a place on the ground, from 0 to 1.
 pub fn Ring.flatness(self, ground: Vec2) -> F32 {
   half_width = 0.3 + @depth * 0.5
-  smoothstep(half_width, half_width - 0.22, @from_track(ground)) * min(@depth * 2.2, 1).sqrt()
+  smoothstep(half_width, half_width - 0.22, @from_track(ground)) * min(@depth * 2, 1).sqrt()
 }
 
 pub fn draw(edit pass: RenderPass, all: gpu.Buffer<Ring>, light: Light) {
