@@ -91,7 +91,9 @@ fn World.move_males(edit self, company: [Company]) {
 fn World.compete_for_places(edit self, company: [Company]) {
   for id in 0..male_count {
     is_idle = @males[id].is_between_bouts() and company[id].size() == 0
-    if is_idle and @dice.chance(0.2) { @seek_better_place(id, company) }
+    if is_idle and @date.phase() == :spring and @dice.chance(0.2) {
+      @seek_better_place(id, company)
+    }
   }
 
   for edit duel in @duels { duel.step(edit @males) }

@@ -145,3 +145,14 @@ test "a fashion that decoys began often outlives both them and its founder" {
 
   expect lasting >= 3
 }
+
+test "the fighting stops with the spring, and every male spends the autumn feeding" {
+  var world = World(each(1, 2, 3))
+  _ = back_ordinary_male(edit world)
+  for _ in 0..calendar.year_ticks * 4 {
+    world.step()
+    if world.date.is_start_of(:autumn) {
+      expect world.males.all(male => male.stamina.activity is :leaving | :feeding)
+    }
+  }
+}
