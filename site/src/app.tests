@@ -57,7 +57,7 @@ test "males show orange air sacs on the side that they face, and pale hens stand
   }
 }
 
-test "last year's rings are still in the grass, and the thickets have berries" {
+test "in the second summer, there are rings in the grass, berries on the bushes and chicks about" {
   set_time_limit(20m)
   var viewer = Viewer()
   viewer.pass(88 + 59)
@@ -75,6 +75,10 @@ test "last year's rings are still in the grass, and the thickets have berries" {
     berry => viewer.colors(berry.foot + vec2(berry.offset.x, 0), berry.offset.y, 0.2).any(is_red)
   )
   expect seen >= 10
+
+  mothers = viewer.twin.hens.filter(hen => hen.plan == :leading_chicks and hen.body.at.x.abs() < 12)
+  chicks = mothers.flat_map(poses.brood_of)
+  expect chicks.count(chick => is_orange(viewer.color(chick.body.at, height: 0.22))) >= 5
 }
 
 fn is_decoy_blue(color: Color) -> Bool { color.b > 170 and color.b > color.r + 50 }

@@ -25,6 +25,7 @@ pub type Plan =
   | preening(male: MaleId)
   | going_home
   | nesting
+  | leading_chicks
 
 // What she asks the season to record.
 pub type Deed = visited(Visit) | chose(MaleId)
@@ -35,11 +36,12 @@ pub type Hen {
   pub readonly ticks_on_plan: Int = 0,
   // This is 0 while she's hidden in the grass, and 1 once she's standing.
   pub readonly presence: F32 = 0,
-  home: Vec2,
+  pub readonly home: Vec2,
   // Where she starts to look for males.
   haunt: Vec2,
   sets_out_at: F32,
   visits_wanted: Int,
+  strolling_speed: F32,
   // Where she stands to watch, from the middle of a ring.
   seat: Vec2,
 }
@@ -51,6 +53,7 @@ pub fn Hen.new(home: Vec2, haunt: Vec2, edit dice: Dice) -> Hen {
     haunt,
     sets_out_at: dice.between(2, 36),
     visits_wanted: fewest_visits + dice.below(3),
+    strolling_speed: dice.between(0.5, 1.2),
     seat: direction(dice.between(0, tau)) * watching_distance,
   }
 }
@@ -87,7 +90,11 @@ pub fn Hen.step(
     :preening(id) if @ticks_on_plan < preening_ticks => @body.face(lek.males[id].ring())
     :preening(_) => @begin(:going_home)
     :going_home => if @body.travel(@home) { @begin(:nesting) }
-    :nesting => {}
+    :nesting => if courtship.mate is not none and date.phase() == :summer {
+      @begin(:leading_chicks)
+    }
+    :leading_chicks if date.phase() == :winter => @begin(:nesting)
+    :leading_chicks => @body.walk(@haunt + @seat * 3, @strolling_speed)
   }
 
   none

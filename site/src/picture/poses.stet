@@ -10,6 +10,7 @@ import ./grouse { Figure, Plumage }
 
 const male_plumage = Plumage { base: srgb(0xb97f48), bars: srgb(0x3d2112) }
 const hen_plumage = Plumage { base: srgb(0xf6e3c0), bars: srgb(0xa67f55) }
+const down = Plumage { base: srgb(0xffe24a), bars: srgb(0xffcb30) }
 
 // Decoys are painted blue for the viewer's sake. The grouse don't seem to mind.
 const decoy_paint = Plumage { base: srgb(0x8ff4ff), bars: srgb(0x3cc0ee) }
@@ -26,6 +27,7 @@ pub fn figures(world: World, time: F32) -> List<Figure> {
 
   for id, hen in world.hens {
     if hen.presence > 0 { all.push(of_hen(hen, time + F32(id) * 1.3)) }
+    if hen.plan == :leading_chicks { all.append(brood_of(hen)) }
   }
 
   for decoy in world.decoys.all { all.push(of_decoy(decoy)) }
@@ -74,6 +76,24 @@ fn of_hen(hen: Hen, time: F32) -> Figure {
     stoop,
     flap: sin(time * 32),
   }
+}
+
+// The chicks leave the nest one by one, follow her in a line, and grow as they go.
+pub fn brood_of(hen: Hen) -> List<Figure> {
+  to_nest = hen.home - hen.body.at
+  grown = 0.27 + F32(hen.ticks_on_plan) / 9000
+  List
+    .filled_by(3, k => {
+      behind = 1 + F32(k) * 0.62
+      body = Body {
+        ..hen.body,
+        at: hen.body.at + to_nest.normalize_or_zero() * behind,
+        stride: hen.body.stride * 3 + behind,
+      }
+
+      Figure { body, plumage: down, size: grown * saturate((to_nest.length() - behind + 1) * 3) }
+    })
+    .filter(chick => chick.size > 0)
 }
 
 fn of_decoy(decoy: Decoy) -> Figure {
