@@ -1,5 +1,5 @@
 import shading { vec2 }
-import test_tabs { open_tab }
+import test_tabs { css, open_tab }
 import ./life/hen { Hen }
 import ./life/prairie
 import ./picture/poses
@@ -111,4 +111,26 @@ test "a heart rises from a hen who has chosen, and the ground glows around a fam
   star = viewer.twin.males.max_by(male => male.fame) else panic("there are always males")
   around = List.filled_by(12, k => viewer.color(star.ring() + shading.direction(F32(k) * 0.52) * 2))
   expect around.count(color => color.r > color.g) >= 10
+}
+
+test "the captions give the date, the famous males and the count of matings" {
+  set_time_limit(20m)
+  var viewer = Viewer()
+  tab = viewer.tab
+  expect tab.texts(css(".date")) == ["Year 1 · Spring dawn"]
+  expect tab.is_visible("0 of 40 hens have chosen") and tab.count(css(".favorites li")) == 0
+
+  viewer.pass(30)
+  famous = viewer.twin.males.filter(male => male.fame >= 2.5).map(male => male.identity.name)
+  expect not famous.is_empty() and tab.texts(css(".name")) == famous
+
+  viewer.pass(25)
+  mates = viewer.twin.season.hens.filter_map(hen => hen.mate).sorted()
+  star = mates.max_by(one => mates.count(other => other == one)) else panic("nobody mated")
+  (name, won) = (viewer.twin.males[star].identity.name, mates.count(mate => mate == star))
+  expect tab.texts(css(".date")) == ["Year 1 · Summer"]
+  expect tab.is_visible("{mates.size} of 40 hens have chosen")
+  expect tab.texts(css(".favorites b"))[0] == name
+  expect tab.texts(css(".favorites li > span"))[0] == "{won}"
+  expect tab.has_text(css(".headline"), "won {won} of this spring's {mates.size} matings.")
 }

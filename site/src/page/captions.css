@@ -1,0 +1,47 @@
+.masthead, .favorites, .label { position: fixed; pointer-events: none; user-select: none; }
+h1, h2, p, ol { margin: 0; padding: 0; }
+
+.masthead {
+  top: 1rem; left: 1.25rem; width: 20rem;
+  color: white; text-shadow: 0 1px 2px #1a1530, 0 0 12px #1a1530b0;
+}
+h1 { font: 600 1.6rem/1.2 var(--font-heading); }
+.date { font-size: 0.75rem; letter-spacing: 0.08em; }
+.headline { font: italic 1rem/1.3 var(--font-heading); }
+.year {
+  position: relative; width: 13rem; height: 4px; margin: 0.35rem 0 0.6rem; border-radius: 2px;
+  background: linear-gradient(90deg, #ffd9a0 69%, #9fe07a 72% 80%, #f08a3c 83% 87%, #cfe0ff 90%);
+  box-shadow: 0 1px 3px #1a153080;
+}
+.year span {
+  position: absolute; top: -3px; width: 10px; height: 10px; margin-left: -5px;
+  border-radius: 50%; background: white; box-shadow: 0 0 3px #1a1530;
+}
+
+.favorites { top: 1rem; right: 1rem; width: 17rem; }
+h2 { font: 0.8rem/1.5 var(--font-sans); }
+li {
+  display: flex; align-items: baseline; gap: 0.4rem; padding: 0.2rem 0;
+  background: linear-gradient(90deg, #ff6b8e var(--share), #ffffff20 0) bottom / 100% 2px no-repeat;
+}
+li span { margin-left: auto; display: flex; align-self: center; align-items: center; gap: 0.25rem; color: #ffa3b8; }
+
+.label { translate: -50% -100%; white-space: nowrap; }
+.name {
+  padding: 0.05rem 0.45rem; border-radius: 1rem;
+  font-size: 0.72rem; font-weight: 600; color: #33200a; background: #ffd68ae0;
+}
+.ground {
+  display: grid; text-align: center; font: italic 1.25rem/1.1 var(--font-heading);
+  color: #fff6de; text-shadow: 0 1px 2px black, 0 0 8px black;
+}
+.ground small { color: inherit; font-size: 0.8rem; }
+
+@media (max-width: 700px) {
+  .masthead { width: auto; right: 1rem; }
+  .favorites { top: 8.5rem; }
+}
+@media (max-height: 500px) {
+  h1, ol { display: none; }
+  .favorites { width: auto; }
+}
