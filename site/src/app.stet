@@ -1,11 +1,15 @@
+import widgets/tooltips { Tooltips }
 import ./page/captions { Favorites, Labels, Masthead }
 import ./page/stage { Stage }
+import ./page/toolbar { Toolbar }
 
 view Page() {
-  <main class="dark">
+  <main class="dark" on.keydown={toolbar.hear(event)}>
     <Stage/>
     <Labels/>
     <Masthead/>
     <Favorites/>
+    <Toolbar/>
+    <Tooltips/>
   </main>
 }

@@ -1,5 +1,5 @@
 import shading { vec2 }
-import test_tabs { css, open_tab }
+import test_tabs { css, open_tab, wait }
 import ./life/hen { Hen }
 import ./life/prairie
 import ./picture/poses
@@ -133,4 +133,33 @@ test "the captions give the date, the famous males and the count of matings" {
   expect tab.texts(css(".favorites b"))[0] == name
   expect tab.texts(css(".favorites li > span"))[0] == "{won}"
   expect tab.has_text(css(".headline"), "won {won} of this spring's {mates.size} matings.")
+}
+
+test "the toolbar puts out decoys, gathers them, and sets how much hens copy" {
+  tab = open_tab("/")
+  hint = "Tap the grass beside a dancer to put down a decoy hen."
+  expect tab.is_visible(hint) and tab.is_disabled("Gather the decoys")
+  tab.click("Back an underdog")
+  expect tab.has_text("Gather the decoys", "3 of 6 decoys out") and not tab.is_visible(hint)
+  for _ in 0..2 { tab.press("u") }
+  expect tab.has_text("Gather the decoys", "6 of 6 decoys out")
+  tab.click("Gather the decoys")
+  expect tab.has_text("Gather the decoys", "0 of 6 decoys out")
+  tab.type(css("input"), "85")
+  expect tab.texts(css("output")) == ["85%"]
+}
+
+test "the years can be paused or hurried, and go on after the GPU is lost" {
+  set_time_limit(20m)
+  tab = Viewer().tab
+  tab.click("Hurry the years")
+  tab.click("Pause")
+  wait(14s)
+  expect tab.texts(css(".date")) == ["Year 1 · Spring dawn"]
+  tab.click("Pause")
+  wait(14s)
+  expect tab.texts(css(".date")) == ["Year 1 · Winter"]
+  tab.lose_gpu(missing_for: 1s)
+  wait(8s)
+  expect tab.texts(css(".date")) == ["Year 2 · Spring dawn"]
 }

@@ -32,9 +32,12 @@ pub fn Decoys.put(edit self, decoy: Decoy) {
   @all.push(decoy)
 }
 
+// Puts three around a ring. Doing so twice doesn't stack three more on top of them.
 pub fn Decoys.surround(edit self, ring: Vec2) {
   for angle in [0.3, 2.7, 4.3] {
-    @put(Decoy { at: ring + shading.direction(F32(angle)) * 1.9, ring })
+    at = ring + shading.direction(F32(angle)) * 2.1
+    @pick_up(at)
+    @put(Decoy { at, ring })
   }
 }
 

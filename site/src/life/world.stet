@@ -62,6 +62,19 @@ pub fn World.company(self) -> List<Company> {
   company
 }
 
+// The male who has least going for him, of those whose ring is safe and has no decoys.
+pub fn World.underdog(self) -> MaleId {
+  least = List.filled_by(male_count, id => id).min_by(id => {
+    male = @males[id]
+    is_spoken_for = @is_dueling(id) or @decoys.watching(male.ring()) > 0
+    (is_spoken_for, male.fame.to_int_clamped(0, 99), male.identity.vigor)
+  })
+
+  least else panic("there are always males")
+}
+
+fn World.is_dueling(self, id: MaleId) -> Bool { @duels.any(duel => duel.involves(id)) }
+
 pub fn World.step(edit self) {
   @date.ticks += 1
   if @date.is_start_of(:spring) { @begin_year() }
@@ -104,7 +117,7 @@ fn World.seek_better_place(edit self, id: MaleId, company: [Company]) {
   site =
     ambition.coveted_site(id, Lek { males: @males, company, rings: @rings }, @decoys) else return
   holder = @males.find_where(male => male.site == site)
-  if @duels.any(duel => duel.involves(id) or duel.involves(holder else id)) { return }
+  if @is_dueling(id) or @is_dueling(holder else id) { return }
   if holder is some(rival) {
     @duels.push(Duel { challenger: id, holder: rival })
   } else {

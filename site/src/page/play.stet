@@ -1,19 +1,27 @@
 // The world that the page shows, and what the viewer can do to it.
+import shading { Vec2 }
 import ../life/calendar
 import ../life/decoys { Decoy }
 import ../life/world { World }
+import ../rules/opinion { Copying, MaleId }
 import ./picking { Target }
 
 // A hidden tab gets no frames, and the world shouldn't leap ahead when it's shown again.
 const longest_frame_seconds = 0.25
 
-pub const first_seed = 1
+const hurried_speed = 5.0
+const first_seed = 1
 
 pub var world = World(first_seed)
+pub var is_paused = false
+pub var is_hurried = false
+pub var has_meddled = false
 var unspent_ticks = 0.0
 
 pub fn pass_time(seconds: F64) {
-  @unspent_ticks += min(seconds, longest_frame_seconds) * F64(calendar.ticks_per_second)
+  if @is_paused { return }
+  speed = if @is_hurried { hurried_speed } else { 1.0 }
+  @unspent_ticks += min(seconds, longest_frame_seconds) * speed * F64(calendar.ticks_per_second)
   while @unspent_ticks >= 0.5 {
     @world.step()
     @unspent_ticks -= 1.0
@@ -22,8 +30,23 @@ pub fn pass_time(seconds: F64) {
 
 pub fn tap(target: Target) {
   match target {
-    :grass(at) => @world.decoys.put(Decoy(at, @world.males.map(male => male.ring())))
+    :grass(at) => put_decoy(at)
     :decoy(at) => @world.decoys.pick_up(at)
     :sky => {}
   }
 }
+
+fn put_decoy(at: Vec2) {
+  @world.decoys.put(Decoy(at, @world.males.map(male => male.ring())))
+  @has_meddled = true
+}
+
+pub fn back(id: MaleId) {
+  @world.decoys.surround(@world.males[id].ring())
+  @has_meddled = true
+}
+
+pub fn gather_decoys() { @world.decoys.gather() }
+pub fn set_copying(copying: Copying) { @world.copying = copying }
+pub fn toggle_pause() { @is_paused = not @is_paused }
+pub fn toggle_hurry() { @is_hurried = not @is_hurried }

@@ -1,0 +1,77 @@
+// The buttons along the bottom, and their keys.
+import icons { Icon }
+import widgets/shortcuts
+import ../life/decoys
+import ./play
+
+pub table Command | label: Str          | keys: Str {
+  back_underdog   | "Back an underdog"  | "u"
+  gather_decoys   | "Gather the decoys" | "g"
+  pause           | "Pause"             | "p"
+  hurry           | "Hurry the years"   | "h"
+}
+
+live commands = Command.all.map(id => shortcuts.Command { id, label: id.label, keys: id.keys })
+var listener = shortcuts.Listener()
+
+pub fn hear(event: KeyEvent) {
+  if @listener.press(event, @commands) is some(command) { run(command) }
+}
+
+fn run(command: Command) {
+  match command {
+    :back_underdog => play.back(play.world.underdog())
+    :gather_decoys => play.gather_decoys()
+    :pause => play.toggle_pause()
+    :hurry => play.toggle_hurry()
+  }
+}
+
+pub view Toolbar() {
+  live decoys_out = play.world.decoys.all.size
+
+  <footer>
+    if not play.has_meddled {
+      <p class="hint">"Tap the grass beside a dancer to put down a decoy hen."</p>
+    }
+    <div class="panel tools">
+      <Tool command={:back_underdog} class="primary">
+        <Icon name={icons.bird}/>"Back an underdog"
+      </Tool>
+      <Tool command={:gather_decoys} class="ghost" disabled={@decoys_out == 0}>
+        <Icon name={icons.hand}/>"{@decoys_out} of {decoys.limit} decoys out"
+      </Tool>
+      <label data-tip="How far hens go by a male's company, and not his effort">
+        "Hens copy"
+        <input
+          type="range"
+          aria-label="Hens copy"
+          min="5"
+          max="95"
+          step="5"
+          value={play.world.copying}
+          on.input={play.set_copying(value)}
+        />
+        <output>"{play.world.copying}%"</output>
+      </label>
+      <Tool command={:pause} class="ghost icon" aria-pressed={play.is_paused}>
+        <Icon name={if play.is_paused { icons.play } else { icons.pause }}/>
+      </Tool>
+      <Tool command={:hurry} class="ghost icon" aria-pressed={play.is_hurried}>
+        <Icon name={icons.fast_forward}/>
+      </Tool>
+    </div>
+  </footer>
+}
+
+view Tool(command: Command, children: view(), ...button) {
+  <button
+    aria-label={command.label}
+    data-tip={command.label}
+    data-tip-keys={command.keys.upper_ascii()}
+    on.click={run(command)}
+    ...
+  >
+    children()
+  </button>
+}
