@@ -1,5 +1,6 @@
 import widgets/tooltips { Tooltips }
 import ./page/captions { Favorites, Labels, Masthead }
+import ./page/cards { BirdCard }
 import ./page/stage { Stage }
 import ./page/toolbar { Toolbar }
 
@@ -10,6 +11,7 @@ view Page() {
     <Masthead/>
     <Favorites/>
     <Toolbar/>
+    <BirdCard/>
     <Tooltips/>
   </main>
 }

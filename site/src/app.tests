@@ -137,7 +137,7 @@ test "the captions give the date, the famous males and the count of matings" {
 
 test "the toolbar puts out decoys, gathers them, and sets how much hens copy" {
   tab = open_tab("/")
-  hint = "Tap the grass beside a dancer to put down a decoy hen."
+  hint = "Tap the grass beside a dancer to put down a decoy hen, or tap a bird to follow it."
   expect tab.is_visible(hint) and tab.is_disabled("Gather the decoys")
   tab.click("Back an underdog")
   expect tab.has_text("Gather the decoys", "3 of 6 decoys out") and not tab.is_visible(hint)
@@ -162,4 +162,31 @@ test "the years can be paused or hurried, and go on after the GPU is lost" {
   tab.lose_gpu(missing_for: 1s)
   wait(8s)
   expect tab.texts(css(".date")) == ["Year 2 · Spring dawn"]
+}
+
+test "a backed male's card counts his decoys as company, and not as matings" {
+  tab = open_tab("/")
+  tab.click("Back an underdog")
+  expect tab.texts(css(".bird dd"))[3..] == ["0 hens, 3 decoys", "0 this year"]
+  expect tab.has_text(css(".bird"), "a feeble dancer")
+  tab.click("Stop following")
+  expect tab.count(css(".bird")) == 0
+}
+
+test "tapping a hen lights the grass under her, and shows what she saw of each male" {
+  set_time_limit(20m)
+  var viewer = Viewer()
+  viewer.pass(10)
+  viewer.tab.click("Pause")
+  (tab, world) = (viewer.tab, copy viewer.twin)
+  candidates = List.filled_by(40, id => id).filter(id => viewer.sees_clearly(world.hens[id].body))
+  id = candidates.max_by(id => world.season.hens[id].visits.size) else panic("no hen is in sight")
+  (at, visits) = (world.hens[id].body.at, world.season.hens[id].visits)
+  viewer.tap(at, height: 0.5)
+  expect not visits.is_empty()
+  expect tab.texts(css(".bird b")) == visits.map(visit => world.males[visit.male].identity.name)
+  expect tab.texts(css(".bird small.effort")) == visits.map(visit => "{visit.stamps} stamps")
+
+  viewer.look()
+  expect viewer.colors(at + vec2(0, 0.35), 0, 0.3).all(color => color.b > 160)
 }

@@ -17,6 +17,8 @@ import ./rings { Rings }
 
 const opening_second: F32 = 9
 
+pub type Bird = male(MaleId) | hen(HenId)
+
 pub type World {
   pub readonly date: Date = Date {},
   pub readonly males: List<Male>,

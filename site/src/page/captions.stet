@@ -49,7 +49,8 @@ pub view Labels() {
   }
 
   for id, male in play.world.males key id {
-    if male.fame < news.notable_fame or play.world.date.phase() != :spring { continue }
+    is_notable = male.fame >= news.notable_fame and play.world.date.phase() == :spring
+    if not is_notable and play.followed != :male(id) { continue }
     <Label at={camera.to_picture(male.body.at, height: male.body.height + 1.7)} class="name">
       {male.identity.name}
     </Label>

@@ -2,7 +2,7 @@
 import shading { Vec2 }
 import ../life/calendar
 import ../life/decoys { Decoy }
-import ../life/world { World }
+import ../life/world { Bird, World }
 import ../rules/opinion { Copying, MaleId }
 import ./picking { Target }
 
@@ -13,6 +13,7 @@ const hurried_speed = 5.0
 const first_seed = 1
 
 pub var world = World(first_seed)
+pub var followed: Bird? = none
 pub var is_paused = false
 pub var is_hurried = false
 pub var has_meddled = false
@@ -32,7 +33,8 @@ pub fn tap(target: Target) {
   match target {
     :grass(at) => put_decoy(at)
     :decoy(at) => @world.decoys.pick_up(at)
-    :sky => {}
+    :bird(bird) => follow(bird)
+    :sky => follow(none)
   }
 }
 
@@ -44,8 +46,10 @@ fn put_decoy(at: Vec2) {
 pub fn back(id: MaleId) {
   @world.decoys.surround(@world.males[id].ring())
   @has_meddled = true
+  follow(:male(id))
 }
 
+pub fn follow(bird: Bird?) { @followed = bird }
 pub fn gather_decoys() { @world.decoys.gather() }
 pub fn set_copying(copying: Copying) { @world.copying = copying }
 pub fn toggle_pause() { @is_paused = not @is_paused }

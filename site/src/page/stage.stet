@@ -39,7 +39,7 @@ task animate {
     last_frame = now
     graphics.resize_to_display(canvas)
     @camera.resize(F32(canvas.client_width), F32(canvas.client_height))
-    scenery.draw(canvas, play.world, @camera)
+    scenery.draw(canvas, play.world, play.followed, @camera)
   }
 }
 

@@ -32,7 +32,9 @@ pub view Toolbar() {
 
   <footer>
     if not play.has_meddled {
-      <p class="hint">"Tap the grass beside a dancer to put down a decoy hen."</p>
+      <p class="hint">
+        "Tap the grass beside a dancer to put down a decoy hen, or tap a bird to follow it."
+      </p>
     }
     <div class="panel tools">
       <Tool command={:back_underdog} class="primary">

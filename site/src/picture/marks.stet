@@ -5,6 +5,7 @@ import graphics { RenderPass }
 import shading { Rgb, Rgba, Vec2, abs, rgb, saturate, smoothstep, vec2, vec4 }
 import ../life/male { Male, bout_ticks, drumming_ticks }
 import ../life/prairie
+import ../life/world { Bird, World }
 import ./camera
 import ./cutout
 import ./grouse { Figure }
@@ -28,6 +29,25 @@ pub fn all(males: [Male], figures: [Figure], light: Light) -> List<Mark> {
       thicket => circle(thicket, prairie.thicket_radius * 1.7, shade, fill: 0.4)
     )
     + figures.map(figure => shadow(figure, light))
+}
+
+// A circle round the bird, and for a hen, a dotted line to each male whom she has visited.
+pub fn pointing_out(bird: Bird, world: World) -> List<Mark> {
+  match bird {
+    :male(id) => [spotlight(world.males[id].body.at)]
+    :hen(id) => {
+      (at, visits) = (world.hens[id].body.at, world.season.hens[id].visits)
+      visits.flat_map(visit => dotted_line(world.males[visit.male].body.at, at)) + [spotlight(at)]
+    }
+  }
+}
+
+fn spotlight(at: Vec2) -> Mark { circle(at, 1, shading.white, fill: 0.45, rim: 1) }
+
+fn dotted_line(from: Vec2, to: Vec2) -> List<Mark> {
+  step = (to - from).normalize_or_zero() / 2
+  dots = (prairie.distance(from, to) * 2).to_int_clamped(0, 200)
+  List.filled_by(dots, k => circle(from + step * F32(k), 0.14, shading.white, fill: 0.9))
 }
 
 fn reputation(male: Male, light: Light) -> Mark {

@@ -1,0 +1,21 @@
+.bird { position: fixed; left: 1rem; bottom: 4.5rem; width: 18rem; }
+.close { position: absolute; top: 0.4rem; right: 0.4rem; }
+h2 { margin: 0; font: 600 1.15rem/1.4 var(--font-heading); }
+p { margin: 0 0 0.4rem; color: #ffd68a; }
+
+dl { display: grid; grid-template-columns: auto 1fr; align-items: center; gap: 0.1rem 0.8rem; margin: 0 0 0.6rem; }
+dd { margin: 0; }
+meter { width: 100%; }
+
+ol { margin: 0; padding: 0; }
+li { display: flex; flex-wrap: wrap; align-items: center; gap: 0 0.4rem; margin-bottom: 0.4rem; }
+small.effort { margin-left: auto; }
+.effort { color: #ffb648; }
+.company { color: #7fdcf5; }
+.chosen { display: flex; color: #ff6b8e; }
+.bar { display: flex; width: 100%; height: 5px; }
+.bar i { background: currentColor; }
+
+@media (max-width: 700px) {
+  .bird { bottom: 7.5rem; }
+}
