@@ -1,6 +1,8 @@
 import widgets/tooltips { Tooltips }
 import ./page/captions { Favorites, Labels, Masthead }
 import ./page/cards { BirdCard }
+import ./page/field_notes { FieldNotes }
+import ./page/play
 import ./page/stage { Stage }
 import ./page/toolbar { Toolbar }
 
@@ -12,6 +14,7 @@ view Page() {
     <Favorites/>
     <Toolbar/>
     <BirdCard/>
+    if play.is_reading { <FieldNotes/> }
     <Tooltips/>
   </main>
 }

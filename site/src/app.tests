@@ -4,6 +4,7 @@ import ./life/hen { Hen }
 import ./life/prairie
 import ./picture/poses
 import ./picture/thickets
+import ./picture/windmill
 import ./viewer { Color, Viewer }
 
 with test_tabs
@@ -19,6 +20,7 @@ test "a warm dawn over blades of grass gives way to a winter's night" {
 
   viewer.look()
   (dawn, grass) = (viewer.color(vec2(-4, 0), height: 12), viewer.colors(meadow, 0, 0.7))
+  expect viewer.color(vec2(windmill.hub.x, 0), height: -windmill.hub.y).r < 110
   expect dawn.r > 220 and dawn.r > dawn.b + 50
   expect grass.all(color => color.g > color.b + 15)
   greens = grass.map(color => color.g).sorted()
@@ -189,4 +191,40 @@ test "tapping a hen lights the grass under her, and shows what she saw of each m
 
   viewer.look()
   expect viewer.colors(at + vec2(0, 0.35), 0, 0.3).all(color => color.b > 160)
+}
+
+test "three years of backing found a tradition, which is labeled and written up" {
+  set_time_limit(20m)
+  viewer = Viewer()
+  var twin = copy viewer.twin
+  twin.decoys.surround(twin.males[twin.underdog()].ring())
+  while twin.annals.entries.size < 3 { twin.step() }
+
+  tab = viewer.tab
+  tab.click("Back an underdog")
+  name = tab.texts(css(".bird h2"))[0]
+  tab.click("Hurry the years")
+  wait(47s)
+  expect tab.texts(css(".ground b")).has("{name}'s Ground")
+  expect tab.is_visible("begun with decoys in year 1")
+
+  tab.click("Field notes")
+  tab.click("Years")
+  years = tab.texts(css("td")).filter(cell => not cell.is_empty())
+  (first, third) = (twin.annals.entries[0], twin.annals.entries[2])
+  expect years[..2] == ["3", third.name]
+  expect years[10..] == ["1", name, "7", "{first.matings}", "Decoys"]
+  tab.click("Males")
+  males = tab.texts(css("td")).filter(cell => not cell.is_empty())
+  expect males[..3] == [third.name, "{third.vigor}", "{third.matings}"]
+
+  tab.click("Start a new prairie")
+  expect tab.count(css(".ground")) == 0 and tab.is_visible("Year 1 · Spring dawn")
+  tab.click("Field notes")
+  tab.click("Years")
+  expect tab.is_visible("The first spring isn't over yet.")
+}
+
+test "nothing that a person presses makes the page panic" {
+  simulate(only: [], () => open_tab("/").run_random_steps(30))
 }

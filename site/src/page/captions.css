@@ -1,17 +1,13 @@
 .masthead, .favorites, .label { position: fixed; pointer-events: none; user-select: none; }
 h1, h2, p, ol { margin: 0; padding: 0; }
 
-.masthead {
-  top: 1rem; left: 1.25rem; width: 20rem;
-  color: white; text-shadow: 0 1px 2px #1a1530, 0 0 12px #1a1530b0;
-}
+.masthead { top: 1rem; left: 1rem; width: 20rem; }
 h1 { font: 600 1.6rem/1.2 var(--font-heading); }
 .date { font-size: 0.75rem; letter-spacing: 0.08em; }
 .headline { font: italic 1rem/1.3 var(--font-heading); }
 .year {
-  position: relative; width: 13rem; height: 4px; margin: 0.35rem 0 0.6rem; border-radius: 2px;
+  position: relative; height: 4px; margin: 0.35rem 0 0.6rem; border-radius: 2px;
   background: linear-gradient(90deg, #ffd9a0 69%, #9fe07a 72% 80%, #f08a3c 83% 87%, #cfe0ff 90%);
-  box-shadow: 0 1px 3px #1a153080;
 }
 .year span {
   position: absolute; top: -3px; width: 10px; height: 10px; margin-left: -5px;
@@ -39,7 +35,8 @@ li span { margin-left: auto; display: flex; align-self: center; align-items: cen
 
 @media (max-width: 700px) {
   .masthead { width: auto; right: 1rem; }
-  .favorites { top: 8.5rem; }
+  .favorites { top: 10rem; }
+  .favorites.behind-card { display: none; }
 }
 @media (max-height: 500px) {
   h1, ol { display: none; }

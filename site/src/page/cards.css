@@ -16,6 +16,7 @@ small.effort { margin-left: auto; }
 .bar { display: flex; width: 100%; height: 5px; }
 .bar i { background: currentColor; }
 
+/* A phone has plenty of sky and little ground, so the card covers the other captions. */
 @media (max-width: 700px) {
-  .bird { bottom: 7.5rem; }
+  .bird { inset: 1rem 1rem auto; width: auto; background: #1f1d30; }
 }

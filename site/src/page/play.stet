@@ -16,11 +16,12 @@ pub var world = World(first_seed)
 pub var followed: Bird? = none
 pub var is_paused = false
 pub var is_hurried = false
+pub var is_reading = false
 pub var has_meddled = false
 var unspent_ticks = 0.0
 
 pub fn pass_time(seconds: F64) {
-  if @is_paused { return }
+  if @is_paused or @is_reading { return }
   speed = if @is_hurried { hurried_speed } else { 1.0 }
   @unspent_ticks += min(seconds, longest_frame_seconds) * speed * F64(calendar.ticks_per_second)
   while @unspent_ticks >= 0.5 {
@@ -54,3 +55,11 @@ pub fn gather_decoys() { @world.decoys.gather() }
 pub fn set_copying(copying: Copying) { @world.copying = copying }
 pub fn toggle_pause() { @is_paused = not @is_paused }
 pub fn toggle_hurry() { @is_hurried = not @is_hurried }
+pub fn set_reading(is_open: Bool) { @is_reading = is_open }
+
+pub fn start_over() {
+  @world = World(Random.below(1_000_000))
+  @followed = none
+  @is_paused = false
+  @is_reading = false
+}

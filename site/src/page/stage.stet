@@ -4,7 +4,7 @@ import gpu
 import graphics
 import shading { vec2 }
 import extra/gestures
-import ../picture/camera { Camera }
+import ../picture/camera { Camera, to_picture }
 import ../picture/scene { Scene }
 import ./picking
 import ./play
@@ -40,6 +40,14 @@ task animate {
     graphics.resize_to_display(canvas)
     @camera.resize(F32(canvas.client_width), F32(canvas.client_height))
     scenery.draw(canvas, play.world, play.followed, @camera)
+  }
+}
+
+task show_followed_male {
+  restart on play.followed
+
+  if play.followed is some(:male(id)) {
+    @camera.bring_into_view(to_picture(play.world.males[id].body.at))
   }
 }
 

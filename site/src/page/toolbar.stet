@@ -9,6 +9,7 @@ pub table Command | label: Str          | keys: Str {
   gather_decoys   | "Gather the decoys" | "g"
   pause           | "Pause"             | "p"
   hurry           | "Hurry the years"   | "h"
+  field_notes     | "Field notes"       | "n"
 }
 
 live commands = Command.all.map(id => shortcuts.Command { id, label: id.label, keys: id.keys })
@@ -24,6 +25,7 @@ fn run(command: Command) {
     :gather_decoys => play.gather_decoys()
     :pause => play.toggle_pause()
     :hurry => play.toggle_hurry()
+    :field_notes => play.set_reading(true)
   }
 }
 
@@ -62,6 +64,7 @@ pub view Toolbar() {
       <Tool command={:hurry} class="ghost icon" aria-pressed={play.is_hurried}>
         <Icon name={icons.fast_forward}/>
       </Tool>
+      <Tool command={:field_notes} class="ghost icon"><Icon name={icons.book_open}/></Tool>
     </div>
   </footer>
 }

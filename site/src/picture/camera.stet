@@ -50,6 +50,12 @@ pub fn Camera.zoom_at(edit self, pixel: Vec2, factor: F32) {
   @stay_on_picture()
 }
 
+// The camera stays still if the place is already in view.
+pub fn Camera.bring_into_view(edit self, picture: Vec2) {
+  if ((picture - @center) / @view().size).max_abs_component() > 0.5 { @center = picture }
+  @stay_on_picture()
+}
+
 // A narrow window can zoom out until it shows the whole dancing ground.
 fn Camera.allowed_zoom(self, zoom: F32) -> F32 {
   clamp(zoom, min(@window.x / @unzoomed_pixels_per_unit() / 46, 1), 5)

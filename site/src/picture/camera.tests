@@ -29,3 +29,11 @@ test "zooming in keeps the same place under the pointer" {
   expect (camera.from_window(vec2(900, 500)) - before).length() < 0.001
   expect (camera.view().size.y - 10).abs() < 0.001
 }
+
+test "a phone turns to a place that's out of view, and a wide window has no need to" {
+  var phone = Camera(390, 800), desktop = Camera(1280, 800)
+  phone.bring_into_view(vec2(18, 0))
+  desktop.bring_into_view(vec2(18, 0))
+  expect (phone.to_window(vec2(18, 0)).x - 195).abs() < 0.01
+  expect desktop == Camera(1280, 800)
+}

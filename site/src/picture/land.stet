@@ -2,7 +2,9 @@
 import graphics { RenderPass }
 import shading { Rgb, Vec2, floor, noise, random, rgb, saturate, sin, smoothstep, vec2, white }
 import ./camera { skyline }
+import ./cutout { coverage }
 import ./light { Light }
+import ./windmill
 
 pub const snow_color = rgb(0.86, 0.9, 0.97)
 
@@ -86,9 +88,9 @@ fn with_hills(behind: Rgb, at: Vec2, light: Light) -> Rgb {
     height = (noise(along) + noise(along * 3.1) * 0.2 + 0.25) * (1.7 - nearness * 0.55)
     below_crest = at.y - skyline + height
     solidity = (0.22 + nearness * 0.17) * smoothstep(2.2, -0.2, below_crest)
-    hill = air.mix(light.colors.grass * light.colors.shade, solidity)
+    hill = air.mix(light.colors.grass.mix(snow_color, light.snow) * light.colors.shade, solidity)
     color = color.mix(hill, saturate(below_crest / light.pixel))
   }
 
-  color
+  color.mix(air * 0.22, coverage(windmill.distance(at, light.time), light.pixel))
 }

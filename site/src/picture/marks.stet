@@ -42,7 +42,7 @@ pub fn pointing_out(bird: Bird, world: World) -> List<Mark> {
   }
 }
 
-fn spotlight(at: Vec2) -> Mark { circle(at, 1, shading.white, fill: 0.45, rim: 1) }
+fn spotlight(at: Vec2) -> Mark { circle(at, 1, shading.white, fill: 0.4, rim: 1) }
 
 fn dotted_line(from: Vec2, to: Vec2) -> List<Mark> {
   step = (to - from).normalize_or_zero() / 2
@@ -69,11 +69,11 @@ fn shadow(figure: Figure, light: Light) -> Mark {
   away = (body.at - vec2(light.sun_at.x * 3, -34)).normalize_or_zero()
   length = (0.5 + smoothstep(14, 1, camera.skyline - light.sun_at.y)) * figure.size
   Mark {
-    center: body.at + away * (length * (0.65 + body.height * 0.5)),
-    across: away.perpendicular() * (0.62 * figure.size),
+    center: body.at + away * (length * (0.35 + body.height * 0.6)),
+    across: away.perpendicular() * (0.72 * figure.size),
     along: away * length,
     color: shade,
-    fill: 0.72 / (1 + body.height * 0.4),
+    fill: 0.62 / (1 + body.height * 0.4),
   }
 }
 

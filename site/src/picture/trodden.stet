@@ -28,8 +28,8 @@ fn Ring.from_track(self, ground: Vec2) -> F32 {
 
 // How flat the grass lies at a place on the ground, from 0 to 1.
 pub fn Ring.flatness(self, ground: Vec2) -> F32 {
-  half_width = 0.3 + @depth * 0.5
-  smoothstep(half_width, half_width - 0.22, @from_track(ground)) * min(@depth * 2, 1).sqrt()
+  half_width = 0.38 + @depth * 0.42
+  smoothstep(half_width, half_width - 0.22, @from_track(ground)) * min(@depth * 2.6, 1).sqrt()
 }
 
 pub fn draw(edit pass: RenderPass, all: gpu.Buffer<Ring>, light: Light) {
@@ -50,6 +50,6 @@ fn Ring.color_at(self, at: Vec2, light: Light) -> Rgba {
   ragged = ground + outward * ((stems - 0.5) * 0.25)
   bare = smoothstep(0.45, 1, @depth) * smoothstep(0.4, 0.12, @from_track(ragged))
   surface = (straw * (0.6 + stems * 0.55)).mix(earth * (0.85 + stems * 0.3), bare * 0.85)
-  snowy = surface.mix(land.snow_color * 0.3, light.snow * 0.5)
+  snowy = surface.mix(land.snow_color * (0.25 + stems * 0.25), light.snow * 0.7)
   light.shine_on(snowy, 0.55, at).with_alpha(@flatness(ragged) * 0.92)
 }
