@@ -1,7 +1,7 @@
 // Everything that lives on the prairie, moved on one tick at a time. Nothing here draws.
 import math { tau }
 import ../rules/opinion { Copying, MaleId, male_count }
-import ../rules/season { HenId, Season, hen_count }
+import ../rules/season { HenId, Season, hen_count, keeps_choices }
 import ./ambition
 import ./annals { Annals, Mating }
 import ./calendar { Date }
@@ -78,6 +78,9 @@ pub fn World.underdog(self) -> MaleId {
 fn World.is_dueling(self, id: MaleId) -> Bool { @duels.any(duel => duel.involves(id)) }
 
 pub fn World.step(edit self) {
+  // Only a new spring frees a hen to choose again.
+  claim @date.is_start_of(:spring) or keeps_choices(old @season, @season)
+
   @date.ticks += 1
   if @date.is_start_of(:spring) { @begin_year() }
   if @date.is_start_of(:summer) {

@@ -156,3 +156,49 @@ test "the fighting stops with the spring, and every male spends the autumn feedi
     }
   }
 }
+
+type Meddling = put(x: i8, y: i8) | back(MaleId) | gather | set_copying(Copying)
+
+fn meddle(edit world: World, meddling: Meddling) {
+  match meddling {
+    :put(x, y) => world.decoys.put(
+      decoys.Decoy(shading.vec2(F32(x), F32(y)) / 5, world.males.map(male => male.ring()))
+    )
+    :back(id) => world.decoys.surround(world.males[id].ring())
+    :gather => world.decoys.gather()
+    :set_copying(copying) => world.copying = copying
+  }
+}
+
+test "the rules hold however the viewer meddles" (seed: u16, acts: [Meddling; 12]) {
+  set_time_limit(5m)
+  var world = World(seed)
+  for act in acts {
+    meddle(edit world, act)
+    for _ in 0..300 {
+      before = copy world.males
+      world.step()
+      for id, male in world.males { expect_honest_energy(before[id], male) }
+    }
+  }
+
+  expect 30 <= world.season.matings.sum() <= 40
+}
+
+test "decoys on empty grass lure a male to them" {
+  var world = World(1)
+  emptiest = prairie.sites.min_by(site => males_near(world, site)) else panic("there are no sites")
+  expect not world.males.any(male => male.ring() == emptiest)
+  world.decoys.surround(emptiest)
+  for _ in 0..600 { world.step() }
+  expect world.males.any(male => male.ring() == emptiest)
+}
+
+test "hens who hardly copy aren't taken in by a feeble male's decoys" {
+  var world = World(each(0..4))
+  world.copying = 5
+  underdog = world.underdog()
+  meddle(edit world, :back(underdog))
+  run_to_winter(edit world)
+  expect world.season.matings[underdog] <= 1
+}

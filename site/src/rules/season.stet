@@ -23,6 +23,7 @@ pub type Season { pub readonly hens: List<Courtship>, pub readonly matings: List
   where hens.size == hen_count and matings.size == male_count
   // A male's matings are exactly the living hens who chose him, so no decoy is among them.
   claim every male in 0..male_count { @matings[male] == @hens.count(hen => hen.mate == male) }
+  claim @matings.sum() == @hens.count(hen => hen.mate is not none)
 
 pub fn Season.new() -> Season {
   claim every hen in result.hens { hen.visits.is_empty() and hen.mate is none }
@@ -60,4 +61,8 @@ pub fn Season.choose(edit self, hen: HenId, male: MaleId) -> Bool {
   @hens[hen].mate = male
   @matings[male] += 1
   true
+}
+
+pub spec fn keeps_choices(before: Season, after: Season) -> Bool {
+  every hen in 0..hen_count { before.hens[hen].mate is none or after.hens[hen].mate == before.hens[hen].mate }
 }
