@@ -2,6 +2,9 @@ import shading { vec2 }
 import test_tabs { css, open_tab, wait }
 import ./life/hen { Hen }
 import ./life/prairie
+import ./picture/camera { to_picture }
+import ./picture/light { Light }
+import ./picture/motes
 import ./picture/poses
 import ./picture/thickets
 import ./picture/windmill
@@ -31,6 +34,11 @@ test "a warm dawn over blades of grass gives way to a winter's night" {
   (night, snow) = (viewer.color(vec2(-4, 0), height: 12), viewer.color(meadow))
   expect night.r < 90 and night.b > night.r
   expect snow.b > snow.g and snow.b > 140
+
+  flakes = motes.all(viewer.twin, Light(viewer.twin.date, 0))
+    .filter(flake => flake.radius > 0.09 and flake.at.length() < 10)
+  expect flakes.size > 5
+  expect flakes.all(flake => viewer.color(vec2(flake.at.x, 0), height: -flake.at.y).r > 180)
 }
 
 fn is_buff(color: Color) -> Bool { color.r > 210 and color.g > 185 and color.b > 140 }
@@ -85,17 +93,19 @@ test "in the second summer, there are rings in the grass, berries on the bushes 
 
 fn is_decoy_blue(color: Color) -> Bool { color.b > 170 and color.b > color.r + 50 }
 
-test "a tap on the grass puts a decoy there, and a tap on the decoy takes it away" {
+test "a tap on the grass puts a decoy and its shadow there, and a tap on the decoy takes it away" {
   set_time_limit(20m)
   var viewer = Viewer()
   place = vec2(-19, 5)
   viewer.tap(place)
   viewer.look()
   expect is_decoy_blue(viewer.color(place, height: 0.5))
+  in_shadow = viewer.color(place + vec2(0.15, 0.7))
 
   viewer.tap(place, height: 0.5)
   viewer.look()
   expect not is_decoy_blue(viewer.color(place, height: 0.5))
+  expect viewer.color(place + vec2(0.15, 0.7)).g > in_shadow.g + 20
 }
 
 fn has_just_chosen(hen: Hen) -> Bool { hen.plan is :preening(_) and 30 < hen.ticks_on_plan < 90 }
@@ -227,4 +237,19 @@ test "three years of backing found a tradition, which is labeled and written up"
 
 test "nothing that a person presses makes the page panic" {
   simulate(only: [], () => open_tab("/").run_random_steps(30))
+}
+
+test "a name stays over its male's head as the viewer zooms in" {
+  set_time_limit(20m)
+  var viewer = Viewer()
+  viewer.pass(1)
+  viewer.tab.click("Back an underdog")
+  head = to_picture(viewer.twin.males[viewer.twin.underdog()].body.at, height: 1.7)
+  before = viewer.tab.bounding_box(css(".label"))
+  expect (before.x + before.width / 2 - viewer.camera.to_window(head).x).abs() < 2
+  expect (before.y + before.height - viewer.camera.to_window(head).y).abs() < 2
+
+  viewer.tab.press_in(css("canvas"), "+")
+  after = viewer.tab.bounding_box(css(".label"))
+  expect (after.x + after.width / 2 - 480) / (before.x + before.width / 2 - 480) > 1.1
 }

@@ -202,3 +202,13 @@ test "hens who hardly copy aren't taken in by a feeble male's decoys" {
   run_to_winter(edit world)
   expect world.season.matings[underdog] <= 1
 }
+
+test "a hen counts the decoys and the other hens at a ring, but not herself" {
+  var world = World(1)
+  backed = back_ordinary_male(edit world)
+  run_to_winter(edit world)
+  visits = world.season.hens.flat_map(hen => hen.visits)
+  expect visits.any(visit => visit.hens == 0) and visits.any(visit => visit.hens >= 4)
+  expect visits.any(visit => visit.decoys == 3)
+  expect visits.all(visit => visit.male == backed or visit.decoys == 0)
+}

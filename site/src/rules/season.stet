@@ -64,5 +64,7 @@ pub fn Season.choose(edit self, hen: HenId, male: MaleId) -> Bool {
 }
 
 pub spec fn keeps_choices(before: Season, after: Season) -> Bool {
-  every hen in 0..hen_count { before.hens[hen].mate is none or after.hens[hen].mate == before.hens[hen].mate }
+  every hen in 0..hen_count {
+    before.hens[hen].mate is none or after.hens[hen].mate == before.hens[hen].mate
+  }
 }

@@ -68,8 +68,8 @@ table activity_after(activity: Activity, move: Move) -> Activity {
 pub fn Stamina.move(edit self, move: Move) {
   claim identical(self, Stamina { ..old self, activity: activity_after(old @activity, move) })
 
-  // He can't turn from dancing to feeding without leaving first.
-  claim if old @activity == :dancing { @activity != :feeding }
+  // The only way to start feeding is to leave first.
+  claim if @activity == :feeding { old @activity == :leaving or old @activity == :feeding }
 
   @activity = activity_after(@activity, move)
 }
