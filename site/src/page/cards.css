@@ -5,6 +5,7 @@ p { margin: 0 0 0.4rem; color: #ffd68a; }
 
 dl { display: grid; grid-template-columns: auto 1fr; align-items: center; gap: 0.1rem 0.8rem; margin: 0 0 0.6rem; }
 dd { margin: 0; }
+dl + button { background: #ffffff26; }
 meter { width: 100%; }
 
 ol { margin: 0; padding: 0; }

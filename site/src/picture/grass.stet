@@ -106,13 +106,13 @@ fn Blade.corner(self, corner: Size, flatness: F32, light: Light) -> (Vec2, Surfa
   // The sun catches the tips, and most of all those that a gust has turned over.
   at = camera.to_picture(@root)
   green = land.turf_color(@root, light).mix(light.colors.straw, along * @luck * @luck * 0.5)
-  frosted = green.mix(land.snow_color, light.snow * 0.25)
+  frosted = green.mix(land.snow_color, light.snow * 0.4)
   sunlit = 0.25 + along * (0.15 + gust * gust * 1.1 + @luck * 0.3)
   leaf = light.shine_on(frosted * (0.62 + along * 0.4), sunlit, at)
   petals = light.shine_on(petal_color(@root), 0.8, at)
   pixel = light.pixel / camera.scale_at(@root) * (1 + abs(bend) * along * 0.6)
   bloom: F32 = if @has_flower { light.bloom * standing } else { 0 }
-  opacity = smoothstep(0.03, 0.18, length)
+  opacity = smoothstep(0.05, 0.2 + light.snow * 0.15, length)
   (offset, Surface { across, along, from_tip, pixel, bloom, opacity, leaf, petals })
 }
 
