@@ -236,6 +236,7 @@ test "three years of backing found a tradition, which is labeled and written up"
 }
 
 test "nothing that a person presses makes the page panic" {
+  set_time_limit(5m)
   simulate(only: [], () => open_tab("/").run_random_steps(30))
 }
 
