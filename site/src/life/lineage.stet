@@ -15,8 +15,13 @@ pub type Vigor = Int where 7 <= it <= 15
 
 pub data Identity { name: Text, vigor: Vigor, last_year: Int, father: Text? = none }
 
-// A male who first dances in `year`, and whose name isn't one of those that are `taken`.
-pub fn hatch(year: Int, father: Identity?, taken: [Text], edit dice: Dice) -> Identity {
+// A male who first dances in `year`, and whose name isn't one of those that are `taken`. Each of
+// the `fathers` is as likely as any other to be his.
+pub fn hatch(year: Int, fathers: [Identity], taken: [Text], edit dice: Dice) -> Identity {
+  claim (result.father is none) == fathers.is_empty()
+  claim if result.father is some(name) { fathers.any(father => father.name == name) }
+
+  father = if fathers.is_empty() { none } else { some(fathers[dice.below(fathers.size)]) }
   free = names.filter(name => not taken.has(name))
   from_mother = 7 + dice.below(5) + dice.below(5)
   Identity {

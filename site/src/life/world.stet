@@ -10,7 +10,7 @@ import ./dice { Dice }
 import ./duel { Duel }
 import ./hen { Hen }
 import ./lek { Company, Lek }
-import ./lineage
+import ./lineage { Identity }
 import ./male { Male }
 import ./prairie
 import ./rings { Rings }
@@ -31,13 +31,14 @@ pub type World {
   pub copying: Copying = 50,
   dice: Dice,
 }
+  claim @males.size == male_count and @hens.size == hen_count
 
 pub fn World.new(seed: Int) -> World {
   var dice = Dice(seed), males = List<Male>()
   var free_sites = List.filled_by(prairie.sites.size, site => site)
   for _ in 0..male_count {
     site = free_sites.swap_remove(dice.below(free_sites.size))
-    identity = lineage.hatch(1, none, males.map(male => male.identity.name), edit dice)
+    identity = lineage.hatch(1, [], males.map(male => male.identity.name), edit dice)
     males.push(Male(identity, site, edit dice))
   }
 
@@ -149,9 +150,7 @@ fn World.mate(edit self, hen: HenId, male: MaleId) {
 }
 
 fn World.begin_year(edit self) {
-  for id in 0..male_count {
-    if @males[id].identity.last_year < @date.year() { @replace_with_yearling(id) }
-  }
+  @replace_old_males()
 
   // A young hen has no habits, so it's mostly through them that a new fashion can catch on.
   for edit hen in @hens {
@@ -162,9 +161,34 @@ fn World.begin_year(edit self) {
   @season = Season()
 }
 
-// Each of last spring's matings is as likely as any other to have produced him.
-fn World.replace_with_yearling(edit self, id: MaleId) {
-  father = @dice.weighted(@season.matings.map(count => F32(count))).map(k => @males[k].identity)
-  identity = lineage.hatch(@date.year(), father, @males.map(male => male.identity.name), edit @dice)
-  @males[id] = Male(identity, @males[id].site, edit @dice)
+// Whether his father is a male whom a hen chose in that world's season. He has no known father only
+// if none was chosen.
+spec fn is_born_of(son: Identity, world: World) -> Bool {
+  if son.father is some(name) {
+    any hen in world.season.hens {
+      hen.mate is some(id) and world.males[id].identity.name == name
+    }
+  } else {
+    every hen in world.season.hens { hen.mate is none }
+  }
+}
+
+fn World.replace_old_males(edit self) {
+  claim every id, male in @males {
+    if (old @males)[id].identity.last_year < @date.year() {
+      is_born_of(male.identity, old self)
+    } else {
+      identical(male, (old @males)[id])
+    }
+  }
+
+  // A father is listed once for each mating. He may die this winter too, and leave his id to a
+  // yearling, so they're all listed before anyone is replaced.
+  fathers = @season.hens.filter_map(hen => hen.mate).map(id => @males[id].identity)
+  for id in 0..male_count {
+    if @males[id].identity.last_year >= @date.year() { continue }
+    taken = @males.map(male => male.identity.name)
+    identity = lineage.hatch(@date.year(), fathers, taken, edit @dice)
+    @males[id] = Male(identity, @males[id].site, edit @dice)
+  }
 }

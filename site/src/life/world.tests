@@ -125,6 +125,33 @@ test "within eight years, every male has given way to somebody's son" {
   expect world.season.matings.sum() >= 35
 }
 
+fn run_to_years_end(edit world: World) {
+  world.step()
+  while not (Date { ticks: world.date.ticks + 1 }).is_start_of(:spring) { world.step() }
+}
+
+test "a yearling's father mated last spring, even if he died in the same winter" {
+  var world = World(each(0, 1)), orphans = 0
+  for _ in 0..7 {
+    run_to_years_end(edit world)
+    before = copy world
+    world.step()
+    chosen = before.season.hens.filter_map(hen => hen.mate).map(id => before.males[id].identity)
+    for id, male in world.males {
+      if before.males[id].identity.last_year > before.date.year() {
+        expect male.identity == before.males[id].identity
+        continue
+      }
+
+      father = chosen.first_where(identity => identity.name == male.identity.father)
+      expect father is not none and male.identity.last_year > world.date.year()
+      if father?.last_year == before.date.year() { orphans += 1 }
+    }
+  }
+
+  expect orphans > 0
+}
+
 fn has_decoy_tradition(world: World) -> Bool {
   world.annals.grounds.any(
     ground => ground.founder.had_decoys and ground.is_tradition() and ground.poor_years_running == 0
