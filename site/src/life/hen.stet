@@ -74,6 +74,13 @@ pub fn Hen.step(
   copying: Copying,
   edit dice: Dice,
 ) -> Deed? {
+  claim if result is some(:visited(visit)) { is_true_account(visit, old @plan, lek) }
+
+  // She counts his stamps from the moment that she starts to watch.
+  claim if @plan is :watching(id, stamps_before) and @plan != old @plan {
+    old @plan == :approaching(id) and stamps_before == lek.males[id].stamina.stamps
+  }
+
   @ticks_on_plan += 1
   @presence =
     saturate(@presence + (if @plan is :waiting | :nesting { -3 } else { 3 }) * tick_seconds)
@@ -136,6 +143,16 @@ fn Hen.pull_of(self, id: MaleId, lek: Lek, copying: Copying) -> F32 {
   custom = lek.rings.depth(dancer.site).powi(2) * 12
   habit: F32 = if dancer.ring() == @haunt { 100 } else { 0 }
   (1 + crowd + custom + habit) * prairie.closeness(@haunt, dancer.ring(), 7) + crowd * 0.3
+}
+
+// Whether a visit holds what she saw: the stamps that he made while she watched, each decoy at his
+// ring, and each hen there but herself.
+spec fn is_true_account(visit: Visit, plan: Plan, lek: Lek) -> Bool {
+  plan is :watching(id, stamps_before)
+    and visit.male == id
+    and visit.stamps == lek.males[id].stamina.stamps - stamps_before
+    and visit.decoys == lek.company[id].decoys
+    and visit.hens + 1 == lek.company[id].hens
 }
 
 // If he flies off to feed in the middle of a bout, she judges him by the part that she saw.

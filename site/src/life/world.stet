@@ -57,6 +57,12 @@ fn young_hen(edit dice: Dice) -> Hen {
 
 // Who is standing at each male's ring.
 pub fn World.company(self) -> List<Company> {
+  claim result.size == male_count
+  claim every id, company in result {
+    company.decoys == @decoys.all.count(decoy => decoy.ring == @males[id].ring())
+      and company.hens == @hens.count(hen => hen.host(@males) == id)
+  }
+
   var company = @males.map(male => Company { decoys: u16(@decoys.watching(male.ring())) })
   for hen in @hens {
     if hen.host(@males) is some(id) { company[id].hens += 1 }

@@ -1,4 +1,5 @@
 import shading
+import ../rules/opinion { Visit }
 import ../rules/stamina { stamp_cost }
 
 fn expect_honest_energy(before: Male, after: Male) {
@@ -210,6 +211,50 @@ test "the rules hold however the viewer meddles" (seed: u16, acts: [Meddling; 12
   }
 
   expect 30 <= world.season.matings.sum() <= 40
+}
+
+// A hen who is passing by, or is about to leave, isn't keeping him company.
+fn is_attending(hen: Hen, id: MaleId, ring: shading.Vec2) -> Bool {
+  is_there = (prairie.distance(hen.body.at, ring) - 1.75).abs() < 0.001
+  is_there and hen.plan is :watching(host, _) | :accepting(host) | :preening(host) and host == id
+}
+
+test "each visit records the stamps, hens and decoys that an onlooker would have counted" {
+  var world = World(each(1, 2)), stamps_seen = List.filled(hen_count, 0)
+  var cut_short = 0, with_both = 0
+  run_to_years_end(edit world)
+  backed = back_ordinary_male(edit world)
+  decoys_ring = world.males[backed].ring()
+  world.step()
+  while world.date.phase() == :spring {
+    before = copy world
+    world.step()
+    for id, hen in before.hens {
+      :watching(male, _) = hen.plan else continue
+      (dancer, ring) = (world.males[male], world.males[male].ring())
+      stamps_seen[id] += dancer.stamina.stamps - before.males[male].stamina.stamps
+      if world.hens[id].plan != :waiting { continue }
+
+      visit = Visit {
+        male,
+        stamps: u16(replace(edit stamps_seen[id], 0)),
+        hens: u16(before.hens.count(other => is_attending(other, male, ring)) - 1),
+        decoys: if ring == decoys_ring { 3 } else { 0 },
+      }
+
+      expect world.season.hens[id].visits == before.season.hens[id].visits + [visit]
+      expect if dancer.is_dancing() {
+        visit.stamps == dancer.identity.vigor
+      } else {
+        visit.stamps <= dancer.identity.vigor
+      }
+
+      if visit.stamps < dancer.identity.vigor { cut_short += 1 }
+      if visit.hens > 0 and visit.decoys > 0 { with_both += 1 }
+    }
+  }
+
+  expect cut_short > 0 and with_both > 0
 }
 
 test "decoys on empty grass lure a male to them" {
