@@ -27,6 +27,17 @@ pub type Plan =
   | nesting
   | leading_chicks
 
+// Whether a hen with this record could be following this plan.
+pub spec fn Plan.suits(self, courtship: Courtship) -> Bool {
+  match self {
+    :waiting | :approaching(_) | :watching(_, _) => courtship.mate is none
+    :accepting(id) => courtship.may_choose(id)
+    :preening(id) => courtship.mate == id
+    :leading_chicks => courtship.mate is not none
+    :going_home | :nesting => true
+  }
+}
+
 // What she asks the season to record.
 pub type Deed = visited(Visit) | chose(MaleId)
 
@@ -45,6 +56,7 @@ pub type Hen {
   // Where she stands to watch, from the middle of a ring.
   seat: Vec2,
 }
+  claim @visits_wanted >= fewest_visits
 
 pub fn Hen.new(home: Vec2, haunt: Vec2, edit dice: Dice) -> Hen {
   Hen {
@@ -80,6 +92,13 @@ pub fn Hen.step(
   claim if @plan is :watching(id, stamps_before) and @plan != old @plan {
     old @plan == :approaching(id) and stamps_before == lek.males[id].stamina.stamps
   }
+
+  // She sets off back to her favorite, and then keeps to him even if `copying` changes.
+  claim if @plan is :accepting(id) and @plan != old @plan {
+    opinion.favorite(courtship.visits, copying) == id
+  }
+
+  claim if result is some(:chose(id)) { old @plan == :accepting(id) and @plan == :preening(id) }
 
   @ticks_on_plan += 1
   @presence =

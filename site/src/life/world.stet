@@ -32,6 +32,8 @@ pub type World {
   dice: Dice,
 }
   claim @males.size == male_count and @hens.size == hen_count
+  // No hen goes back to a male whom she may not choose, or leads chicks without having chosen.
+  claim every id, hen in @hens { hen.plan.suits(@season.hens[id]) }
 
 pub fn World.new(seed: Int) -> World {
   var dice = Dice(seed), males = List<Male>()
@@ -84,7 +86,24 @@ pub fn World.underdog(self) -> MaleId {
 
 fn World.is_dueling(self, id: MaleId) -> Bool { @duels.any(duel => duel.involves(id)) }
 
+// Whether this hen, if she set off back to a male, took her favorite as things then stood, and if
+// she chose, took the male whom she had set off to.
+spec fn goes_by_favorite(before: World, after: World, id: HenId) -> Bool {
+  (plan, courtship) = (before.hens[id].plan, after.season.hens[id])
+  sets_off_well = if after.hens[id].plan is :accepting(male) and plan != :accepting(male) {
+    opinion.favorite(courtship.visits, before.copying) == male
+  }
+
+  chooses_well = if courtship.mate is some(male) and before.season.hens[id].mate != male {
+    plan == :accepting(male)
+  }
+
+  sets_off_well and chooses_well
+}
+
 pub fn World.step(edit self) {
+  claim every id in 0..hen_count { goes_by_favorite(old self, self, id) }
+
   // Only a new spring frees a hen to choose again.
   claim @date.is_start_of(:spring) or keeps_choices(old @season, @season)
 
@@ -138,28 +157,49 @@ fn World.seek_better_place(edit self, id: MaleId, company: [Company]) {
 }
 
 fn World.move_hens(edit self, company: [Company]) {
-  for id in 0..hen_count {
-    lek = Lek { males: @males, company, rings: @rings }
-    match @hens[id].step(@date, lek, @season.hens[id], @copying, edit @dice) {
-      some(:visited(visit)) => @season.visit(id, visit)
-      some(:chose(male)) => @mate(id, male)
-      none => {}
+  claim keeps_choices(old @season, @season)
+  claim every id in 0..hen_count { goes_by_favorite(old self, self, id) }
+
+  for id in 0..hen_count { @move_hen(id, company) }
+}
+
+fn World.move_hen(edit self, id: HenId, company: [Company]) {
+  claim goes_by_favorite(old self, self, id)
+  claim every other in 0..hen_count {
+    other == id
+      or (identical(@hens[other], (old @hens)[other])
+        and identical(@season.hens[other], (old @season).hens[other]))
+  }
+
+  lek = Lek { males: @males, company, rings: @rings }
+  match @hens[id].step(@date, lek, @season.hens[id], @copying, edit @dice) {
+    some(:visited(visit)) => @season.visit(id, visit)
+    some(:chose(male)) => {
+      // No hen ever asks for a choice that the record would refuse.
+      prove @season.hens[id].may_choose(male)
+      if not @season.choose(id, male) { panic("a hen broke the rules of choosing") }
+      @mate(male)
     }
+    none => {}
   }
 }
 
-fn World.mate(edit self, hen: HenId, male: MaleId) {
-  if not @season.choose(hen, male) { panic("a hen broke the rules of choosing") }
+fn World.mate(edit self, male: MaleId) {
   @males[male].be_chosen()
   ring = @males[male].ring()
   @annals.note(Mating { male, ring, had_decoys: @decoys.watching(ring) > 0 })
 }
 
 fn World.begin_year(edit self) {
+  claim every hen in @season.hens { hen.visits.is_empty() and hen.mate is none }
+  claim every hen in @hens { hen.plan == :waiting }
+
   @replace_old_males()
 
   // A young hen has no habits, so it's mostly through them that a new fashion can catch on.
-  for edit hen in @hens {
+  for id, edit hen in @hens {
+    invariant every earlier in 0..id { @hens[earlier].plan == :waiting }
+
     hen = if @dice.chance(0.35) { young_hen(edit @dice) } else { hen.next_spring(edit @dice) }
   }
 

@@ -62,6 +62,25 @@ test "each visit and each choice is made at the male's ring, and stands for the 
   expect world.season.matings.sum() >= 35
 }
 
+test "a hen keeps to the favorite whom she set off back to, though the copying is then changed" {
+  var world = World(each(1, 2)), favorites = Map<Int, MaleId?>(), outdated = 0
+  _ = back_ordinary_male(edit world)
+  while world.date.phase() == :spring {
+    world.copying = if world.date.ticks / 90 % 2 == 0 { 95 } else { 5 }
+    before = copy world.season
+    world.step()
+    for id, now in world.season.hens {
+      favorite = opinion.favorite(now.visits, world.copying)
+      if world.hens[id].plan is :accepting(_) and not favorites.has(id) { favorites[id] = favorite }
+      if now.mate == before.hens[id].mate { continue }
+      expect favorites.get(id) == some(now.mate)
+      if now.mate != favorite { outdated += 1 }
+    }
+  }
+
+  expect outdated > 0
+}
+
 fn back_ordinary_male(edit world: World) -> Int {
   id = world.males.find_where(male => male.identity.vigor is 10..=11)
     else panic("nobody is ordinary")
@@ -255,6 +274,20 @@ test "each visit records the stamps, hens and decoys that an onlooker would have
   }
 
   expect cut_short > 0 and with_both > 0
+}
+
+test "every hen who chose leads chicks, but not before the summer" {
+  var world = World(1), mothers = Set<Int>()
+  while world.date.year() == 1 {
+    for id, hen in world.hens {
+      if hen.plan != :leading_chicks { continue }
+      expect world.date.phase() != :spring and world.season.hens[id].mate is not none
+      mothers.add(id)
+    }
+
+    if world.date.is_start_of(:autumn) { expect mothers.size == world.season.matings.sum() }
+    world.step()
+  }
 }
 
 test "decoys on empty grass lure a male to them" {

@@ -19,6 +19,10 @@ pub fn Courtship.has_visited(self, male: MaleId) -> Bool {
   @visits.any(visit => visit.male == male)
 }
 
+pub spec fn Courtship.may_choose(self, male: MaleId) -> Bool {
+  @mate is none and @has_visited(male) and @visits.size >= fewest_visits
+}
+
 pub type Season { pub readonly hens: List<Courtship>, pub readonly matings: List<Int> }
   where hens.size == hen_count and matings.size == male_count
   // A male's matings are exactly the living hens who chose him, so no decoy is among them.
@@ -49,8 +53,7 @@ pub fn Season.visit(edit self, hen: HenId, visit: Visit) {
 pub fn Season.choose(edit self, hen: HenId, male: MaleId) -> Bool {
   spec before = old @hens[hen]
 
-  claim result
-    == (before.mate is none and before.has_visited(male) and before.visits.size >= fewest_visits)
+  claim result == before.may_choose(male)
   claim if result { @hens[hen].mate == male } else { identical(self, old self) }
   claim @hens[hen].visits == before.visits
   claim every other in 0..hen_count { other == hen or @hens[other] == (old @hens)[other] }
