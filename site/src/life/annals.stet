@@ -1,6 +1,7 @@
 // What a naturalist would write down at the end of each spring. The birds take no notice of it, so
 // a ground is only named a tradition because they really have kept coming back.
 import shading { Vec2 }
+import ../rules/season { Season }
 import ./lineage { Identity }
 import ./prairie { distance }
 
@@ -24,29 +25,52 @@ fn Ground.covers(self, place: Vec2) -> Bool { distance(@center, place) < ground_
 pub type Annals {
   pub readonly entries: List<Entry> = [],
   pub readonly grounds: List<Ground> = [],
-  this_spring: List<Mating> = [],
+  pub readonly this_spring: List<Mating> = [],
 }
+  claim @entries.size <= years_kept
 
 pub fn Annals.new() -> Annals { Annals {} }
 
 pub fn Annals.note(edit self, mating: Mating) { @this_spring.push(mating) }
 
-pub fn Annals.close_spring(edit self, year: Int, males: [Identity]) {
+// Whether the latest entry is for this season's most chosen male, and counts the hens who chose
+// him.
+pub spec fn Annals.has_written_up(self, year: Int, season: Season, males: [Identity]) -> Bool {
+  if season.most_chosen() is some(star) {
+    @entries.last() is some(entry)
+      and entry.year == year
+      and entry.name == males[star].name
+      and entry.matings == season.hens.count(hen => hen.mate == star)
+  }
+}
+
+pub spec fn Annals.mentions_decoys(self) -> Bool {
+  @this_spring.any(mating => mating.had_decoys)
+    or @entries.any(entry => entry.had_decoys)
+    or @grounds.any(ground => ground.founder.had_decoys)
+}
+
+// The season says who was chosen, and how often. The notes add where, and with what help.
+pub fn Annals.close_spring(edit self, year: Int, season: Season, males: [Identity]) {
+  claim @has_written_up(year, season, males)
+  claim if @mentions_decoys() { old @mentions_decoys() }
+
   matings = replace(edit @this_spring, [])
   @review_grounds(matings)
 
-  star = matings.max_by(one => matings.count(other => other.male == one.male)) else return
-  his = matings.filter(mating => mating.male == star.male)
+  star = season.most_chosen() else return
+  his = matings.filter(mating => mating.male == star)
+  first = his.first() else panic("a mating wasn't noted")
   entry = Entry {
     year,
-    name: males[star.male].name,
-    vigor: males[star.male].vigor,
-    matings: his.size,
+    name: males[star].name,
+    vigor: males[star].vigor,
+    matings: season.matings[star],
     had_decoys: his.any(mating => mating.had_decoys),
   }
 
-  if not @grounds.any(ground => ground.covers(star.ring)) {
-    @grounds.push(Ground { founder: entry, center: star.ring })
+  if not @grounds.any(ground => ground.covers(first.ring)) {
+    @grounds.push(Ground { founder: entry, center: first.ring })
   }
 
   if @entries.size == years_kept { _ = @entries.remove(0) }

@@ -1,13 +1,24 @@
+import ../rules/opinion { Visit }
+
 const otis = Mating { male: 0, ring: shading.vec2(-10, 0), had_decoys: true }
 const bram = Mating { male: 1, ring: shading.vec2(10, 0), had_decoys: false }
 
 fn Annals.spring(edit self, matings: [Mating]) {
-  for mating in matings { @note(mating) }
+  var record = Season()
+  for hen, mating in matings {
+    for male in 0..3 {
+      record.visit(hen, Visit { male, stamps: 10, hens: 0, decoys: 6 })
+    }
+
+    expect record.choose(hen, mating.male)
+    @note(mating)
+  }
+
   males = [
     Identity { name: "Otis", vigor: 9, last_year: 9 },
     Identity { name: "Bram", vigor: 14, last_year: 9 },
   ]
-  @close_spring(@entries.size + 1, males)
+  @close_spring((@entries.last()?.year else 0) + 1, record, males)
 }
 
 fn Annals.traditions(self) -> List<Text> {
@@ -35,4 +46,24 @@ test "three good years make a tradition, and three poor ones end it" {
   expect annals.traditions() == ["Otis's Ground", "Bram's Ground"]
   annals.spring([bram])
   expect annals.traditions() == ["Bram's Ground"]
+}
+
+test "a tie goes to the male who is listed first, as it does in the standings" {
+  var annals = Annals()
+  annals.spring([bram, otis, otis, bram])
+  expect annals.entries.map(entry => entry.name) == ["Otis"]
+}
+
+test "a favorite had help if decoys stood by at any of his own matings" {
+  var annals = Annals()
+  annals.spring([otis, bram, bram])
+  annals.spring([bram, Mating { ..bram, had_decoys: true }, bram])
+  annals.spring([bram])
+  expect annals.entries.map(entry => entry.had_decoys) == [false, true, false]
+}
+
+test "only the last hundred years are kept" {
+  var annals = Annals()
+  for _ in 0..102 { annals.spring([otis]) }
+  expect annals.entries.map(entry => entry.year) == List.filled_by(100, k => k + 3)
 }

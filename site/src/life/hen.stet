@@ -38,6 +38,8 @@ pub spec fn Plan.suits(self, courtship: Courtship) -> Bool {
   }
 }
 
+spec fn Plan.is_after_courting(self) -> Bool { self is :going_home | :nesting | :leading_chicks }
+
 // What she asks the season to record.
 pub type Deed = visited(Visit) | chose(MaleId)
 
@@ -99,6 +101,11 @@ pub fn Hen.step(
   }
 
   claim if result is some(:chose(id)) { old @plan == :accepting(id) and @plan == :preening(id) }
+
+  // She stops courting when the summer starts, so what the annals say then is final.
+  claim if date.is_start_of(:summer) or (old @plan).is_after_courting() {
+    result is none and @plan.is_after_courting()
+  }
 
   @ticks_on_plan += 1
   @presence =

@@ -84,6 +84,7 @@ pub fn World.underdog(self) -> MaleId {
   least else panic("there are always males")
 }
 
+fn World.identities(self) -> List<Identity> { @males.map(male => male.identity) }
 fn World.is_dueling(self, id: MaleId) -> Bool { @duels.any(duel => duel.involves(id)) }
 
 // Whether this hen, if she set off back to a male, took her favorite as things then stood, and if
@@ -101,17 +102,29 @@ spec fn goes_by_favorite(before: World, after: World, id: HenId) -> Bool {
   sets_off_well and chooses_well
 }
 
+spec fn invents_no_decoys(before: World, after: World) -> Bool {
+  identical(after.decoys, before.decoys)
+    and if after.annals.mentions_decoys() {
+      before.annals.mentions_decoys() or not before.decoys.all.is_empty()
+    }
+}
+
 pub fn World.step(edit self) {
   claim every id in 0..hen_count { goes_by_favorite(old self, self, id) }
 
   // Only a new spring frees a hen to choose again.
   claim @date.is_start_of(:spring) or keeps_choices(old @season, @season)
 
+  // The spring is written up as it ends, and decoys get no credit unless some have been put out.
+  claim if @date.is_start_of(:summer) {
+    @annals.has_written_up(@date.year(), old @season, old @identities())
+  }
+
+  claim invents_no_decoys(old self, self)
+
   @date.ticks += 1
   if @date.is_start_of(:spring) { @begin_year() }
-  if @date.is_start_of(:summer) {
-    @annals.close_spring(@date.year(), @males.map(male => male.identity))
-  }
+  if @date.is_start_of(:summer) { @annals.close_spring(@date.year(), @season, @identities()) }
 
   company = @company()
   @move_males(company)
@@ -158,6 +171,7 @@ fn World.seek_better_place(edit self, id: MaleId, company: [Company]) {
 
 fn World.move_hens(edit self, company: [Company]) {
   claim keeps_choices(old @season, @season)
+  claim invents_no_decoys(old self, self)
   claim every id in 0..hen_count { goes_by_favorite(old self, self, id) }
 
   for id in 0..hen_count { @move_hen(id, company) }
@@ -165,6 +179,7 @@ fn World.move_hens(edit self, company: [Company]) {
 
 fn World.move_hen(edit self, id: HenId, company: [Company]) {
   claim goes_by_favorite(old self, self, id)
+  claim invents_no_decoys(old self, self)
   claim every other in 0..hen_count {
     other == id
       or (identical(@hens[other], (old @hens)[other])
@@ -185,6 +200,11 @@ fn World.move_hen(edit self, id: HenId, company: [Company]) {
 }
 
 fn World.mate(edit self, male: MaleId) {
+  spec his_ring = old @males[male].ring()
+  spec had_decoys = (old @decoys).all.any(decoy => decoy.ring == his_ring)
+  spec mating = Mating { male, ring: his_ring, had_decoys }
+  claim identical(@annals.this_spring, old @annals.this_spring + [mating])
+
   @males[male].be_chosen()
   ring = @males[male].ring()
   @annals.note(Mating { male, ring, had_decoys: @decoys.watching(ring) > 0 })

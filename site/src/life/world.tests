@@ -290,6 +290,20 @@ test "every hen who chose leads chicks, but not before the summer" {
   }
 }
 
+test "the annals count the hens who chose, and credit decoys only in the spring that had them" {
+  var world = World(each(1, 2))
+  for year in 1..=3 {
+    if year == 2 { world.decoys.surround(world.annals.grounds[0].center) }
+    if year == 3 { world.decoys.gather() }
+    run_to_winter(edit world)
+    won = List.filled_by(male_count, id => world.season.hens.count(hen => hen.mate == id))
+    star = won.find(won.max() else 0) else panic("there are always males")
+    (name, vigor) = (world.males[star].identity.name, world.males[star].identity.vigor)
+    expect world.annals.entries[year - 1..]
+      == [annals.Entry { year, name, vigor, matings: won[star], had_decoys: year == 2 }]
+  }
+}
+
 test "decoys on empty grass lure a male to them" {
   var world = World(1)
   emptiest = prairie.sites.min_by(site => males_near(world, site)) else panic("there are no sites")

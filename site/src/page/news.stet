@@ -17,6 +17,15 @@ pub data Standing { key id: Int, name: Text, vigor: Int, matings: Int }
 
 // Every male, with the most chosen first.
 pub fn standings(world: World) -> List<Standing> {
+  claim result.size == male_count
+  claim every standing in result {
+    0 <= standing.id < male_count
+      and standing.name == world.males[standing.id].identity.name
+      and standing.matings == world.season.hens.count(hen => hen.mate == standing.id)
+  }
+
+  claim every k in 1..result.size { result[k - 1].matings >= result[k].matings }
+
   everyone = List.filled_by(male_count, id => {
     identity = world.males[id].identity
     Standing { id, name: identity.name, vigor: identity.vigor, matings: world.season.matings[id] }

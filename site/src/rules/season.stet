@@ -1,5 +1,5 @@
 // One season's record of whom each hen has visited and chosen. The page's counts of matings all
-// come from here.
+// come from here, those of past years by way of the annals.
 import ./opinion { MaleId, Visit, male_count }
 
 pub const hen_count = 40
@@ -64,6 +64,23 @@ pub fn Season.choose(edit self, hen: HenId, male: MaleId) -> Bool {
   @hens[hen].mate = male
   @matings[male] += 1
   true
+}
+
+// The male with the most matings, or the first of those who tie.
+pub fn Season.most_chosen(self) -> MaleId? {
+  claim (result is none) == every hen in @hens { hen.mate is none }
+  claim if result is some(star) {
+    every male, count in @matings {
+      count < @matings[star] or (count == @matings[star] and male >= star)
+    }
+  }
+
+  var star = 0
+  for male, count in @matings {
+    if count > @matings[star] { star = male }
+  }
+
+  if @matings[star] > 0 { star } else { none }
 }
 
 pub spec fn keeps_choices(before: Season, after: Season) -> Bool {
