@@ -1,3 +1,6 @@
+import ./lek { Company }
+import ./lineage { Identity }
+import ./male { Male }
 import ./rings { Rings }
 
 test "a hen who never chose stays on her nest, and has no chicks" {
@@ -10,4 +13,60 @@ test "a hen who never chose stays on her nest, and has no chicks" {
     expect hen.step(Date { ticks }, lek, courtship, 50, edit dice) is none
     expect hen.plan == :nesting
   }
+}
+
+// Every male is dancing alone on fresh grass, and has the site whose number is his id.
+data Morning { males: List<Male>, company: List<Company>, rings: Rings, copying: Copying = 50 }
+
+fn Morning.new() -> Morning {
+  var dice = Dice(1)
+  males = List.filled_by(opinion.male_count, site => {
+    var male = Male(Identity { name: "Otis", vigor: 10, last_year: 1 }, site, edit dice)
+    while not male.is_dancing() { _ = male.step(true, 0, edit dice) }
+    male
+  })
+
+  Morning { males, company: males.map(_ => Company {}), rings: Rings() }
+}
+
+// How many of 2,000 hens who start looking at `haunt` go first to this male.
+fn Morning.first_visits(self, id: MaleId, haunt: Vec2) -> Int {
+  var dice = Dice(1)
+  lek = Lek { males: @males, company: @company, rings: @rings }
+  (date, courtship) = (Date { ticks: 40 * ticks_per_second }, season.Season().hens[0])
+  plans = List.filled_by(2000, _ => {
+    var hen = Hen(haunt, haunt, edit dice)
+    _ = hen.step(date, lek, courtship, @copying, edit dice)
+    hen.plan
+  })
+
+  plans.count(plan => plan == :approaching(id))
+}
+
+test "the deeper a ring is worn, the more hens it draws" {
+  var morning = Morning()
+  fresh = morning.first_visits(3, Vec2.zero())
+  for _ in 0..3 { morning.rings.tread(3, 250) }
+  half_worn = morning.first_visits(3, Vec2.zero())
+  for _ in 0..3 { morning.rings.tread(3, 250) }
+  expect half_worn > 2 * fresh and morning.first_visits(3, Vec2.zero()) > 2 * half_worn
+}
+
+test "decoys draw hens just as living hens do, and draw more of those who copy" {
+  var morning = Morning()
+  alone = morning.first_visits(3, Vec2.zero())
+  morning.company[3] = Company { hens: 3 }
+  with_hens = morning.first_visits(3, Vec2.zero())
+  morning.company[3] = Company { decoys: 3 }
+  expect with_hens > 4 * alone and morning.first_visits(3, Vec2.zero()) == with_hens
+  morning.copying = 5
+  expect morning.first_visits(3, Vec2.zero()) < with_hens / 2
+}
+
+test "a hen prefers a ring that's near, and above all the one that she knows" {
+  morning = Morning()
+  ring = prairie.sites[20]
+  beside = morning.first_visits(20, ring + shading.vec2(1, 0))
+  expect beside > 4 * morning.first_visits(20, ring * -1)
+  expect beside < 600 and morning.first_visits(20, ring) > 1700
 }

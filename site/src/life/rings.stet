@@ -6,7 +6,7 @@ const deepest = 1500
 
 type Wear = Int where 0 <= it <= deepest
 
-pub type Rings { wear: List<Wear> }
+pub type Rings { pub readonly wear: List<Wear> }
 
 pub fn Rings.new() -> Rings { Rings { wear: List.filled(prairie.sites.size, 0) } }
 

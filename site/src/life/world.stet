@@ -109,6 +109,14 @@ spec fn invents_no_decoys(before: World, after: World) -> Bool {
     }
 }
 
+// Whether the wear is the same everywhere, apart from growing where one of these males was dancing.
+spec fn is_worn_by_dancers(before: [Int], after: [Int], males: [Male]) -> Bool {
+  after.size == before.size and every site, wear in after {
+    wear == before[site]
+      or (wear > before[site] and males.any(male => male.site == site and male.is_dancing()))
+  }
+}
+
 pub fn World.step(edit self) {
   claim every id in 0..hen_count { goes_by_favorite(old self, self, id) }
 
@@ -122,6 +130,13 @@ pub fn World.step(edit self) {
 
   claim invents_no_decoys(old self, self)
 
+  // The grass regrows once a year, as the spring starts.
+  claim if @date.is_start_of(:spring) {
+    is_worn_by_dancers((old @rings).wear.map(wear => wear * 3 / 4), @rings.wear, old @males)
+  } else {
+    is_worn_by_dancers((old @rings).wear, @rings.wear, old @males)
+  }
+
   @date.ticks += 1
   if @date.is_start_of(:spring) { @begin_year() }
   if @date.is_start_of(:summer) { @annals.close_spring(@date.year(), @season, @identities()) }
@@ -133,6 +148,8 @@ pub fn World.step(edit self) {
 }
 
 fn World.move_males(edit self, company: [Company]) {
+  claim is_worn_by_dancers((old @rings).wear, @rings.wear, old @males)
+
   is_spring = @date.phase() == :spring
   for id, edit male in @males {
     if @duels.any(duel => duel.involves(id)) { continue }
@@ -213,6 +230,8 @@ fn World.mate(edit self, male: MaleId) {
 fn World.begin_year(edit self) {
   claim every hen in @season.hens { hen.visits.is_empty() and hen.mate is none }
   claim every hen in @hens { hen.plan == :waiting }
+  claim every id, male in @males { identical(male, (old @males)[id]) or not male.is_dancing() }
+  claim @rings.wear == (old @rings).wear.map(wear => wear * 3 / 4)
 
   @replace_old_males()
 

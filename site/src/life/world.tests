@@ -33,6 +33,53 @@ test "a ring outlasts the winter, and grass that nobody danced on stays standing
   expect List.filled_by(prairie.sites.size, site => world.rings.depth(site)).has(0)
 }
 
+test "each stamp wears a ring by one, and one more for each hen there, and a year heals a quarter" {
+  var world = World(1)
+  _ = back_ordinary_male(edit world)
+  var wear: List<Int> = world.rings.wear.map(worn => Int(worn))
+  for _ in 0..calendar.year_ticks * 2 {
+    before = copy world
+    world.step()
+    if world.date.year() > before.date.year() { wear = wear.map(worn => worn * 3 / 4) }
+    for id, male in before.males {
+      if world.males[id].stamina.stamps == male.stamina.stamps { continue }
+      hens = before.hens.count(hen => is_attending(hen, id, male.ring()))
+      wear[male.site] = min(wear[male.site] + 1 + hens, 1500)
+    }
+
+    expect world.rings.wear == wear
+  }
+}
+
+// How many hens set off to a male with an even id in the next three seconds. Given longer, males
+// would fight over the trodden rings, and crowds would hide the rings' own pull.
+fn departures_to_even_males(take world: World) -> Int {
+  var departures = 0
+  for _ in 0..180 {
+    world.step()
+    departures += world.hens.count(
+      hen => hen.ticks_on_plan == 0 and hen.plan is :approaching(id) and id % 2 == 0
+    )
+  }
+
+  departures
+}
+
+test "hens who have no habits yet are drawn to rings that are well trodden" {
+  var fresh = 0, trodden = 0
+  for seed in 0..30 {
+    var world = World(seed)
+    fresh += departures_to_even_males(copy world)
+    for id in 0..male_count by 2 {
+      for _ in 0..6 { world.rings.tread(world.males[id].site, 250) }
+    }
+
+    trodden += departures_to_even_males(world)
+  }
+
+  expect trodden * 2 > fresh * 3
+}
+
 fn expect_at_his_ring(world: World, hen: Int, male: Int) {
   body = world.hens[hen].body
   expect prairie.distance(body.at, world.males[male].ring()) < 2 and not body.is_flying()
