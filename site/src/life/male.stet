@@ -26,6 +26,7 @@ pub type Male {
   angle: F32,
   food: Vec2,
 }
+  claim every method { @stamina.follows(old @stamina) }
 
 pub fn Male.new(identity: Identity, site: Int, edit dice: Dice) -> Male {
   food = food_near(prairie.sites[site], edit dice)
@@ -50,6 +51,8 @@ pub fn Male.is_between_bouts(self) -> Bool { @is_dancing() and @beat == bout_tic
 
 // Returns whether he stamped.
 pub fn Male.step(edit self, is_spring: Bool, admirers: Int, edit dice: Dice) -> Bool {
+  claim result == (@stamina.stamps > old @stamina.stamps)
+
   if is_spring { @be_seen_with(F32(admirers)) }
   @beat = (@beat + 1) % bout_ticks
   match @stamina.activity {

@@ -2,6 +2,7 @@
 import math { tau }
 import ../rules/opinion { Copying, MaleId, male_count }
 import ../rules/season { HenId, Season, hen_count, keeps_choices }
+import ../rules/stamina { Stamina }
 import ./ambition
 import ./annals { Annals, Mating }
 import ./calendar { Date }
@@ -32,13 +33,27 @@ pub type World {
   dice: Dice,
 }
   claim @males.size == male_count and @hens.size == hen_count
+  claim has_own_rings(@males)
   // No hen goes back to a male whom she may not choose, or leads chicks without having chosen.
   claim every id, hen in @hens { hen.plan.suits(@season.hens[id]) }
+
+// No two males share a ring.
+spec fn has_own_rings(males: [Male]) -> Bool {
+  every i, one in males {
+    every j, other in males { i == j or one.site != other.site }
+  }
+}
 
 pub fn World.new(seed: Int) -> World {
   var dice = Dice(seed), males = List<Male>()
   var free_sites = List.filled_by(prairie.sites.size, site => site)
   for _ in 0..male_count {
+    invariant has_own_rings(males)
+    invariant every i, site in free_sites {
+      every male in males { male.site != site }
+        and every j, other in free_sites { i == j or site != other }
+    }
+
     site = free_sites.swap_remove(dice.below(free_sites.size))
     identity = lineage.hatch(1, [], males.map(male => male.identity.name), edit dice)
     males.push(Male(identity, site, edit dice))
@@ -109,6 +124,13 @@ spec fn invents_no_decoys(before: World, after: World) -> Bool {
     }
 }
 
+spec fn have_same_stores(before: [Male], after: [Male]) -> Bool {
+  after.size == before.size and every id, male in after {
+    male.stamina.energy == before[id].stamina.energy
+      and male.stamina.stamps == before[id].stamina.stamps
+  }
+}
+
 // Whether the wear is the same everywhere, apart from growing where one of these males was dancing.
 spec fn is_worn_by_dancers(before: [Int], after: [Int], males: [Male]) -> Bool {
   after.size == before.size and every site, wear in after {
@@ -137,6 +159,14 @@ pub fn World.step(edit self) {
     is_worn_by_dancers((old @rings).wear, @rings.wear, old @males)
   }
 
+  // Nothing but stamping and feeding changes a male's energy, and a yearling has only what he eats.
+  claim every id, male in @males {
+    male.stamina.follows((old @males)[id].stamina)
+      or (@date.is_start_of(:spring)
+        and (old @males)[id].identity.last_year < @date.year()
+        and male.stamina.follows(Stamina()))
+  }
+
   @date.ticks += 1
   if @date.is_start_of(:spring) { @begin_year() }
   if @date.is_start_of(:summer) { @annals.close_spring(@date.year(), @season, @identities()) }
@@ -149,6 +179,7 @@ pub fn World.step(edit self) {
 
 fn World.move_males(edit self, company: [Company]) {
   claim is_worn_by_dancers((old @rings).wear, @rings.wear, old @males)
+  claim every id, male in @males { male.stamina.follows((old @males)[id].stamina) }
 
   is_spring = @date.phase() == :spring
   for id, edit male in @males {
@@ -163,6 +194,8 @@ fn World.move_males(edit self, company: [Company]) {
 // Between bouts, a male who has nobody to dance for may look around for a better place. One who has
 // company stays put, so no ring moves while a hen is watching it.
 fn World.compete_for_places(edit self, company: [Company]) {
+  claim have_same_stores(old @males, @males)
+
   for id in 0..male_count {
     is_idle = @males[id].is_between_bouts() and company[id].size() == 0
     if is_idle and @date.phase() == :spring and @dice.chance(0.2) {
@@ -175,6 +208,8 @@ fn World.compete_for_places(edit self, company: [Company]) {
 }
 
 fn World.seek_better_place(edit self, id: MaleId, company: [Company]) {
+  claim have_same_stores(old @males, @males)
+
   site =
     ambition.coveted_site(id, Lek { males: @males, company, rings: @rings }, @decoys) else return
   holder = @males.find_where(male => male.site == site)
@@ -189,6 +224,7 @@ fn World.seek_better_place(edit self, id: MaleId, company: [Company]) {
 fn World.move_hens(edit self, company: [Company]) {
   claim keeps_choices(old @season, @season)
   claim invents_no_decoys(old self, self)
+  claim have_same_stores(old @males, @males)
   claim every id in 0..hen_count { goes_by_favorite(old self, self, id) }
 
   for id in 0..hen_count { @move_hen(id, company) }
@@ -230,7 +266,15 @@ fn World.mate(edit self, male: MaleId) {
 fn World.begin_year(edit self) {
   claim every hen in @season.hens { hen.visits.is_empty() and hen.mate is none }
   claim every hen in @hens { hen.plan == :waiting }
-  claim every id, male in @males { identical(male, (old @males)[id]) or not male.is_dancing() }
+  claim every id, male in @males {
+    before = (old @males)[id]
+    if before.identity.last_year < @date.year() {
+      male.stamina == Stamina()
+    } else {
+      identical(male, before)
+    }
+  }
+
   claim @rings.wear == (old @rings).wear.map(wear => wear * 3 / 4)
 
   @replace_old_males()

@@ -24,6 +24,18 @@ pub fn Stamina.new() -> Stamina {
   Stamina {}
 }
 
+// Whether this could be his store a moment later: he has stamped once and paid for it, which he
+// does only while dancing, or else he has spent nothing, and has gained only if he was feeding.
+pub spec fn Stamina.follows(self, before: Stamina) -> Bool {
+  if @stamps == before.stamps {
+    @energy == before.energy or (@energy > before.energy and before.activity == :feeding)
+  } else {
+    before.activity == :dancing
+      and @stamps == before.stamps + 1
+      and @energy == before.energy - stamp_cost
+  }
+}
+
 pub fn Stamina.is_spent(self) -> Bool { @energy < stamp_cost }
 pub fn Stamina.is_full(self) -> Bool { @energy == capacity }
 
