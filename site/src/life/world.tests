@@ -43,8 +43,7 @@ test "each stamp wears a ring by one, and one more for each hen there, and a yea
     if world.date.year() > before.date.year() { wear = wear.map(worn => worn * 3 / 4) }
     for id, male in before.males {
       if world.males[id].stamina.stamps == male.stamina.stamps { continue }
-      hens = before.hens.count(hen => is_attending(hen, id, male.ring()))
-      wear[male.site] = min(wear[male.site] + 1 + hens, 1500)
+      wear[male.site] = min(wear[male.site] + 1 + hens_attending(id, before, world), 1500)
     }
 
     expect world.rings.wear == wear
@@ -279,10 +278,19 @@ test "the rules hold however the viewer meddles" (seed: u16, acts: [Meddling; 12
   expect 30 <= world.season.matings.sum() <= 40
 }
 
-// A hen who is passing by, or is about to leave, isn't keeping him company.
-fn is_attending(hen: Hen, id: MaleId, ring: shading.Vec2) -> Bool {
-  is_there = (prairie.distance(hen.body.at, ring) - 1.75).abs() < 0.001
-  is_there and hen.plan is :watching(host, _) | :accepting(host) | :preening(host) and host == id
+// How many hens kept this dancer company through a tick. One who is coming back to him counts only
+// once she has stopped, since she may cross his ring on the way.
+fn hens_attending(id: MaleId, before: World, after: World) -> Int {
+  List.filled_by(hen_count, k => k).count(k => {
+    (plan, at) = (before.hens[k].plan, before.hens[k].body.at)
+    has_settled = match plan {
+      :watching(host, _) | :preening(host) => host == id
+      :accepting(host) => host == id and after.hens[k].body.at == at
+      else => false
+    }
+
+    has_settled and prairie.distance(at, before.males[id].ring()) < 2
+  })
 }
 
 test "each visit records the stamps, hens and decoys that an onlooker would have counted" {
@@ -304,7 +312,7 @@ test "each visit records the stamps, hens and decoys that an onlooker would have
       visit = Visit {
         male,
         stamps: u16(replace(edit stamps_seen[id], 0)),
-        hens: u16(before.hens.count(other => is_attending(other, male, ring)) - 1),
+        hens: u16(hens_attending(male, before, world) - 1),
         decoys: if ring == decoys_ring { 3 } else { 0 },
       }
 
