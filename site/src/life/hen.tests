@@ -70,3 +70,65 @@ test "a hen prefers a ring that's near, and above all the one that she knows" {
   expect beside > 4 * morning.first_visits(20, ring * -1)
   expect beside < 600 and morning.first_visits(20, ring) > 1700
 }
+
+fn after_visiting(males: [MaleId]) -> Courtship {
+  var record = season.Season()
+  for male in males {
+    record.visit(0, Visit { male, stamps: u16(male), hens: 0, decoys: 0 })
+  }
+
+  record.hens[0]
+}
+
+// What each of 300 hens with this record does next.
+fn Morning.plans(self, courtship: Courtship, second: Int) -> List<Plan> {
+  var dice = Dice(1)
+  lek = Lek { males: @males, company: @company, rings: @rings }
+  List.filled_by(300, _ => {
+    var hen = Hen(Vec2.zero(), Vec2.zero(), edit dice)
+    _ = hen.step(Date { ticks: second * ticks_per_second }, lek, courtship, @copying, edit dice)
+    hen.plan
+  })
+}
+
+fn Morning.share_ready(self, visited: [MaleId], second: Int) -> Int {
+  @plans(after_visiting(visited), second).count(plan => plan is :accepting(_)) / 3
+}
+
+test "a hen watches three to five males, but makes do with three late in the spring" {
+  morning = Morning()
+  expect morning.share_ready([1, 2], 40) == 0 and morning.share_ready([1, 2], 50) == 0
+  expect 20 < morning.share_ready([1, 2, 3], 40) < 45
+  expect 55 < morning.share_ready([1, 2, 3, 4], 40) < 80
+  expect morning.share_ready([1, 2, 3, 4, 5], 40) == 100
+  expect morning.share_ready([1, 2, 3], 50) == 100
+}
+
+test "a hen never goes to watch a male whom she has judged, or one who isn't dancing" {
+  var morning = Morning()
+  morning.males[2].move_to(2)
+  plans = morning.plans(after_visiting([0, 1]), 40)
+  expect plans.all(plan => plan is :approaching(id) and id > 2)
+}
+
+test "a hen looks near the last male whom she watched, and next spring where she mated" {
+  morning = Morning()
+  lek = Lek { males: morning.males, company: [Company { hens: 1 }; 24], rings: morning.rings }
+  var dice = Dice(1), record = season.Season()
+  var hen = Hen(Vec2.zero(), Vec2.zero(), edit dice)
+  for ticks in 0..60 * ticks_per_second {
+    match hen.step(Date { ticks }, lek, record.hens[0], 50, edit dice) {
+      some(:visited(visit)) => {
+        expect hen.haunt == prairie.sites[visit.male]
+        record.visit(0, visit)
+      }
+      some(:chose(id)) => expect record.choose(0, id)
+      none => {}
+    }
+  }
+
+  // They're all alike, so her favorite is the first, and she had to come back to him.
+  first = record.hens[0].visits[0].male
+  expect record.hens[0].mate == first
+  expect hen.next_spring(edit dice).haunt == prairie.sites[first]
+}

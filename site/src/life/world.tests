@@ -331,7 +331,7 @@ test "each visit records the stamps, hens and decoys that an onlooker would have
   expect cut_short > 0 and with_both > 0
 }
 
-test "every hen who chose leads chicks, but not before the summer" {
+test "every hen who chose leads chicks, from the summer until the winter" {
   var world = World(1), mothers = Set<Int>()
   while world.date.year() == 1 {
     for id, hen in world.hens {
@@ -341,8 +341,21 @@ test "every hen who chose leads chicks, but not before the summer" {
     }
 
     if world.date.is_start_of(:autumn) { expect mothers.size == world.season.matings.sum() }
+    if world.date.second() > 80 { expect world.hens.all(hen => hen.plan == :nesting) }
     world.step()
   }
+}
+
+test "about a third of the hens give way to young ones each year" {
+  var world = World(1), young = 0
+  for _ in 0..3 {
+    run_to_years_end(edit world)
+    homes = world.hens.map(hen => hen.home)
+    world.step()
+    young += world.hens.count(hen => not homes.has(hen.home))
+  }
+
+  expect 25 <= young <= 60
 }
 
 test "the annals count the hens who chose, and credit decoys only in the spring that had them" {
