@@ -178,6 +178,8 @@ test "males fight over rings, but never share one" {
     world.step()
     has_seen_duel = has_seen_duel or not world.duels.is_empty()
     expect Set.of(world.males.map(male => male.site)).size == male_count
+    fighters = world.duels.flat_map(duel => [duel.challenger, duel.holder])
+    expect Set.of(fighters).size == fighters.size
   }
 
   expect has_seen_duel
@@ -379,6 +381,17 @@ test "decoys on empty grass lure a male to them" {
   world.decoys.surround(emptiest)
   for _ in 0..600 { world.step() }
   expect world.males.any(male => male.ring() == emptiest)
+}
+
+test "the underdog is a little-known male who has no decoys yet" {
+  var world = World(1)
+  while world.date.second() < 45 { world.step() }
+  feeblest = world.underdog()
+  for _ in 0..6 { world.males[feeblest].be_chosen() }
+  unknown = world.underdog()
+  expect unknown != feeblest and world.males[unknown].fame < 1
+  meddle(edit world, :back(unknown))
+  expect world.underdog() != unknown
 }
 
 test "hens who hardly copy aren't taken in by a feeble male's decoys" {
