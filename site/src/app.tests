@@ -125,7 +125,7 @@ test "a heart rises from a hen who has chosen, and the ground glows around a fam
   expect around.count(color => color.r > color.g) >= 10
 }
 
-test "the captions give the date, the famous males and the count of matings" {
+test "the captions and the Years table give the date, the famous males and the count of matings" {
   set_time_limit(20m)
   var viewer = Viewer()
   tab = viewer.tab
@@ -145,6 +145,44 @@ test "the captions give the date, the famous males and the count of matings" {
   expect tab.texts(css(".favorites b"))[0] == name
   expect tab.texts(css(".favorites li > span"))[0] == "{won}"
   expect tab.has_text(css(".headline"), "won {won} of this spring's {mates.size} matings.")
+
+  tab.click("Field notes")
+  tab.click("Years")
+  expect tab.texts(css("td")).filter(cell => not cell.is_empty())
+    == ["1", name, "{viewer.twin.males[star].identity.vigor}", "{won}", "None"]
+}
+
+test "a backed male's card counts the hens who chose him, and a hen's card marks her choice" {
+  set_time_limit(20m)
+  var viewer = Viewer()
+  (tab, backed) = (viewer.tab, viewer.twin.underdog())
+  tab.click("Back an underdog")
+  viewer.twin.decoys.surround(viewer.twin.males[backed].ring())
+  var found: Int? = none
+  while found is none {
+    viewer.pass(1)
+    found = List
+      .filled_by(40, id => id)
+      .first_where(
+        id => viewer.twin.season.hens[id].mate == backed
+          and viewer.twin.hens[id].presence == 1
+          and viewer.sees_clearly(viewer.twin.hens[id].body)
+      )
+  }
+
+  tab.click("Pause")
+  (world, id) = (copy viewer.twin, found else panic("she was just found"))
+  won = world.season.hens.count(hen => hen.mate == backed)
+  expect tab.texts(css(".bird dd"))[4] == "{won} this year"
+
+  viewer.tap(world.hens[id].body.at, height: 0.5)
+  expect tab.texts(css(".bird li:has(.chosen) b")) == [world.males[backed].identity.name]
+  companies = world.season.hens[id].visits.map(visit => {
+    hens = Int(visit.hens).with_noun("hen", "hens")
+    if visit.male == backed { "{hens}, 3 decoys" } else { hens }
+  })
+
+  expect tab.texts(css(".bird small.company")) == companies
 }
 
 test "the toolbar puts out decoys, gathers them, and sets how much hens copy" {

@@ -67,3 +67,9 @@ test "only the last hundred years are kept" {
   for _ in 0..102 { annals.spring([otis]) }
   expect annals.entries.map(entry => entry.year) == List.filled_by(100, k => k + 3)
 }
+
+test "a good year makes up for the poor ones before it" {
+  var annals = Annals()
+  for mating in [otis, otis, otis, bram, bram, otis, bram, bram] { annals.spring([mating]) }
+  expect annals.traditions().has("Otis's Ground")
+}
