@@ -84,23 +84,33 @@ fn expect_at_his_ring(world: World, hen: Int, male: Int) {
   expect prairie.distance(body.at, world.males[male].ring()) < 2 and not body.is_flying()
 }
 
+// For whatever has been recorded since `before`.
+fn expect_made_in_person(world: World, before: Season) {
+  for id, now in world.season.hens {
+    earlier = before.hens[id]
+    for visit in now.visits[earlier.visits.size..] { expect_at_his_ring(world, id, visit.male) }
+    if earlier.mate is none and now.mate is some(mate) {
+      expect_at_his_ring(world, id, mate)
+      expect world.males[mate].is_dancing()
+    }
+  }
+}
+
 test "each visit and each choice is made at the male's ring, and stands for the whole year" {
   var world = World(each(1, 2))
   while world.date.ticks < calendar.year_ticks - 1 {
     before = copy world.season
     world.step()
+    expect_made_in_person(world, before)
     for id, now in world.season.hens {
       earlier = before.hens[id]
       for visit in now.visits[earlier.visits.size..] {
-        expect_at_his_ring(world, id, visit.male)
         expect visit.stamps <= world.males[visit.male].identity.vigor
       }
 
       if earlier.mate is not none { expect now.mate == earlier.mate }
       if earlier.mate is none and now.mate is some(mate) {
-        expect_at_his_ring(world, id, mate)
-        expect world.males[mate].is_dancing()
-          and opinion.favorite(now.visits, world.copying) == mate
+        expect opinion.favorite(now.visits, world.copying) == mate
       }
     }
   }
@@ -271,13 +281,15 @@ test "the rules hold however the viewer meddles" (seed: u16, acts: [Meddling; 12
   for act in acts {
     meddle(edit world, act)
     for _ in 0..300 {
-      before = copy world.males
+      (males, season) = (copy world.males, copy world.season)
       world.step()
-      for id, male in world.males { expect_honest_energy(before[id], male) }
+      for id, male in world.males { expect_honest_energy(males[id], male) }
+      expect_made_in_person(world, season)
     }
   }
 
   expect 30 <= world.season.matings.sum() <= 40
+  expect world.annals.entries[0].matings == world.season.matings.max()
 }
 
 // How many hens kept this dancer company through a tick. One who is coming back to him counts only
