@@ -395,6 +395,13 @@ test "decoys on empty grass lure a male to them" {
   expect world.males.any(male => male.ring() == emptiest)
 }
 
+test "a mating adds to the reputation of the male who was chosen, and to no other's" {
+  var world = World(1)
+  before = world.males.map(male => male.fame)
+  world.mate(3)
+  for id, male in world.males { expect (male.fame > before[id]) == (id == 3) }
+}
+
 test "the underdog is a little-known male who has no decoys yet" {
   var world = World(1)
   while world.date.second() < 45 { world.step() }

@@ -31,7 +31,7 @@ test "on a prairie without decoys, the news counts the hens who chose and credit
 
 test "the standings and the annals name the same favorite, even after a tie" {
   var ties = 0
-  for seed in 0..12 {
+  for seed in 0..40 {
     var world = World(seed)
     world.copying = 5
     while world.date.phase() != :summer { world.step() }
