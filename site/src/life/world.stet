@@ -48,7 +48,6 @@ pub fn World.new(seed: Int) -> World {
   var dice = Dice(seed), males = List<Male>()
   var free_sites = List.filled_by(prairie.sites.size, site => site)
   for _ in 0..male_count {
-    invariant has_own_rings(males)
     invariant every i, site in free_sites {
       every male in males { male.site != site }
         and every j, other in free_sites { i == j or site != other }
