@@ -173,7 +173,7 @@ fn Hen.pull_of(self, id: MaleId, lek: Lek, copying: Copying) -> F32 {
 
 // Whether a visit holds what she saw: the stamps that he made while she watched, each decoy at his
 // ring, and each hen there but herself.
-spec fn is_true_account(visit: Visit, plan: Plan, lek: Lek) -> Bool {
+pub spec fn is_true_account(visit: Visit, plan: Plan, lek: Lek) -> Bool {
   plan is :watching(id, stamps_before)
     and visit.male == id
     and visit.stamps == lek.males[id].stamina.stamps - stamps_before

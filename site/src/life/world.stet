@@ -9,7 +9,7 @@ import ./calendar { Date }
 import ./decoys { Decoys }
 import ./dice { Dice }
 import ./duel { Duel }
-import ./hen { Hen }
+import ./hen { Hen, is_true_account }
 import ./lek { Company, Lek }
 import ./lineage { Identity }
 import ./male { Male }
@@ -238,6 +238,12 @@ fn World.move_hen(edit self, id: HenId, company: [Company]) {
         and identical(@season.hens[other], (old @season).hens[other]))
   }
 
+  // Her record gains nothing but what she has just seen.
+  claim every visit in @season.hens[id].visits {
+    (old @season).hens[id].visits.has(visit)
+      or is_true_account(visit, (old @hens)[id].plan, Lek { males: @males, company, rings: @rings })
+  }
+
   lek = Lek { males: @males, company, rings: @rings }
   match @hens[id].step(@date, lek, @season.hens[id], @copying, edit @dice) {
     some(:visited(visit)) => @season.visit(id, visit)
@@ -268,7 +274,7 @@ fn World.begin_year(edit self) {
   claim every id, male in @males {
     before = (old @males)[id]
     if before.identity.last_year < @date.year() {
-      male.stamina == Stamina()
+      is_born_of(male.identity, old self) and male.stamina == Stamina()
     } else {
       identical(male, before)
     }
@@ -304,7 +310,7 @@ spec fn is_born_of(son: Identity, world: World) -> Bool {
 fn World.replace_old_males(edit self) {
   claim every id, male in @males {
     if (old @males)[id].identity.last_year < @date.year() {
-      is_born_of(male.identity, old self)
+      is_born_of(male.identity, old self) and male.stamina == Stamina()
     } else {
       identical(male, (old @males)[id])
     }
