@@ -10,6 +10,10 @@ import ./decoys { Decoys }
 import ./dice { Dice }
 import ./duel { Duel }
 import ./hen { Hen, is_true_account }
+import ./laws {
+  goes_by_favorite, has_own_rings, have_same_stores, invents_no_decoys, is_born_of,
+  is_worn_by_dancers,
+}
 import ./lek { Company, Lek }
 import ./lineage { Identity }
 import ./male { Male }
@@ -33,16 +37,10 @@ pub type World {
   dice: Dice,
 }
   claim @males.size == male_count and @hens.size == hen_count
+  // No two males share a ring.
   claim has_own_rings(@males)
   // No hen goes back to a male whom she may not choose, or leads chicks without having chosen.
   claim every id, hen in @hens { hen.plan.suits(@season.hens[id]) }
-
-// No two males share a ring.
-spec fn has_own_rings(males: [Male]) -> Bool {
-  every i, one in males {
-    every j, other in males { i == j or one.site != other.site }
-  }
-}
 
 pub fn World.new(seed: Int) -> World {
   var dice = Dice(seed), males = List<Male>()
@@ -100,43 +98,6 @@ pub fn World.underdog(self) -> MaleId {
 
 fn World.identities(self) -> List<Identity> { @males.map(male => male.identity) }
 fn World.is_dueling(self, id: MaleId) -> Bool { @duels.any(duel => duel.involves(id)) }
-
-// Whether this hen, if she set off back to a male, took her favorite as things then stood, and if
-// she chose, took the male whom she had set off to.
-spec fn goes_by_favorite(before: World, after: World, id: HenId) -> Bool {
-  (plan, courtship) = (before.hens[id].plan, after.season.hens[id])
-  sets_off_well = if after.hens[id].plan is :accepting(male) and plan != :accepting(male) {
-    opinion.favorite(courtship.visits, before.copying) == male
-  }
-
-  chooses_well = if courtship.mate is some(male) and before.season.hens[id].mate != male {
-    plan == :accepting(male)
-  }
-
-  sets_off_well and chooses_well
-}
-
-spec fn invents_no_decoys(before: World, after: World) -> Bool {
-  identical(after.decoys, before.decoys)
-    and if after.annals.mentions_decoys() {
-      before.annals.mentions_decoys() or not before.decoys.all.is_empty()
-    }
-}
-
-spec fn have_same_stores(before: [Male], after: [Male]) -> Bool {
-  after.size == before.size and every id, male in after {
-    male.stamina.energy == before[id].stamina.energy
-      and male.stamina.stamps == before[id].stamina.stamps
-  }
-}
-
-// Whether the wear is the same everywhere, apart from growing where one of these males was dancing.
-spec fn is_worn_by_dancers(before: [Int], after: [Int], males: [Male]) -> Bool {
-  after.size == before.size and every site, wear in after {
-    wear == before[site]
-      or (wear > before[site] and males.any(male => male.site == site and male.is_dancing()))
-  }
-}
 
 pub fn World.step(edit self) {
   claim every id in 0..hen_count { goes_by_favorite(old self, self, id) }
@@ -293,18 +254,6 @@ fn World.begin_year(edit self) {
 
   @rings.regrow()
   @season = Season()
-}
-
-// Whether his father is a male whom a hen chose in that world's season. He has no known father only
-// if none was chosen.
-spec fn is_born_of(son: Identity, world: World) -> Bool {
-  if son.father is some(name) {
-    any hen in world.season.hens {
-      hen.mate is some(id) and world.males[id].identity.name == name
-    }
-  } else {
-    every hen in world.season.hens { hen.mate is none }
-  }
 }
 
 fn World.replace_old_males(edit self) {

@@ -1,0 +1,63 @@
+// The terms in which world.stet states its claims. None of this runs.
+import ../rules/opinion
+import ../rules/season { HenId }
+import ./lineage { Identity }
+import ./male { Male }
+import ./world { World }
+
+pub spec fn has_own_rings(males: [Male]) -> Bool {
+  every i, one in males {
+    every j, other in males { i == j or one.site != other.site }
+  }
+}
+
+// Whether this hen, if she set off back to a male, took her favorite as things then stood, and if
+// she chose, took the male whom she had set off to.
+pub spec fn goes_by_favorite(before: World, after: World, id: HenId) -> Bool {
+  (plan, courtship) = (before.hens[id].plan, after.season.hens[id])
+  sets_off_well = if after.hens[id].plan is :accepting(male) and plan != :accepting(male) {
+    opinion.favorite(courtship.visits, before.copying) == male
+  }
+
+  chooses_well = if courtship.mate is some(male) and before.season.hens[id].mate != male {
+    plan == :accepting(male)
+  }
+
+  sets_off_well and chooses_well
+}
+
+// Whether the decoys were left alone, and the annals began to mention them only if some were out.
+pub spec fn invents_no_decoys(before: World, after: World) -> Bool {
+  identical(after.decoys, before.decoys)
+    and if after.annals.mentions_decoys() {
+      before.annals.mentions_decoys() or not before.decoys.all.is_empty()
+    }
+}
+
+// Whether no male has stamped, or gained or lost any energy.
+pub spec fn have_same_stores(before: [Male], after: [Male]) -> Bool {
+  after.size == before.size and every id, male in after {
+    male.stamina.energy == before[id].stamina.energy
+      and male.stamina.stamps == before[id].stamina.stamps
+  }
+}
+
+// Whether the wear is the same everywhere, apart from growing where one of these males was dancing.
+pub spec fn is_worn_by_dancers(before: [Int], after: [Int], males: [Male]) -> Bool {
+  after.size == before.size and every site, wear in after {
+    wear == before[site]
+      or (wear > before[site] and males.any(male => male.site == site and male.is_dancing()))
+  }
+}
+
+// Whether his father is a male whom a hen chose in that world's season. He has no known father only
+// if none was chosen.
+pub spec fn is_born_of(son: Identity, world: World) -> Bool {
+  if son.father is some(name) {
+    any hen in world.season.hens {
+      hen.mate is some(id) and world.males[id].identity.name == name
+    }
+  } else {
+    every hen in world.season.hens { hen.mate is none }
+  }
+}
