@@ -195,6 +195,25 @@ test "males fight over rings, but never share one" {
   expect has_seen_duel
 }
 
+fn is_challenger_stronger(world: World, duel: Duel) -> Bool {
+  world.males[duel.challenger].stamina.energy > world.males[duel.holder].stamina.energy
+}
+
+test "a male who is given decoys in the middle of a fight keeps them" {
+  var world = World(1)
+  is_challenger = each(true, false)
+  while not world.duels.any(duel => duel.ticks == 50 and is_challenger_stronger(world, duel)) {
+    world.step()
+  }
+
+  duel = copy (world.duels.first_where(duel => duel.ticks == 50) else panic("it was just found"))
+  id = if is_challenger { duel.challenger } else { duel.holder }
+  meddle(edit world, :back(id))
+  for _ in 0..300 { world.step() }
+  expect world.company()[id].decoys == 3
+  expect world.males[id].is_dancing() and not world.males[id].body.is_flying()
+}
+
 test "within eight years, every male has given way to somebody's son" {
   var world = World(1)
   for _ in 0..8 { run_to_winter(edit world) }
