@@ -34,6 +34,15 @@ pub spec fn invents_no_decoys(before: World, after: World) -> Bool {
     }
 }
 
+// Whether each ring that a decoy was watching still belongs to the same male, or to his heir.
+pub spec fn stays_with_decoys(before: World, after: World) -> Bool {
+  every id, male in before.males {
+    if before.decoys.all.any(decoy => decoy.ring == male.ring()) {
+      after.males[id].site == male.site
+    }
+  }
+}
+
 // Whether no male has stamped, or gained or lost any energy.
 pub spec fn have_same_stores(before: [Male], after: [Male]) -> Bool {
   after.size == before.size and every id, male in after {

@@ -12,7 +12,7 @@ import ./duel { Duel }
 import ./hen { Hen, is_true_account }
 import ./laws {
   goes_by_favorite, has_own_rings, have_same_stores, invents_no_decoys, is_born_of,
-  is_worn_by_dancers,
+  is_worn_by_dancers, stays_with_decoys,
 }
 import ./lek { Company, Lek }
 import ./lineage { Identity }
@@ -111,6 +111,9 @@ pub fn World.step(edit self) {
   }
 
   claim invents_no_decoys(old self, self)
+
+  // The decoys that the viewer gives to one male never pass to a rival.
+  claim stays_with_decoys(old self, self)
 
   // The grass regrows once a year, as the spring starts.
   claim if @date.is_start_of(:spring) {
