@@ -135,8 +135,15 @@ pub fn World.step(edit self) {
   if @date.is_start_of(:summer) { @annals.close_spring(@date.year(), @season, @identities()) }
 
   company = @company()
+  prove every id, male in old @males { @males[id].site == male.site }
+  prove every id, male in old @males {
+    if (old @decoys).all.any(decoy => decoy.ring == male.ring()) { company[id].decoys > 0 }
+  }
+
   @move_males(company)
+  prove every id, male in old @males { @males[id].site == male.site }
   @compete_for_places(company)
+  prove stays_with_decoys(old self, self)
   @move_hens(company)
 }
 
@@ -157,7 +164,11 @@ fn World.move_males(edit self, company: [Company]) {
 // Between bouts, a male who has nobody to dance for may look around for a better place. One who has
 // company stays put, so no ring moves while a hen is watching it.
 fn World.compete_for_places(edit self, company: [Company]) {
+  proved require company.size == male_count
   claim have_same_stores(old @males, @males)
+  claim every id, male in @males {
+    company[id].decoys == 0 or male.site == (old @males)[id].site
+  }
 
   for id in 0..male_count {
     is_idle = @males[id].is_between_bouts() and company[id].size() == 0
@@ -166,6 +177,8 @@ fn World.compete_for_places(edit self, company: [Company]) {
     }
   }
 
+  // A fight is called off if the viewer gives decoys to either of them.
+  @duels.retain(duel => company[duel.challenger].decoys == 0 and company[duel.holder].decoys == 0)
   for edit duel in @duels { duel.step(edit @males) }
   @duels.retain(duel => not duel.is_over())
 }
@@ -238,7 +251,7 @@ fn World.begin_year(edit self) {
   claim every id, male in @males {
     before = (old @males)[id]
     if before.identity.last_year < @date.year() {
-      is_born_of(male.identity, old self) and male.stamina == Stamina()
+      is_born_of(male.identity, old self) and male.stamina == Stamina() and male.site == before.site
     } else {
       identical(male, before)
     }
@@ -261,10 +274,11 @@ fn World.begin_year(edit self) {
 
 fn World.replace_old_males(edit self) {
   claim every id, male in @males {
-    if (old @males)[id].identity.last_year < @date.year() {
-      is_born_of(male.identity, old self) and male.stamina == Stamina()
+    before = (old @males)[id]
+    if before.identity.last_year < @date.year() {
+      is_born_of(male.identity, old self) and male.stamina == Stamina() and male.site == before.site
     } else {
-      identical(male, (old @males)[id])
+      identical(male, before)
     }
   }
 
