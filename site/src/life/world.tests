@@ -432,6 +432,15 @@ test "the underdog is a little-known male who has no decoys yet" {
   expect world.underdog() != unknown
 }
 
+test "an underdog who is backed after the spring lives to dance for his decoys" {
+  var world = World(1)
+  for _ in 0..6 { run_to_winter(edit world) }
+  id = world.underdog()
+  underdog = copy world.males[id].identity
+  run_to_winter(edit world)
+  expect world.males[id].identity == underdog
+}
+
 test "hens who hardly copy aren't taken in by a feeble male's decoys" {
   var world = World(each(0..4))
   world.copying = 5
