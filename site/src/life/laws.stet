@@ -1,5 +1,5 @@
 // The terms in which world.stet states its claims. None of this runs.
-import ../rules/opinion
+import ../rules/opinion { MaleId }
 import ../rules/season { HenId }
 import ./lineage { Identity }
 import ./male { Male }
@@ -41,6 +41,14 @@ pub spec fn stays_with_decoys(before: World, after: World) -> Bool {
       after.males[id].site == male.site
     }
   }
+}
+
+// Whether he has no decoys yet, isn't in a fight, and has this spring or the next to dance in.
+pub spec fn is_worth_backing(world: World, id: MaleId) -> Bool {
+  male = world.males[id]
+  not world.decoys.all.any(decoy => decoy.ring == male.ring())
+    and not world.duels.any(duel => duel.challenger == id or duel.holder == id)
+    and (world.date.phase() == :spring or male.identity.last_year > world.date.year())
 }
 
 // Whether no male has stamped, or gained or lost any energy.

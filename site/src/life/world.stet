@@ -12,7 +12,7 @@ import ./duel { Duel }
 import ./hen { Hen, is_true_account }
 import ./laws {
   goes_by_favorite, has_own_rings, have_same_stores, invents_no_decoys, is_born_of,
-  is_worn_by_dancers, stays_with_decoys,
+  is_worn_by_dancers, is_worth_backing, stays_with_decoys,
 }
 import ./lek { Company, Lek }
 import ./lineage { Identity }
@@ -87,6 +87,8 @@ pub fn World.company(self) -> List<Company> {
 
 // The male who has least going for him, of those whose ring is safe and has no decoys.
 pub fn World.underdog(self) -> MaleId {
+  claim if any id in 0..male_count { is_worth_backing(self, id) } { is_worth_backing(self, result) }
+
   least = List.filled_by(male_count, id => id).min_by(id => {
     male = @males[id]
     is_spoken_for = @is_dueling(id) or @decoys.watching(male.ring()) > 0
