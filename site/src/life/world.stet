@@ -85,14 +85,16 @@ pub fn World.company(self) -> List<Company> {
   company
 }
 
-// The male who has least going for him, of those whose ring is safe and has no decoys.
+// The male who has least going for him, of those who will dance again, at a ring that's safe and
+// has no decoys.
 pub fn World.underdog(self) -> MaleId {
   claim if any id in 0..male_count { is_worth_backing(self, id) } { is_worth_backing(self, result) }
 
   least = List.filled_by(male_count, id => id).min_by(id => {
     male = @males[id]
     is_spoken_for = @is_dueling(id) or @decoys.watching(male.ring()) > 0
-    (is_spoken_for, male.fame.to_int_clamped(0, 99), male.identity.vigor)
+    has_danced_his_last = @date.phase() != :spring and male.identity.last_year <= @date.year()
+    (is_spoken_for or has_danced_his_last, male.fame.to_int_clamped(0, 99), male.identity.vigor)
   })
 
   least else panic("there are always males")
