@@ -405,6 +405,18 @@ test "the annals count the hens who chose, and credit decoys only in the spring 
   }
 }
 
+test "decoys get credit for swaying a hen, though they're gathered before she gets back to him" {
+  var world = World(1)
+  underdog = world.underdog()
+  meddle(edit world, :back(underdog))
+  while not world.hens.any(hen => hen.plan == :accepting(underdog)) { world.step() }
+  world.decoys.gather()
+  run_to_winter(edit world)
+  entry = world.annals.entries[0]
+  expect entry.name == world.males[underdog].identity.name
+  expect entry.had_decoys and world.annals.grounds[0].founder.had_decoys
+}
+
 test "decoys on empty grass lure a male to them" {
   var world = World(1)
   emptiest = prairie.sites.min_by(site => males_near(world, site)) else panic("there are no sites")
