@@ -55,6 +55,11 @@ pub fn Annals.close_spring(edit self, year: Int, season: Season, males: [Identit
   claim @has_written_up(year, season, males)
   claim if @mentions_decoys() { old @mentions_decoys() }
 
+  // The favorite is said to have had help just when one of his own matings did.
+  claim if season.most_chosen() is some(star) and @entries.last() is some(entry) {
+    entry.had_decoys == (old @this_spring).any(mating => mating.male == star and mating.had_decoys)
+  }
+
   matings = replace(edit @this_spring, [])
   @review_grounds(matings)
 

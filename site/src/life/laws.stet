@@ -34,6 +34,19 @@ pub spec fn invents_no_decoys(before: World, after: World) -> Bool {
     }
 }
 
+// Whether this hen's choice, if she has just made it, was noted as helped if her opinion of him
+// owed anything to decoys.
+pub spec fn hides_no_decoys(before: World, after: World, id: HenId) -> Bool {
+  courtship = after.season.hens[id]
+  if courtship.mate is some(male) and before.season.hens[id].mate is none {
+    after.annals.this_spring.last() is some(note)
+      and note.male == male
+      and every visit in courtship.visits {
+        visit.male != male or visit.decoys == 0 or note.had_decoys
+      }
+  }
+}
+
 // Whether each ring that a decoy was watching still belongs to the same male, or to his heir.
 pub spec fn stays_with_decoys(before: World, after: World) -> Bool {
   every id, male in before.males {

@@ -11,7 +11,7 @@ import ./dice { Dice }
 import ./duel { Duel }
 import ./hen { Hen, is_true_account }
 import ./laws {
-  goes_by_favorite, has_own_rings, have_same_stores, invents_no_decoys, is_born_of,
+  goes_by_favorite, has_own_rings, have_same_stores, hides_no_decoys, invents_no_decoys, is_born_of,
   is_worn_by_dancers, is_worth_backing, stays_with_decoys,
 }
 import ./lek { Company, Lek }
@@ -212,6 +212,7 @@ fn World.move_hens(edit self, company: [Company]) {
 
 fn World.move_hen(edit self, id: HenId, company: [Company]) {
   claim goes_by_favorite(old self, self, id)
+  claim hides_no_decoys(old self, self, id)
   claim invents_no_decoys(old self, self)
   claim every other in 0..hen_count {
     other == id
