@@ -8,7 +8,7 @@ import ./prairie { distance }
 const ground_radius: F32 = 8.5
 const years_kept = 100
 
-// Where a mating took place, and whether decoys stood there.
+// Where a mating took place, and whether decoys had a part in it.
 pub data Mating { male: Int, ring: Vec2, had_decoys: Bool }
 
 // A spring's most chosen male.

@@ -26,12 +26,16 @@ pub spec fn goes_by_favorite(before: World, after: World, id: HenId) -> Bool {
   sets_off_well and chooses_well
 }
 
-// Whether the decoys were left alone, and the annals began to mention them only if some were out.
+// Whether the annals mention a decoy, or a hen has counted one this season.
+pub spec fn recalls_decoys(world: World) -> Bool {
+  world.annals.mentions_decoys()
+    or any hen in world.season.hens { hen.visits.any(visit => visit.decoys > 0) }
+}
+
+// Whether the decoys were left alone, and the records began to mention them only if some were out.
 pub spec fn invents_no_decoys(before: World, after: World) -> Bool {
   identical(after.decoys, before.decoys)
-    and if after.annals.mentions_decoys() {
-      before.annals.mentions_decoys() or not before.decoys.all.is_empty()
-    }
+    and if recalls_decoys(after) { recalls_decoys(before) or not before.decoys.all.is_empty() }
 }
 
 // Whether this hen's choice, if she has just made it, was noted as helped if her opinion of him

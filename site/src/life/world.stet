@@ -12,7 +12,7 @@ import ./duel { Duel }
 import ./hen { Hen, is_true_account }
 import ./laws {
   goes_by_favorite, has_own_rings, have_same_stores, hides_no_decoys, invents_no_decoys, is_born_of,
-  is_worn_by_dancers, is_worth_backing, stays_with_decoys,
+  is_worn_by_dancers, is_worth_backing, recalls_decoys, stays_with_decoys,
 }
 import ./lek { Company, Lek }
 import ./lineage { Identity }
@@ -43,6 +43,8 @@ pub type World {
   claim every id, hen in @hens { hen.plan.suits(@season.hens[id]) }
 
 pub fn World.new(seed: Int) -> World {
+  claim result.decoys.all.is_empty() and not recalls_decoys(result)
+
   var dice = Dice(seed), males = List<Male>()
   var free_sites = List.filled_by(prairie.sites.size, site => site)
   for _ in 0..male_count {
@@ -202,6 +204,7 @@ fn World.seek_better_place(edit self, id: MaleId, company: [Company]) {
 }
 
 fn World.move_hens(edit self, company: [Company]) {
+  proved require every around in company { around.decoys == 0 or not @decoys.all.is_empty() }
   claim keeps_choices(old @season, @season)
   claim invents_no_decoys(old self, self)
   claim have_same_stores(old @males, @males)
@@ -211,6 +214,7 @@ fn World.move_hens(edit self, company: [Company]) {
 }
 
 fn World.move_hen(edit self, id: HenId, company: [Company]) {
+  proved require every around in company { around.decoys == 0 or not @decoys.all.is_empty() }
   claim goes_by_favorite(old self, self, id)
   claim hides_no_decoys(old self, self, id)
   claim invents_no_decoys(old self, self)
@@ -233,21 +237,24 @@ fn World.move_hen(edit self, id: HenId, company: [Company]) {
       // No hen ever asks for a choice that the record would refuse.
       prove @season.hens[id].may_choose(male)
       if not @season.choose(id, male) { panic("a hen broke the rules of choosing") }
-      @mate(male)
+      @mate(id, male)
     }
     none => {}
   }
 }
 
-fn World.mate(edit self, male: MaleId) {
+// Decoys helped him if she counted any on her visit, or if any are at his ring now.
+fn World.mate(edit self, hen: HenId, male: MaleId) {
   spec his_ring = old @males[male].ring()
   spec had_decoys = (old @decoys).all.any(decoy => decoy.ring == his_ring)
+    or (old @season).hens[hen].visits.any(visit => visit.male == male and visit.decoys > 0)
   spec mating = Mating { male, ring: his_ring, had_decoys }
   claim identical(@annals.this_spring, old @annals.this_spring + [mating])
 
   @males[male].be_chosen()
   ring = @males[male].ring()
-  @annals.note(Mating { male, ring, had_decoys: @decoys.watching(ring) > 0 })
+  saw_decoys = @season.hens[hen].visits.any(visit => visit.male == male and visit.decoys > 0)
+  @annals.note(Mating { male, ring, had_decoys: saw_decoys or @decoys.watching(ring) > 0 })
 }
 
 fn World.begin_year(edit self) {

@@ -429,7 +429,7 @@ test "decoys on empty grass lure a male to them" {
 test "a mating adds to the reputation of the male who was chosen, and to no other's" {
   var world = World(1)
   before = world.males.map(male => male.fame)
-  world.mate(3)
+  world.mate(0, 3)
   for id, male in world.males { expect (male.fame > before[id]) == (id == 3) }
 }
 
