@@ -241,6 +241,18 @@ test "tapping a hen lights the grass under her, and shows what she saw of each m
   expect viewer.colors(at + vec2(0, 0.35), 0, 0.3).all(color => color.b > 160)
 }
 
+test "the card of a male who dies isn't handed to the yearling who takes his ring" {
+  set_time_limit(20m)
+  tab = Viewer().tab
+  tab.click("Back an underdog")
+  tab.click("Hurry the years")
+  wait(103s)
+  expect tab.texts(css(".date")) == ["Year 6 · Winter"] and tab.texts(css(".bird h2")) == ["Ike"]
+  wait(3s)
+  expect tab.texts(css(".date")) == ["Year 7 · Spring dawn"]
+  expect tab.texts(css(".bird h2")).is_empty()
+}
+
 test "three years of backing found a tradition, which is labeled and written up" {
   set_time_limit(20m)
   viewer = Viewer()
