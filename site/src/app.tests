@@ -1,7 +1,9 @@
 import shading { vec2 }
 import test_tabs { css, open_tab, wait }
+import ./life/body { Body }
 import ./life/hen { Hen }
 import ./life/prairie
+import ./life/world { Bird, World }
 import ./picture/camera { to_picture }
 import ./picture/light { Light }
 import ./picture/motes
@@ -251,6 +253,49 @@ test "the card of a male who dies isn't handed to the yearling who takes his rin
   wait(3s)
   expect tab.texts(css(".date")) == ["Year 7 · Spring dawn"]
   expect tab.texts(css(".bird h2")).is_empty()
+}
+
+// The first of the three springs ahead that a bird doesn't see. No two hens have the same nest.
+fn year_missed(bird: Bird, world: World) -> Int? {
+  var later = copy world
+  while later.date.year() < 4 {
+    later.step()
+    is_alive = match bird {
+      :male(id) => world.males[id].identity.last_year >= later.date.year()
+      :hen(id) => later.hens.any(hen => hen.home == world.hens[id].home)
+    }
+
+    if not is_alive { return later.date.year() }
+  }
+
+  none
+}
+
+test "a male or a hen is followed for just as long as it lives" {
+  set_time_limit(20m)
+  (is_male, survives) = (each(true, false), each(true, false))
+  var viewer = Viewer()
+  viewer.pass(10)
+  (tab, world) = (viewer.tab, copy viewer.twin)
+  birds: List<(Bird, Body)> = if is_male {
+    List.filled_by(24, id => (Bird.male(id), world.males[id].body))
+  } else {
+    List
+      .filled_by(40, id => id)
+      .filter(id => world.hens[id].presence == 1)
+      .map(id => (Bird.hen(id), world.hens[id].body))
+  }
+
+  (bird, body) = birds.first_where(
+    ((one, its_body)) => not its_body.is_flying() and (year_missed(one, world) is none) == survives
+  ) else panic("no such bird is in sight")
+  viewer.tap(body.at, height: 0.5)
+  tab.click("Hurry the years")
+  for year in 1..=4 {
+    expect tab.texts(css(".date")) == ["Year {year} · Spring dawn"]
+    expect (tab.count(css(".bird")) == 1) == (year < (year_missed(bird, world) else 5))
+    if year < 4 { wait(17.6s) }
+  }
 }
 
 test "three years of backing found a tradition, which is labeled and written up" {
