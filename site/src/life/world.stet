@@ -1,5 +1,6 @@
 // Everything that lives on the prairie, moved on one tick at a time. Nothing here draws.
 import math { tau }
+import shading { Vec2 }
 import ../rules/opinion { Copying, MaleId, male_count }
 import ../rules/season { HenId, Season, hen_count, keeps_choices }
 import ../rules/stamina { Stamina }
@@ -23,6 +24,9 @@ import ./rings { Rings }
 const opening_second: F32 = 9
 
 pub type Bird = male(MaleId) | hen(HenId)
+
+// A bird's id passes to a youngster when it dies. His name and her nest don't.
+pub type Individual = named(Text) | nesting_at(Vec2)
 
 pub type World {
   pub readonly date: Date = Date {},
@@ -100,6 +104,13 @@ pub fn World.underdog(self) -> MaleId {
   })
 
   least else panic("there are always males")
+}
+
+pub fn World.individual(self, bird: Bird) -> Individual {
+  match bird {
+    :male(id) => :named(@males[id].identity.name)
+    :hen(id) => :nesting_at(@hens[id].home)
+  }
 }
 
 fn World.identities(self) -> List<Identity> { @males.map(male => male.identity) }

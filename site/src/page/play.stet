@@ -2,7 +2,7 @@
 import shading { Vec2 }
 import ../life/calendar
 import ../life/decoys { Decoy }
-import ../life/world { Bird, World }
+import ../life/world { Bird, Individual, World }
 import ../rules/opinion { Copying, MaleId }
 import ./picking { Target }
 
@@ -24,11 +24,16 @@ pub fn pass_time(seconds: F64) {
   if @is_paused or @is_reading { return }
   speed = if @is_hurried { hurried_speed } else { 1.0 }
   @unspent_ticks += min(seconds, longest_frame_seconds) * speed * F64(calendar.ticks_per_second)
+  before = followed_individual()
   while @unspent_ticks >= 0.5 {
     @world.step()
     @unspent_ticks -= 1.0
   }
+
+  if followed_individual() != before { follow(none) }
 }
+
+fn followed_individual() -> Individual? { @world.individual(try @followed) }
 
 pub fn tap(target: Target) {
   match target {
