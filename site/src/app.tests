@@ -201,6 +201,14 @@ test "the toolbar puts out decoys, gathers them, and sets how much hens copy" {
   expect tab.texts(css("output")) == ["85%"]
 }
 
+test "a right click, which is for the browser's menu, puts down no decoy" {
+  tab = open_tab("/")
+  tab.right_click(css("canvas"))
+  expect tab.has_text("Gather the decoys", "0 of 6 decoys out")
+  tab.click(css("canvas"))
+  expect tab.has_text("Gather the decoys", "1 of 6 decoys out")
+}
+
 test "the years can be paused or hurried, and go on after the GPU is lost" {
   set_time_limit(20m)
   tab = Viewer().tab
