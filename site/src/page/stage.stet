@@ -66,7 +66,7 @@ pub view Stage() {
     aria-label="A prairie where grouse dance at dawn"
     tabindex="0"
     on.mount={@screen = element}
-    on.pointerdown={@pointers.press(event)}
+    on.pointerdown={if event.button == 0 { @pointers.press(event) }}
     on.pointermove={if @pointers.move(event) is some(motion) { move_camera(motion) }}
     on.pointerup={if @pointers.lift(event) { tap(event) }}
     on.pointercancel={@pointers.cancel(event)}
