@@ -4,6 +4,7 @@ import ./life/body { Body }
 import ./life/hen { Hen }
 import ./life/prairie
 import ./life/world { Bird, World }
+import ./page/toolbar
 import ./picture/camera { to_picture }
 import ./picture/light { Light }
 import ./picture/motes
@@ -207,6 +208,16 @@ test "a right click, which is for the browser's menu, puts down no decoy" {
   expect tab.has_text("Gather the decoys", "0 of 6 decoys out")
   tab.click(css("canvas"))
   expect tab.has_text("Gather the decoys", "1 of 6 decoys out")
+}
+
+test "a shortcut whose key is held down runs just once" {
+  key = each(toolbar.Command.all.map(command => command.keys))
+  (pressed, held) = (open_tab("/"), open_tab("/"))
+  pressed.press(key)
+  held.key_down(key)
+  held.key_repeat(key)
+  held.key_up(key)
+  expect held.screen() == pressed.screen()
 }
 
 test "the years can be paused or hurried, and go on after the GPU is lost" {
