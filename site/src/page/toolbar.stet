@@ -16,6 +16,7 @@ live commands = Command.all.map(id => shortcuts.Command { id, label: id.label, k
 var listener = shortcuts.Listener()
 
 pub fn hear(event: KeyEvent) {
+  if event.repeat { return }
   if @listener.press(event, @commands) is some(command) { run(command) }
 }
 
