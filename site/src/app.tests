@@ -202,6 +202,32 @@ test "the toolbar puts out decoys, gathers them, and sets how much hens copy" {
   expect tab.texts(css("output")) == ["85%"]
 }
 
+test "whatever a tap can do, the keys can do too" {
+  set_time_limit(20m)
+  var viewer = Viewer()
+  viewer.pass(10)
+  (tab, world) = (viewer.tab, copy viewer.twin)
+  tab.press("p")
+  male =
+    world.males.first_where(one => viewer.sees_clearly(one.body)) else panic("none is in sight")
+  viewer.tap_by_keys(male.body.at, height: 0.5)
+  expect tab.texts(css(".bird h2")) == [male.identity.name]
+
+  hen = world.hens.first_where(one => one.presence == 1 and viewer.sees_clearly(one.body))
+    else panic("none is in sight")
+  viewer.tap_by_keys(hen.body.at, height: 0.5)
+  expect tab.texts(css(".bird h2")) == ["A hen's opinion"]
+
+  place = vec2(-19, -3)
+  viewer.tap_by_keys(place)
+  expect tab.has_text("Gather the decoys", "1 of 6 decoys out")
+  viewer.tap(place, height: 0.5)
+  expect tab.has_text("Gather the decoys", "0 of 6 decoys out") and tab.count(css(".sight")) == 0
+  viewer.tap(place)
+  viewer.tap_by_keys(place, height: 0.5)
+  expect tab.has_text("Gather the decoys", "0 of 6 decoys out")
+}
+
 test "a right click, which is for the browser's menu, puts down no decoy" {
   tab = open_tab("/")
   tab.right_click(css("canvas"))

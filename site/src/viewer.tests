@@ -64,6 +64,23 @@ pub fn Viewer.tap(self, ground: Vec2, height: F32 = 0) {
   @tab.pointer_up()
 }
 
+// Does the same with keys alone, by moving the sight as near to the place as it will go.
+pub fn Viewer.tap_by_keys(self, ground: Vec2, height: F32 = 0) {
+  pixel = @camera.to_window(to_picture(ground, height: height))
+  @tab.press_in(css("canvas"), "shift+up")
+  expect @tab.count(css(".sight")) == 1
+  sight = @tab.bounding_box(css(".sight"))
+  @steer(F64(pixel.x) - sight.x - sight.width / 2, "shift+left", "shift+right")
+  @steer(F64(pixel.y) - sight.y - sight.height / 2, "shift+up", "shift+down")
+  @tab.press("enter")
+}
+
+fn Viewer.steer(self, pixels: F64, back: Str, forward: Str) {
+  for _ in 0..(pixels.abs() / 10).round().to_int_clamped(0, 99) {
+    @tab.press(if pixels < 0 { back } else { forward })
+  }
+}
+
 // Goes on to the first frame of which `is_due` is true, and draws it.
 pub fn Viewer.look_when(edit self, is_due: fn(World) -> Bool) {
   loop {
