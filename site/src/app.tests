@@ -228,6 +228,18 @@ test "whatever a tap can do, the keys can do too" {
   expect tab.has_text("Gather the decoys", "0 of 6 decoys out")
 }
 
+test "tabbing to the prairie shows the sight, which stays in the window" {
+  tab = open_tab("/")
+  tab.resize(960, 600)
+  tab.press("tab")
+  expect tab.is_visible("Shift and the arrows aim, and Enter taps.")
+  for _ in 0..40 { tab.press("shift+up") }
+  sight = tab.bounding_box(css(".sight"))
+  expect (sight.x + sight.width / 2, sight.y + sight.height / 2) == (480, 0)
+  tab.press("tab")
+  expect tab.count(css(".sight")) == 0
+}
+
 test "a right click, which is for the browser's menu, puts down no decoy" {
   tab = open_tab("/")
   tab.right_click(css("canvas"))

@@ -2,7 +2,7 @@
 import browser
 import gpu
 import graphics
-import shading { vec2 }
+import shading { Vec2, clamp, vec2 }
 import extra/gestures
 import ../picture/camera { Camera, to_picture }
 import ../picture/scene { Scene }
@@ -13,6 +13,9 @@ pub var camera = Camera(1280, 800)
 var screen: HTMLCanvasElement? = none
 var has_gpu: Bool? = none
 var pointers = gestures.Pointers()
+
+// The keyboard's pointer, as a share of the window's width and height.
+var sight: Vec2? = none
 
 // A browser may take its GPU away, as after a long sleep. The world is kept on the CPU, so it goes
 // on from where it was once there's another.
@@ -51,8 +54,35 @@ task show_followed_male {
   }
 }
 
-fn tap(event: PointerEvent) {
-  play.tap(picking.target_at(play.world, @camera.from_window(vec2(F32(event.x), F32(event.y)))))
+fn tap(pixel: Vec2) { play.tap(picking.target_at(play.world, @camera.from_window(pixel))) }
+
+fn press(event: PointerEvent) {
+  @sight = none
+  if event.button == 0 { @pointers.press(event) }
+}
+
+fn hear(event: KeyEvent) {
+  if event.shift and heading(event.key) is some(way) {
+    move_sight(way)
+  } else if event.key == "Enter" and @sight is some(at) {
+    if not event.repeat { tap(at * @camera.window) }
+  } else if gestures.key(event, @camera.window.x, @camera.window.y) is some(motion) {
+    move_camera(motion)
+  }
+}
+
+table heading(key: Str) -> Vec2? {
+  "ArrowLeft"  => vec2(-1, 0)
+  "ArrowRight" => vec2(1, 0)
+  "ArrowUp"    => vec2(0, -1)
+  "ArrowDown"  => vec2(0, 1)
+  else         => none
+}
+
+// It starts in the middle, and its steps are too short to skip over a bird.
+fn move_sight(way: Vec2) {
+  step = way * (@camera.window.y / 60) / @camera.window
+  @sight = ((@sight else vec2(0.5, 0.5)) + step).map(share => clamp(share, 0, 1))
 }
 
 fn move_camera(motion: gestures.Motion) {
@@ -66,17 +96,20 @@ pub view Stage() {
     aria-label="A prairie where grouse dance at dawn"
     tabindex="0"
     on.mount={@screen = element}
-    on.pointerdown={if event.button == 0 { @pointers.press(event) }}
+    on.pointerdown={press(event)}
     on.pointermove={if @pointers.move(event) is some(motion) { move_camera(motion) }}
-    on.pointerup={if @pointers.lift(event) { tap(event) }}
+    on.pointerup={if @pointers.lift(event) { tap(vec2(F32(event.x), F32(event.y))) }}
     on.pointercancel={@pointers.cancel(event)}
     on.wheel.prevent={move_camera(gestures.wheel(event, always_zooms: true))}
-    on.keydown={
-      if gestures.key(event, @camera.window.x, @camera.window.y) is some(motion) {
-        move_camera(motion)
-      }
-    }
+    on.keydown={hear(event)}
+    on.keyup={if event.key == "Tab" { move_sight(Vec2.zero()) }}
+    on.blur={@sight = none}
   ></canvas>
+  if @sight is some(at) {
+    <div class="sight" style.left="{at.x * 100}%" style.top="{at.y * 100}%">
+      <small class="panel">"Shift and the arrows aim, and Enter taps."</small>
+    </div>
+  }
   if @has_gpu == false {
     <p class="panel no-gpu" role="alert">"This page needs WebGPU."</p>
   }
