@@ -282,6 +282,16 @@ test "a backed male's card counts his decoys as company, and not as matings" {
   expect tab.count(css(".bird")) == 0
 }
 
+test "in any window, a card leaves most of the prairie and all of the tools in view" {
+  (width, height) = each((667, 340), (568, 320), (844, 360), (390, 760), (960, 600))
+  tab = open_tab("/")
+  tab.resize(width, height)
+  tab.click("Back an underdog")
+  card = tab.bounding_box(css(".bird"))
+  expect card.width * card.height < 0.4 * F64(width * height)
+  expect card.y >= 0 and not card.overlaps(tab.bounding_box(css(".tools")))
+}
+
 test "tapping a hen lights the grass under her, and shows what she saw of each male" {
   set_time_limit(20m)
   var viewer = Viewer()
