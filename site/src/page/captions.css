@@ -39,6 +39,6 @@ li span { margin-left: auto; display: flex; align-self: center; align-items: cen
   .favorites.behind-card { display: none; }
 }
 @media (max-height: 500px) {
-  h1, ol { display: none; }
+  h1, ol, .masthead.behind-card { display: none; }
   .favorites { width: auto; }
 }

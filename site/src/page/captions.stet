@@ -11,7 +11,7 @@ import ./stage
 pub view Masthead() {
   live date = play.world.date
 
-  <header class="panel masthead">
+  <header class="panel masthead" class.behind-card={play.followed is not none}>
     <h1>"The Stamping Ground"</h1>
     <p class="date">"Year {@date.year()} · {@date.phase().title}"</p>
     <div class="year">

@@ -21,3 +21,8 @@ small.effort { margin-left: auto; }
 @media (max-width: 700px) {
   .bird { inset: 1rem 1rem auto; width: auto; background: #1f1d30; }
 }
+
+/* Held sideways it has no sky to spare, so the card keeps to one side. */
+@media (max-height: 500px) {
+  .bird { inset: 0.5rem auto auto 0.5rem; width: 18rem; background: #1f1d30; }
+}
