@@ -1,5 +1,5 @@
 import shading { vec2 }
-import test_tabs { css, open_tab, wait }
+import test_tabs { css, open_tab, role, wait }
 import ./life/body { Body }
 import ./life/hen { Hen }
 import ./life/prairie
@@ -238,6 +238,21 @@ test "tabbing to the prairie shows the sight, which stays in the window" {
   expect (sight.x + sight.width / 2, sight.y + sight.height / 2) == (480, 0)
   tab.press("tab")
   expect tab.count(css(".sight")) == 0
+}
+
+test "tabbing along the toolbar shows every tip that a mouse would find there" {
+  tab = open_tab("/")
+  tab.press("u")
+  tab.focus(css("canvas"))
+  var tips = List<Text>()
+  for _ in 0..tab.count(css(".tools > *")) {
+    tab.press("tab")
+    wait(1s)
+    tips.append(tab.texts(role(:tooltip)))
+  }
+
+  expect tips.has("How far hens go by a male's company, and not his effort")
+  expect tips.size == tab.count(css(".tools > *"))
 }
 
 test "a right click, which is for the browser's menu, puts down no decoy" {
