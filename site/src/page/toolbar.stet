@@ -12,6 +12,8 @@ pub table Command | label: Str          | keys: Str {
   field_notes     | "Field notes"       | "n"
 }
 
+const copying_tip = "How far hens go by a male's company, and not his effort"
+
 live commands = Command.all.map(id => shortcuts.Command { id, label: id.label, keys: id.keys })
 var listener = shortcuts.Listener()
 
@@ -46,11 +48,12 @@ pub view Toolbar() {
       <Tool command={:gather_decoys} class="ghost" disabled={@decoys_out == 0}>
         <Icon name={icons.hand}/>"{@decoys_out} of {decoys.limit} decoys out"
       </Tool>
-      <label data-tip="How far hens go by a male's company, and not his effort">
+      <label data-tip={copying_tip}>
         "Hens copy"
         <input
           type="range"
           aria-label="Hens copy"
+          data-tip={copying_tip}
           min="5"
           max="95"
           step="5"
