@@ -54,7 +54,9 @@ task show_followed_male {
   }
 }
 
-fn tap(pixel: Vec2) { play.tap(picking.target_at(play.world, @camera.from_window(pixel))) }
+fn tap(pixel: Vec2) {
+  play.tap(picking.target_at(play.world, @camera.from_window(pixel)))
+}
 
 fn press(event: PointerEvent) {
   @sight = none
