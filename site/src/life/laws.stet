@@ -68,11 +68,12 @@ pub spec fn is_worth_backing(world: World, id: MaleId) -> Bool {
     and (world.date.phase() == :spring or male.identity.last_year > world.date.year())
 }
 
-// Whether no male has stamped, or gained or lost any energy.
+// Whether no male has stamped, or gained or lost any energy, or begun to feed.
 pub spec fn have_same_stores(before: [Male], after: [Male]) -> Bool {
   after.size == before.size and every id, male in after {
     male.stamina.energy == before[id].stamina.energy
       and male.stamina.stamps == before[id].stamina.stamps
+      and (male.stamina.activity != :feeding or before[id].stamina.activity == :feeding)
   }
 }
 

@@ -26,8 +26,11 @@ pub fn Stamina.new() -> Stamina {
 
 // Whether this could be his store a moment later: he has stamped once and paid for it, which he
 // does only while dancing, or else he has spent nothing, and has gained only if he was feeding.
+// He can't have begun to feed unless he was leaving.
 pub spec fn Stamina.follows(self, before: Stamina) -> Bool {
-  if @stamps == before.stamps {
+  if @activity == :feeding and before.activity is :dancing | :returning {
+    false
+  } else if @stamps == before.stamps {
     @energy == before.energy or (@energy > before.energy and before.activity == :feeding)
   } else {
     before.activity == :dancing
