@@ -1,6 +1,8 @@
 // The terms in which world.stet states its claims. None of this runs.
 import ../rules/opinion { MaleId }
 import ../rules/season { HenId }
+import ./hen { is_true_account }
+import ./lek { Lek }
 import ./lineage { Identity }
 import ./male { Male }
 import ./world { World }
@@ -24,6 +26,18 @@ pub spec fn goes_by_favorite(before: World, after: World, id: HenId) -> Bool {
   }
 
   sets_off_well and chooses_well
+}
+
+// Whether any visit that's new to this hen's record is to the male whom she was watching, and holds
+// his stamps since she began, the decoys at his ring and the other hens there.
+pub spec fn records_what_she_saw(before: World, after: World, id: HenId) -> Bool {
+  every visit in after.season.hens[id].visits {
+    before.season.hens[id].visits.has(visit) or is_true_account(visit, before.hens[id].plan, Lek {
+      males: after.males,
+      company: before.company(),
+      rings: after.rings,
+    })
+  }
 }
 
 // Whether the annals mention a decoy, or a hen has counted one this season.

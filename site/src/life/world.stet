@@ -13,7 +13,7 @@ import ./duel { Duel }
 import ./hen { Hen, is_true_account }
 import ./laws {
   goes_by_favorite, has_own_rings, have_same_stores, hides_no_decoys, invents_no_decoys, is_born_of,
-  is_worn_by_dancers, is_worth_backing, recalls_decoys, stays_with_decoys,
+  is_worn_by_dancers, is_worth_backing, recalls_decoys, records_what_she_saw, stays_with_decoys,
 }
 import ./lek { Company, Lek }
 import ./lineage { Identity }
@@ -117,6 +117,7 @@ fn World.identities(self) -> List<Identity> { @males.map(male => male.identity) 
 fn World.is_dueling(self, id: MaleId) -> Bool { @duels.any(duel => duel.involves(id)) }
 
 pub fn World.step(edit self) {
+  claim every id in 0..hen_count { records_what_she_saw(old self, self, id) }
   claim every id in 0..hen_count { goes_by_favorite(old self, self, id) }
 
   // Only a new spring frees a hen to choose again.
@@ -216,10 +217,20 @@ fn World.seek_better_place(edit self, id: MaleId, company: [Company]) {
 
 fn World.move_hens(edit self, company: [Company]) {
   proved require every around in company { around.decoys == 0 or not @decoys.all.is_empty() }
+  proved require company.size == male_count
   claim keeps_choices(old @season, @season)
   claim invents_no_decoys(old self, self)
   claim have_same_stores(old @males, @males)
   claim every id in 0..hen_count { goes_by_favorite(old self, self, id) }
+  claim every id in 0..hen_count {
+    every visit in @season.hens[id].visits {
+      (old @season).hens[id].visits.has(visit) or is_true_account(visit, (old @hens)[id].plan, Lek {
+        males: @males,
+        company,
+        rings: @rings,
+      })
+    }
+  }
 
   for id in 0..hen_count { @move_hen(id, company) }
 }
