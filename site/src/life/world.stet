@@ -148,6 +148,16 @@ pub fn World.step(edit self) {
         and male.stamina.follows(Stamina()))
   }
 
+  // A male gives way only when his years are up, and to the son of a male whom a hen chose.
+  claim every id, male in @males {
+    before = (old @males)[id].identity
+    if @date.is_start_of(:spring) and before.last_year < @date.year() {
+      is_born_of(male.identity, old self)
+    } else {
+      male.identity == before
+    }
+  }
+
   @date.ticks += 1
   if @date.is_start_of(:spring) { @begin_year() }
   if @date.is_start_of(:summer) { @annals.close_spring(@date.year(), @season, @identities()) }
