@@ -453,6 +453,25 @@ test "an underdog who is backed after the spring lives to dance for his decoys" 
   expect world.males[id].identity == underdog
 }
 
+fn run_until(edit world: World, year: Int, second: Int) {
+  while world.date.year() < year or world.date.second() < F32(second) { world.step() }
+}
+
+test "an underdog who is backed in year 6, or in the summer before it, dances in years 6 and 7" {
+  (year, second) = each((6, 10), (5, calendar.Phase.summer.starts_at + 3))
+  var world = World(1)
+  run_until(edit world, year, second)
+  id = world.underdog()
+  underdog = copy world.males[id].identity
+  meddle(edit world, :back(id))
+  for spring in [6, 7] {
+    run_until(edit world, spring, 10)
+    stamps = world.males[id].stamina.stamps
+    run_until(edit world, spring, 60)
+    expect world.males[id].identity == underdog and world.males[id].stamina.stamps > stamps
+  }
+}
+
 test "hens who hardly copy aren't taken in by a feeble male's decoys" {
   var world = World(each(0..4))
   world.copying = 5
