@@ -82,6 +82,12 @@ pub spec fn is_worth_backing(world: World, id: MaleId) -> Bool {
     and (world.date.phase() == :spring or male.identity.last_year > world.date.year())
 }
 
+// Whether he'll live through this spring and the next, or once the spring is over, the next two.
+pub spec fn has_two_springs(world: World, id: MaleId) -> Bool {
+  first = if world.date.phase() == :spring { world.date.year() } else { world.date.year() + 1 }
+  world.males[id].identity.last_year > first
+}
+
 // Whether no male has stamped, or gained or lost any energy, or begun to feed.
 pub spec fn have_same_stores(before: [Male], after: [Male]) -> Bool {
   after.size == before.size and every id, male in after {

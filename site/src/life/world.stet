@@ -12,8 +12,9 @@ import ./dice { Dice }
 import ./duel { Duel }
 import ./hen { Hen, is_true_account }
 import ./laws {
-  goes_by_favorite, has_own_rings, have_same_stores, hides_no_decoys, invents_no_decoys, is_born_of,
-  is_worn_by_dancers, is_worth_backing, recalls_decoys, records_what_she_saw, stays_with_decoys,
+  goes_by_favorite, has_own_rings, has_two_springs, have_same_stores, hides_no_decoys,
+  invents_no_decoys, is_born_of, is_worn_by_dancers, is_worth_backing, recalls_decoys,
+  records_what_she_saw, stays_with_decoys,
 }
 import ./lek { Company, Lek }
 import ./lineage { Identity }
@@ -95,6 +96,9 @@ pub fn World.company(self) -> List<Company> {
 // has no decoys.
 pub fn World.underdog(self) -> MaleId {
   claim if any id in 0..male_count { is_worth_backing(self, id) } { is_worth_backing(self, result) }
+  claim if any id in 0..male_count { is_worth_backing(self, id) and has_two_springs(self, id) } {
+    has_two_springs(self, result)
+  }
 
   least = List.filled_by(male_count, id => id).min_by(id => {
     male = @males[id]

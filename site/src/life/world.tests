@@ -472,6 +472,33 @@ test "an underdog who is backed in year 6, or in the summer before it, dances in
   }
 }
 
+data Prospect { last_year: Int, times_chosen: Int }
+  where 1 <= last_year <= 3 and 0 <= times_chosen <= 8
+
+test "the underdog is the least promising with two springs left, or else with one" (
+  prospects: [Prospect; 24],
+  backed: MaleId,
+) {
+  (second, first_spring) = each((12, 1), (65, 2))
+  latest_year = each(1, 2, 3)
+  var world = World(1)
+  run_until(edit world, 1, second)
+  meddle(edit world, :back(backed))
+  for id, edit male in world.males {
+    identity = Identity { ..male.identity, last_year: min(prospects[id].last_year, latest_year) }
+    male = Male(identity, male.site, edit world.dice)
+    for _ in 0..prospects[id].times_chosen { male.be_chosen() }
+  }
+
+  free = List
+    .filled_by(male_count, id => id)
+    .filter(id => id != backed and not world.is_dueling(id))
+    .sorted_by(id => (prospects[id].times_chosen * 3 / 10, world.males[id].identity.vigor))
+  with_two = free.first_where(id => world.males[id].identity.last_year > first_spring)
+  with_one = free.first_where(id => world.males[id].identity.last_year == first_spring)
+  if (with_two else with_one) is some(id) { expect world.underdog() == id }
+}
+
 test "hens who hardly copy aren't taken in by a feeble male's decoys" {
   var world = World(each(0..4))
   world.copying = 5
