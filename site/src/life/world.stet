@@ -92,19 +92,22 @@ pub fn World.company(self) -> List<Company> {
   company
 }
 
-// The male who has least going for him, of those who will dance again, at a ring that's safe and
-// has no decoys.
+// The male who has least going for him, of those at a ring that's safe and has no decoys. He has
+// two springs left if any of them has, and failing that, one.
 pub fn World.underdog(self) -> MaleId {
   claim if any id in 0..male_count { is_worth_backing(self, id) } { is_worth_backing(self, result) }
   claim if any id in 0..male_count { is_worth_backing(self, id) and has_two_springs(self, id) } {
     has_two_springs(self, result)
   }
 
+  first_spring = if @date.phase() == :spring { @date.year() } else { @date.year() + 1 }
   least = List.filled_by(male_count, id => id).min_by(id => {
     male = @males[id]
     is_spoken_for = @is_dueling(id) or @decoys.watching(male.ring()) > 0
     has_danced_his_last = @date.phase() != :spring and male.identity.last_year <= @date.year()
-    (is_spoken_for or has_danced_his_last, male.fame.to_int_clamped(0, 99), male.identity.vigor)
+    is_ruled_out = is_spoken_for or has_danced_his_last
+    is_second_best = is_ruled_out or male.identity.last_year <= first_spring
+    (is_ruled_out, is_second_best, male.fame.to_int_clamped(0, 99), male.identity.vigor)
   })
 
   least else panic("there are always males")
