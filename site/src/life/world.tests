@@ -249,6 +249,24 @@ test "a yearling's father mated last spring, even if he died in the same winter"
   expect orphans > 0
 }
 
+test "the first prairie has no second Pike, and its favorites win what they always did" {
+  var world = World(1)
+  for year in 2..=12 {
+    run_to_years_end(edit world)
+    before = world.identities()
+    world.step()
+    yearlings = world.identities().filter(male => not before.has(male)).map(male => male.name)
+    expect not yearlings.has("Pike")
+    if year == 8 {
+      expect not yearlings.is_empty() and not yearlings.has("Wilbur")
+    }
+  }
+
+  run_to_winter(edit world)
+  expect world.annals.entries.map(entry => entry.matings)
+    == [20, 35, 32, 26, 36, 30, 25, 25, 21, 25, 21, 25]
+}
+
 fn has_decoy_tradition(world: World) -> Bool {
   world.annals.grounds.any(
     ground => ground.founder.had_decoys and ground.is_tradition() and ground.poor_years_running == 0
