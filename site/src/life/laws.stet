@@ -116,3 +116,12 @@ pub spec fn is_born_of(son: Identity, world: World) -> Bool {
     every hen in world.season.hens { hen.mate is none }
   }
 }
+
+// Whether this yearling's name is his alone. No other male has it, none had it as the winter began,
+// and no ground that's remembered was founded under it.
+pub spec fn has_new_name(before: World, after: World, id: MaleId) -> Bool {
+  name = after.males[id].identity.name
+  (every other, male in after.males { other == id or male.identity.name != name })
+    and (every male in before.males { male.identity.name != name })
+    and every ground in after.annals.grounds { ground.founder.name != name }
+}

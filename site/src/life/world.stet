@@ -12,7 +12,7 @@ import ./dice { Dice }
 import ./duel { Duel }
 import ./hen { Hen, is_true_account }
 import ./laws {
-  goes_by_favorite, has_own_rings, has_two_springs, have_same_stores, hides_no_decoys,
+  goes_by_favorite, has_new_name, has_own_rings, has_two_springs, have_same_stores, hides_no_decoys,
   invents_no_decoys, is_born_of, is_worn_by_dancers, is_worth_backing, recalls_decoys,
   records_what_she_saw, stays_with_decoys,
 }
@@ -162,6 +162,13 @@ pub fn World.step(edit self) {
       is_born_of(male.identity, old self)
     } else {
       male.identity == before
+    }
+  }
+
+  // One name never stands for two birds.
+  claim every id, male in old @males {
+    if @date.is_start_of(:spring) and male.identity.last_year < @date.year() {
+      has_new_name(old self, self, id)
     }
   }
 
@@ -331,6 +338,10 @@ fn World.replace_old_males(edit self) {
     } else {
       identical(male, before)
     }
+  }
+
+  claim every id, male in old @males {
+    if male.identity.last_year < @date.year() { has_new_name(old self, self, id) }
   }
 
   // A father is listed once for each mating. He may die this winter too, and leave his id to a
