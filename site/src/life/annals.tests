@@ -1,4 +1,5 @@
-import ../rules/opinion { Visit }
+import ../rules/opinion { Visit, male_count }
+import ./dice { Dice }
 
 const otis = Mating { male: 0, ring: shading.vec2(-10, 0), had_decoys: true }
 const bram = Mating { male: 1, ring: shading.vec2(10, 0), had_decoys: false }
@@ -72,4 +73,22 @@ test "a good year makes up for the poor ones before it" {
   var annals = Annals()
   for mating in [otis, otis, otis, bram, bram, otis, bram, bram] { annals.spring([mating]) }
   expect annals.traditions().has("Otis's Ground")
+}
+
+// A ground is founded at a site that no other covers, so each of these patches has at most one.
+fn patches() -> List<List<Vec2>> {
+  var all = List<List<Vec2>>()
+  for site in prairie.sites.sorted_by(site => site.x.to_int_clamped(-99, 99)) {
+    near = all.find_where(patch => patch.all(other => distance(site, other) < ground_radius))
+    if near is some(k) { all[k].push(site) } else { all.push([site]) }
+  }
+
+  all
+}
+
+test "there are enough names though every male dies at once, with as many grounds as can fit" {
+  var dice = Dice(1), taken = List<Text>()
+  needed = 2 * male_count + patches().size
+  for _ in 0..needed { taken.push(lineage.hatch(1, [], taken, edit dice).name) }
+  expect Set.of(taken).size == needed
 }

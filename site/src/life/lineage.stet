@@ -18,6 +18,7 @@ pub data Identity { name: Text, vigor: Vigor, last_year: Int, father: Text? = no
 // A male who first dances in `year`, and whose name isn't one of those that are `taken`. Each of
 // the `fathers` is as likely as any other to be his.
 pub fn hatch(year: Int, fathers: [Identity], taken: [Text], edit dice: Dice) -> Identity {
+  claim not taken.has(result.name)
   claim (result.father is none) == fathers.is_empty()
   claim if result.father is some(name) { fathers.any(father => father.name == name) }
 

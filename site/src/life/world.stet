@@ -347,10 +347,22 @@ fn World.replace_old_males(edit self) {
   // A father is listed once for each mating. He may die this winter too, and leave his id to a
   // yearling, so they're all listed before anyone is replaced.
   fathers = @season.hens.filter_map(hen => hen.mate).map(id => @males[id].identity)
+
+  // The names of those who die this winter stay taken.
+  var taken =
+    @males.map(male => male.identity.name) + @annals.grounds.map(ground => ground.founder.name)
   for id in 0..male_count {
+    invariant every male in old @males { taken.has(male.identity.name) }
+    invariant every male in @males { taken.has(male.identity.name) }
+    invariant every earlier in 0..id {
+      if (old @males)[earlier].identity.last_year < @date.year() {
+        has_new_name(old self, self, earlier)
+      }
+    }
+
     if @males[id].identity.last_year >= @date.year() { continue }
-    taken = @males.map(male => male.identity.name)
     identity = lineage.hatch(@date.year(), fathers, taken, edit @dice)
+    taken.push(identity.name)
     @males[id] = Male(identity, @males[id].site, edit @dice)
   }
 }
