@@ -325,7 +325,7 @@ test "tapping a hen lights the grass under her, and shows what she saw of each m
   expect viewer.colors(at + vec2(0, 0.35), 0, 0.3).all(color => color.b > 160)
 }
 
-test "the card of a male who dies isn't handed to the yearling who takes his ring" {
+test "the card of a male who dies gives way to a notice, and not to the yearling who takes his ring" {
   set_time_limit(20m)
   tab = Viewer().tab
   tab.click("Back an underdog")
@@ -335,6 +335,16 @@ test "the card of a male who dies isn't handed to the yearling who takes his rin
   wait(3s)
   expect tab.texts(css(".date")) == ["Year 7 · Spring dawn"]
   expect tab.texts(css(".bird h2")).is_empty()
+  notice = "Ike died in the winter of year 6."
+  expect tab.is_visible(notice) and not tab.is_visible("Give him three decoys")
+
+  // After the spring, only a male who is followed has a name tag.
+  wait(14s)
+  expect tab.texts(css(".date")) == ["Year 7 · Winter"] and tab.count(css(".name")) == 0
+  wait(4s)
+  expect tab.texts(css(".date")) == ["Year 8 · Spring dawn"] and tab.is_visible(notice)
+  tab.click("Back an underdog")
+  expect tab.is_visible("Give him three decoys") and not tab.is_visible(notice)
 }
 
 // The first of the three springs ahead that a bird doesn't see. No two hens have the same nest.
