@@ -363,7 +363,7 @@ fn year_missed(bird: Bird, world: World) -> Int? {
   none
 }
 
-test "a male or a hen is followed for just as long as it lives" {
+test "a male or a hen is followed for just as long as it lives, and then its death is told" {
   set_time_limit(20m)
   (is_male, survives) = (each(true, false), each(true, false))
   var viewer = Viewer()
@@ -383,11 +383,63 @@ test "a male or a hen is followed for just as long as it lives" {
   ) else panic("no such bird is in sight")
   viewer.tap(body.at, height: 0.5)
   tab.click("Hurry the years")
+  missed = year_missed(bird, world) else 5
+  who = if bird is :male(id) { world.males[id].identity.name } else { "She" }
   for year in 1..=4 {
     expect tab.texts(css(".date")) == ["Year {year} · Spring dawn"]
-    expect (tab.count(css(".bird")) == 1) == (year < (year_missed(bird, world) else 5))
+    expect (tab.count(css(".bird")) == 1) == (year < missed)
+    notices: List<Text> = if year < missed {
+      []
+    } else {
+      ["{who} died in the winter of year {missed - 1}."]
+    }
+
+    expect tab.texts(css(".notice p")) == notices
     if year < 4 { wait(17.6s) }
   }
+}
+
+// Follows a hen through the first winter, which she doesn't survive.
+fn outlive_a_hen(edit viewer: Viewer) {
+  viewer.pass(10)
+  world = copy viewer.twin
+  id = List
+      .filled_by(40, id => id)
+      .first_where(
+        id => world.hens[id].presence == 1
+          and viewer.sees_clearly(world.hens[id].body)
+          and year_missed(:hen(id), world) == 2
+      )
+    else panic("no such hen is in sight")
+  viewer.tap(world.hens[id].body.at, height: 0.5)
+  viewer.tab.click("Hurry the years")
+  wait(15s)
+}
+
+type Dismissal = button | sky | new_prairie
+
+test "a notice of a death stays through other business, until it's closed or the prairie goes" {
+  set_time_limit(20m)
+  var viewer = Viewer()
+  outlive_a_hen(edit viewer)
+  (tab, notice) = (viewer.tab, "She died in the winter of year 1.")
+  tab.click("Pause")
+  viewer.tap(vec2(24, -6))
+  tab.click("Gather the decoys")
+  tab.click("Field notes")
+  tab.click("Close")
+  expect tab.is_visible(notice)
+
+  match each(Dismissal.all) {
+    :button => tab.click("Dismiss")
+    :sky => viewer.tap(vec2(0, 0), height: 12)
+    :new_prairie => {
+      tab.click("Field notes")
+      tab.click("Start a new prairie")
+    }
+  }
+
+  expect not tab.is_visible(notice) and tab.count(css(".bird, .notice")) == 0
 }
 
 test "three years of backing found a tradition, which is labeled and written up" {
