@@ -1,7 +1,8 @@
-.bird { position: fixed; left: 1rem; bottom: 4.5rem; width: 18rem; }
+.bird, .notice { position: fixed; left: 1rem; bottom: 4.5rem; width: 18rem; }
 .close { position: absolute; top: 0.4rem; right: 0.4rem; }
 h2 { margin: 0; font: 600 1.15rem/1.4 var(--font-heading); }
 p { margin: 0 0 0.4rem; color: #ffd68a; }
+.notice p { margin: 0 1.5rem 0 0; }
 
 dl { display: grid; grid-template-columns: auto 1fr; align-items: center; gap: 0.1rem 0.8rem; margin: 0 0 0.6rem; }
 dd { margin: 0; }
@@ -19,10 +20,10 @@ small.effort { margin-left: auto; }
 
 /* A phone has plenty of sky and little ground, so the card covers the other captions. */
 @media (max-width: 700px) {
-  .bird { inset: 1rem 1rem auto; width: auto; background: #1f1d30; }
+  .bird, .notice { inset: 1rem 1rem auto; width: auto; background: #1f1d30; }
 }
 
 /* Held sideways it has no sky to spare, so the card keeps to one side. */
 @media (max-height: 500px) {
-  .bird { inset: 0.5rem auto auto 0.5rem; width: 18rem; background: #1f1d30; }
+  .bird, .notice { inset: 0.5rem auto auto 0.5rem; width: 18rem; background: #1f1d30; }
 }

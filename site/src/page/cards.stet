@@ -1,6 +1,7 @@
-// The card about the bird that the viewer is following.
+// The card about the bird that the viewer is following, and the notice that's left when it dies.
 import icons { Icon }
 import ../life/hen { Plan }
+import ../life/world { Bird }
 import ../rules/opinion { MaleId, Visit }
 import ../rules/season { HenId }
 import ../rules/stamina { Activity }
@@ -8,12 +9,28 @@ import ./news
 import ./play
 
 pub view BirdCard() {
-  bird = play.followed else return
+  subject = play.subject else return
 
+  match subject {
+    :living(bird) => <Following bird={bird}/>
+    :dead(who, last_year) => {
+      <section class="panel notice" aria-label="The bird that you followed">
+        <Close label="Dismiss"/>
+        <p role="alert">{news.death(who, last_year)}</p>
+      </section>
+    }
+  }
+}
+
+view Close(label: Str) {
+  <button class="ghost icon small close" aria-label={label} on.click={play.follow(none)}>
+    <Icon name={icons.x}/>
+  </button>
+}
+
+view Following(bird: Bird) {
   <section class="panel bird" aria-label="The bird that you're following">
-    <button class="ghost icon small close" aria-label="Stop following" on.click={play.follow(none)}>
-      <Icon name={icons.x}/>
-    </button>
+    <Close label="Stop following"/>
     match bird {
       :male(id) => <AboutMale id={id}/>
       :hen(id) => <AboutHen id={id}/>

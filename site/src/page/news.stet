@@ -1,6 +1,6 @@
 // Puts what's happening into words.
 import ../life/annals { Ground }
-import ../life/world { World }
+import ../life/world { Individual, World }
 import ../rules/opinion { male_count }
 
 // A male with this much fame is in fashion, and gets a name tag.
@@ -73,4 +73,8 @@ fn prospects(ground: Ground) -> Text {
 
 pub fn origin(ground: Ground) -> Text {
   "begun {if ground.founder.had_decoys { "with decoys " } else { "" }}in year {ground.founder.year}"
+}
+
+pub fn death(who: Individual, last_year: Int) -> Text {
+  "{if who is :named(name) { name } else { "She" }} died in the winter of year {last_year}."
 }

@@ -12,8 +12,12 @@ const longest_frame_seconds = 0.25
 const hurried_speed = 5.0
 const first_seed = 1
 
+// What the card is about. A dead bird's id has passed to a youngster, so it isn't kept.
+pub type Subject = living(Bird) | dead(who: Individual, last_year: Int)
+
 pub var world = World(first_seed)
-pub var followed: Bird? = none
+pub var subject: Subject? = none
+pub live followed: Bird? = if @subject is some(:living(bird)) { bird } else { none }
 pub var is_paused = false
 pub var is_hurried = false
 pub var is_reading = false
@@ -24,13 +28,13 @@ pub fn pass_time(seconds: F64) {
   if @is_paused or @is_reading { return }
   speed = if @is_hurried { hurried_speed } else { 1.0 }
   @unspent_ticks += min(seconds, longest_frame_seconds) * speed * F64(calendar.ticks_per_second)
-  before = followed_individual()
+  (before, year) = (followed_individual(), @world.date.year())
   while @unspent_ticks >= 0.5 {
     @world.step()
     @unspent_ticks -= 1.0
   }
 
-  if followed_individual() != before { follow(none) }
+  if before is some(who) and followed_individual() != who { @subject = :dead(who, year) }
 }
 
 fn followed_individual() -> Individual? { @world.individual(try @followed) }
@@ -55,7 +59,7 @@ pub fn back(id: MaleId) {
   follow(:male(id))
 }
 
-pub fn follow(bird: Bird?) { @followed = bird }
+pub fn follow(bird: Bird?) { @subject = bird.map(one => Subject.living(one)) }
 pub fn gather_decoys() { @world.decoys.gather() }
 pub fn set_copying(copying: Copying) { @world.copying = copying }
 pub fn toggle_pause() { @is_paused = not @is_paused }
@@ -64,7 +68,7 @@ pub fn set_reading(is_open: Bool) { @is_reading = is_open }
 
 pub fn start_over() {
   @world = World(Random.below(1_000_000))
-  @followed = none
+  @subject = none
   @is_paused = false
   @is_reading = false
 }
