@@ -474,6 +474,37 @@ test "three years of backing found a tradition, which is labeled and written up"
   expect tab.is_visible("The first spring isn't over yet.")
 }
 
+test "a new prairie is started only if the viewer agrees to lose the old one" {
+  set_time_limit(20m)
+  tab = Viewer().tab
+  tab.click("Back an underdog")
+  tab.click("Hurry the years")
+  wait(36s)
+  tab.click("Field notes")
+  tab.click("Years")
+  before = tab.screen()
+  expect tab.texts(css(".date")) == ["Year 3 · Spring dawn"]
+  expect tab.texts(css(".tools button"))[1] == "3 of 6 decoys out"
+  rows = tab.texts(css("td"))
+  expect rows.count(cell => cell == "Decoys") == 2
+
+  for by_key in [false, true] {
+    tab.click("Start a new prairie")
+    expect tab.is_visible("Leave this prairie?")
+    wait(5s)
+    if by_key { tab.press("escape") } else { tab.click("Keep it") }
+    expect tab.screen() == before and tab.texts(css("td")) == rows
+  }
+
+  tab.click("Start a new prairie")
+  tab.click("Start afresh")
+  expect tab.is_visible("Year 1 · Spring dawn")
+  expect tab.has_text("Gather the decoys", "0 of 6 decoys out")
+  tab.click("Field notes")
+  tab.click("Years")
+  expect tab.is_visible("The first spring isn't over yet.")
+}
+
 test "nothing that a person presses makes the page panic" {
   set_time_limit(5m)
   simulate(only: [], () => open_tab("/").run_random_steps(30))
