@@ -1,3 +1,4 @@
+import widgets/dialog
 import widgets/tooltips { Tooltips }
 import ./page/captions { Favorites, Labels, Masthead }
 import ./page/cards { BirdCard }
@@ -5,6 +6,9 @@ import ./page/field_notes { FieldNotes }
 import ./page/play
 import ./page/stage { Stage }
 import ./page/toolbar { Toolbar }
+
+// Nothing brings a prairie back, so no control may discard one without asking.
+claim before play.start_over() { dialog.confirm returned true }
 
 view Page() {
   <main class="dark" on.keydown={toolbar.hear(event)}>
