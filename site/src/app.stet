@@ -19,6 +19,7 @@ view Page() {
     <Toolbar/>
     <BirdCard/>
     if play.is_reading { <FieldNotes/> }
+    <dialog.ConfirmDialog/>
     <Tooltips/>
   </main>
 }

@@ -436,6 +436,7 @@ test "a notice of a death stays through other business, until it's closed or the
     :new_prairie => {
       tab.click("Field notes")
       tab.click("Start a new prairie")
+      tab.click("Start afresh")
     }
   }
 
@@ -468,6 +469,7 @@ test "three years of backing found a tradition, which is labeled and written up"
   expect males[..3] == [third.name, "{third.vigor}", "{third.matings}"]
 
   tab.click("Start a new prairie")
+  tab.click("Start afresh")
   expect tab.count(css(".ground")) == 0 and tab.is_visible("Year 1 · Spring dawn")
   tab.click("Field notes")
   tab.click("Years")

@@ -12,6 +12,20 @@ table Chapter | title: Str {
   years       | "Years"
 }
 
+action ask_to_start_over() {
+  skip if running
+
+  is_sure = await dialog.confirm(
+    "Leave this prairie?",
+    detail: "Its birds, its grounds and the notes on its years will be lost.",
+    accept: "Start afresh",
+    decline: "Keep it",
+    is_destructive: true,
+  )
+
+  if is_sure { play.start_over() }
+}
+
 pub view FieldNotes() {
   var chapter = Chapter.guide
 
@@ -34,7 +48,7 @@ pub view FieldNotes() {
       }
     </tabs.Panel>
     <footer>
-      <button on.click={play.start_over()}>"Start a new prairie"</button>
+      <button on.click={ask_to_start_over()}>"Start a new prairie"</button>
       <button class="primary" on.click={play.set_reading(false)}>"Close"</button>
     </footer>
   </Dialog>
