@@ -307,6 +307,36 @@ test "in any window, a card leaves most of the prairie and all of the tools in v
   expect card.y >= 0 and not card.overlaps(tab.bounding_box(css(".tools")))
 }
 
+test "on an upright phone, a card hides neither the date, the headline nor a dancer" {
+  set_time_limit(20m)
+  var viewer = Viewer()
+  viewer.resize(390, 800)
+  tab = viewer.tab
+  tab.click("Back an underdog")
+  wait(30s)
+  expect tab.texts(css(".headline"))
+    == ["Ike, a feeble dancer, is all the rage, with a little help."]
+  card = tab.bounding_box(css(".bird"))
+  for words in [".date", ".headline"] { expect not card.overlaps(tab.bounding_box(css(words))) }
+  for site in prairie.sites {
+    head = to_picture(site - vec2(0, prairie.ring_radius), height: 1.7)
+    expect card.y + card.height < F64(viewer.camera.to_window(head).y)
+  }
+}
+
+fn tap_a_male(viewer: Viewer) {
+  male = viewer.twin.males.first_where(one => viewer.sees_clearly(one.body))
+    else panic("none is in sight")
+  viewer.tap(male.body.at, height: 0.5)
+}
+
+test "the opening hint doesn't run under a male's card" {
+  set_time_limit(20m)
+  viewer = Viewer()
+  tap_a_male(viewer)
+  expect not viewer.tab.bounding_box(css(".bird")).overlaps(viewer.tab.bounding_box(css(".hint")))
+}
+
 test "tapping a hen lights the grass under her, and shows what she saw of each male" {
   set_time_limit(20m)
   var viewer = Viewer()

@@ -30,6 +30,12 @@ fn Viewer.run_frames(edit self, frames: Int) {
 
 pub fn Viewer.pass(edit self, seconds: Int) { @run_frames(seconds * 4) }
 
+pub fn Viewer.resize(edit self, width: Int, height: Int) {
+  @tab.resize(width, height)
+  @camera.resize(F32(width), F32(height))
+  @run_frames(1)
+}
+
 pub fn Viewer.look(edit self) {
   @tab.set_gpu_drawing(true)
   @run_frames(1)
