@@ -537,6 +537,55 @@ test "a new prairie is started only if the viewer agrees to lose the old one" {
   expect tab.is_visible("The first spring isn't over yet.")
 }
 
+// The tallest card is that of a hen who has made five visits.
+fn tap_a_well_traveled_hen(edit viewer: Viewer) {
+  loop {
+    viewer.pass(1)
+    for id, hen in viewer.twin.hens {
+      if viewer.twin.season.hens[id].visits.size == 5
+          and hen.presence == 1
+          and viewer.sees_clearly(hen.body) {
+        return viewer.tap(hen.body.at, height: 0.5)
+      }
+    }
+  }
+}
+
+// Each shape that the style sheets tell apart, with the smallest windows that have it.
+const windows = [
+  (320, 480), (360, 640), (390, 800), (700, 501), (568, 320), (844, 360), (701, 501), (960, 600),
+]
+
+type Card = nothing | male | hen | notice
+
+test "in any window and with any card, no panel covers another or leaves the window" {
+  set_time_limit(20m)
+  var viewer = Viewer()
+  (tab, card) = (viewer.tab, each(Card.all))
+  match card {
+    :nothing => viewer.pass(55)
+    :male => tap_a_male(viewer)
+    :hen => tap_a_well_traveled_hen(edit viewer)
+    :notice => outlive_a_hen(edit viewer)
+  }
+
+  expect tab.count(css(".bird, .notice")) == (if card == :nothing { 0 } else { 1 })
+  for (width, height) in windows {
+    tab.resize(width, height)
+    expect tab.is_visible(css(".hint"))
+    if height > width or height > 500 or card is :nothing | :notice {
+      expect tab.is_visible(css(".date")) and tab.is_visible(css(".headline"))
+    }
+
+    panels = tab.bounding_boxes(css(".masthead, .favorites, .bird, .notice, .hint, .tools"))
+    for k, panel in panels {
+      expect 0 <= panel.x and panel.x + panel.width <= F64(width)
+      expect 0 <= panel.y and panel.y + panel.height <= F64(height)
+      for other in panels[..k] { expect not panel.overlaps(other) }
+    }
+  }
+}
+
 test "nothing that a person presses makes the page panic" {
   set_time_limit(5m)
   simulate(only: [], () => open_tab("/").run_random_steps(30))
