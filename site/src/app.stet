@@ -14,10 +14,12 @@ view Page() {
   <main class="dark" on.keydown={toolbar.hear(event)}>
     <Stage/>
     <Labels/>
-    <Masthead/>
-    <Favorites/>
-    <Toolbar/>
-    <BirdCard/>
+    <div class="panels">
+      <Masthead/>
+      <Favorites/>
+      <Toolbar/>
+      <BirdCard/>
+    </div>
     if play.is_reading { <FieldNotes/> }
     <dialog.ConfirmDialog/>
     <Tooltips/>

@@ -553,7 +553,8 @@ fn tap_a_well_traveled_hen(edit viewer: Viewer) {
 
 // Each shape that the style sheets tell apart, with the smallest windows that have it.
 const windows = [
-  (320, 480), (360, 640), (390, 800), (700, 501), (568, 320), (844, 360), (701, 501), (960, 600),
+  (320, 480), (320, 568), (360, 640), (390, 800), (700, 501), (568, 320), (844, 360), (701, 501),
+  (960, 600),
 ]
 
 type Card = nothing | male | hen | notice

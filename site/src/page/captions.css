@@ -1,7 +1,6 @@
-.masthead, .favorites, .label { position: fixed; pointer-events: none; user-select: none; }
+.masthead, .favorites, .label { user-select: none; }
 h1, h2, p, ol { margin: 0; padding: 0; }
 
-.masthead { top: 1rem; left: 1rem; width: 20rem; }
 h1 { font: 600 1.6rem/1.2 var(--font-heading); }
 .date { font-size: 0.75rem; letter-spacing: 0.08em; }
 .headline { font: italic 1rem/1.3 var(--font-heading); }
@@ -14,7 +13,6 @@ h1 { font: 600 1.6rem/1.2 var(--font-heading); }
   border-radius: 50%; background: white; box-shadow: 0 0 3px #1a1530;
 }
 
-.favorites { top: 1rem; right: 1rem; width: 17rem; }
 h2 { font: 0.8rem/1.5 var(--font-sans); }
 li {
   display: flex; align-items: baseline; gap: 0.4rem; padding: 0.2rem 0;
@@ -22,7 +20,7 @@ li {
 }
 li span { margin-left: auto; display: flex; align-self: center; align-items: center; gap: 0.25rem; color: #ffa3b8; }
 
-.label { translate: -50% -100%; white-space: nowrap; }
+.label { position: fixed; pointer-events: none; translate: -50% -100%; white-space: nowrap; }
 .name {
   padding: 0.05rem 0.45rem; border-radius: 1rem;
   font-size: 0.72rem; font-weight: 600; color: #33200a; background: #ffd68ae0;
@@ -33,12 +31,6 @@ li span { margin-left: auto; display: flex; align-self: center; align-items: cen
 }
 .ground small { color: inherit; font-size: 0.8rem; }
 
-@media (max-width: 700px) {
-  .masthead { width: auto; right: 1rem; }
-  .favorites { top: 10rem; }
-  .favorites.behind-card { display: none; }
-}
 @media (max-height: 500px) {
-  h1, ol, .masthead.behind-card { display: none; }
-  .favorites { width: auto; }
+  h1, ol { display: none; }
 }

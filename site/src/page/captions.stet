@@ -11,7 +11,7 @@ import ./stage
 pub view Masthead() {
   live date = play.world.date
 
-  <header class="panel masthead" class.behind-card={play.subject is not none}>
+  <header class="panel masthead">
     <h1>"The Stamping Ground"</h1>
     <p class="date">"Year {@date.year()} · {@date.phase().title}"</p>
     <div class="year">
@@ -24,7 +24,7 @@ pub view Masthead() {
 pub view Favorites() {
   live favorites = news.standings(play.world)[..3].filter(standing => standing.matings > 0)
 
-  <aside class="panel favorites" class.behind-card={play.subject is not none}>
+  <aside class="panel favorites">
     <h2>"{play.world.season.matings.sum()} of {hen_count} hens have chosen"</h2>
     <ol>
       for standing in @favorites {

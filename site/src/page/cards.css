@@ -1,4 +1,4 @@
-.bird, .notice { position: fixed; left: 1rem; bottom: 4.5rem; width: 18rem; }
+.bird, .notice { position: relative; }
 .close { position: absolute; top: 0.4rem; right: 0.4rem; }
 h2 { margin: 0; font: 600 1.15rem/1.4 var(--font-heading); }
 p { margin: 0 0 0.4rem; color: #ffd68a; }
@@ -18,12 +18,6 @@ small.effort { margin-left: auto; }
 .bar { display: flex; width: 100%; height: 5px; }
 .bar i { background: currentColor; }
 
-/* A phone has plenty of sky and little ground, so the card covers the other captions. */
-@media (max-width: 700px) {
-  .bird, .notice { inset: 1rem 1rem auto; width: auto; background: #1f1d30; }
-}
-
-/* Held sideways it has no sky to spare, so the card keeps to one side. */
-@media (max-height: 500px) {
-  .bird, .notice { inset: 0.5rem auto auto 0.5rem; width: 18rem; background: #1f1d30; }
+@media (max-width: 700px), (max-height: 500px) {
+  .bird { background: #1f1d30; }
 }

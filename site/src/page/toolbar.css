@@ -1,14 +1,10 @@
-footer {
-  position: fixed; inset: auto 0.5rem 0.75rem; display: grid; justify-items: center; gap: 0.5rem;
-  pointer-events: none;
-}
 .hint {
   margin: 0; text-align: center; font: italic 1.15rem/1.3 var(--font-heading);
   color: white; text-shadow: 0 1px 2px black, 0 0 10px black;
 }
 .tools {
   display: flex; flex-wrap: wrap; justify-content: center; align-items: center; gap: 0.25rem;
-  padding: 0.4rem; pointer-events: auto;
+  padding: 0.4rem;
 }
 label { display: flex; align-items: center; gap: 0.5rem; margin: 0 0.25rem; white-space: nowrap; }
 input { width: 5rem; }

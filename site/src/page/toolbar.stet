@@ -35,41 +35,39 @@ fn run(command: Command) {
 pub view Toolbar() {
   live decoys_out = play.world.decoys.all.size
 
-  <footer>
-    if not play.has_meddled {
-      <p class="hint">
-        "Tap the grass beside a dancer to put down a decoy hen, or tap a bird to follow it."
-      </p>
-    }
-    <div class="panel tools">
-      <Tool command={:back_underdog} class="primary">
-        <Icon name={icons.bird}/>"Back an underdog"
-      </Tool>
-      <Tool command={:gather_decoys} class="ghost" disabled={@decoys_out == 0}>
-        <Icon name={icons.hand}/>"{@decoys_out} of {decoys.limit} decoys out"
-      </Tool>
-      <label data-tip={copying_tip}>
-        "Hens copy"
-        <input
-          type="range"
-          aria-label="Hens copy"
-          data-tip={copying_tip}
-          min="5"
-          max="95"
-          step="5"
-          value={play.world.copying}
-          on.input={play.set_copying(value)}
-        />
-        <output>"{play.world.copying}%"</output>
-      </label>
-      <Tool command={:pause} class="ghost icon" aria-pressed={play.is_paused}>
-        <Icon name={if play.is_paused { icons.play } else { icons.pause }}/>
-      </Tool>
-      <Tool command={:hurry} class="ghost icon" aria-pressed={play.is_hurried}>
-        <Icon name={icons.fast_forward}/>
-      </Tool>
-      <Tool command={:field_notes} class="ghost icon"><Icon name={icons.book_open}/></Tool>
-    </div>
+  if not play.has_meddled {
+    <p class="hint">
+      "Tap the grass beside a dancer to put down a decoy hen, or tap a bird to follow it."
+    </p>
+  }
+  <footer class="panel tools">
+    <Tool command={:back_underdog} class="primary">
+      <Icon name={icons.bird}/>"Back an underdog"
+    </Tool>
+    <Tool command={:gather_decoys} class="ghost" disabled={@decoys_out == 0}>
+      <Icon name={icons.hand}/>"{@decoys_out} of {decoys.limit} decoys out"
+    </Tool>
+    <label data-tip={copying_tip}>
+      "Hens copy"
+      <input
+        type="range"
+        aria-label="Hens copy"
+        data-tip={copying_tip}
+        min="5"
+        max="95"
+        step="5"
+        value={play.world.copying}
+        on.input={play.set_copying(value)}
+      />
+      <output>"{play.world.copying}%"</output>
+    </label>
+    <Tool command={:pause} class="ghost icon" aria-pressed={play.is_paused}>
+      <Icon name={if play.is_paused { icons.play } else { icons.pause }}/>
+    </Tool>
+    <Tool command={:hurry} class="ghost icon" aria-pressed={play.is_hurried}>
+      <Icon name={icons.fast_forward}/>
+    </Tool>
+    <Tool command={:field_notes} class="ghost icon"><Icon name={icons.book_open}/></Tool>
   </footer>
 }
 
