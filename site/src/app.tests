@@ -1,5 +1,5 @@
 import shading { vec2 }
-import test_tabs { css, open_tab, role, wait }
+import test_tabs { BrowserTab, css, open_tab, role, wait }
 import ./life/body { Body }
 import ./life/hen { Hen }
 import ./life/prairie
@@ -585,6 +585,34 @@ test "in any window and with any card, no panel covers another or leaves the win
       for other in panels[..k] { expect not panel.overlaps(other) }
     }
   }
+}
+
+fn expect_whole_table(tab: BrowserTab, chapter: Str, headings: [Text]) {
+  tab.click(chapter)
+  expect tab.texts(css("th")).filter(heading => not heading.is_empty()) == headings
+  frame = tab.bounding_box(css(".notes"))
+  for cell in tab.bounding_boxes(css("th, td")) {
+    expect frame.x <= cell.x and cell.x + cell.width <= frame.x + frame.width
+  }
+
+  expect not tab.overflows_horizontally(css(".notes, .rows, th, td"))
+}
+
+fn expect_whole_tables(tab: BrowserTab) {
+  expect_whole_table(tab, "Years", ["Year", "Favorite", "Stamps a bout", "Matings", "Help"])
+  expect_whole_table(tab, "Males", ["Male", "Stamps a bout", "Matings"])
+}
+
+test "on an upright phone, both tables show every column without scrolling sideways" {
+  set_time_limit(20m)
+  tab = Viewer().tab
+  tab.resize(390, 800)
+  tab.click("Back an underdog")
+  tab.click("Hurry the years")
+  wait(17s)
+  expect tab.texts(css(".date")) == ["Year 2 · Spring dawn"]
+  tab.click("Field notes")
+  expect_whole_tables(tab)
 }
 
 test "nothing that a person presses makes the page panic" {
