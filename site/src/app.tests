@@ -591,11 +591,14 @@ fn expect_whole_table(tab: BrowserTab, chapter: Str, headings: [Text]) {
   tab.click(chapter)
   expect tab.texts(css("th")).filter(heading => not heading.is_empty()) == headings
   frame = tab.bounding_box(css(".notes"))
-  for cell in tab.bounding_boxes(css("th, td")) {
-    expect frame.x <= cell.x and cell.x + cell.width <= frame.x + frame.width
-  }
+  for heading in headings {
+    tab.click(css("th button", text: heading))
+    for cell in tab.bounding_boxes(css("th, td")) {
+      expect frame.x <= cell.x and cell.x + cell.width <= frame.x + frame.width
+    }
 
-  expect not tab.overflows_horizontally(css(".notes, .rows, th, td"))
+    expect not tab.overflows_horizontally(css(".notes, .rows, th, th *, td"))
+  }
 }
 
 fn expect_whole_tables(tab: BrowserTab) {
@@ -613,6 +616,19 @@ test "on an upright phone, both tables show every column without scrolling sidew
   expect tab.texts(css(".date")) == ["Year 2 · Spring dawn"]
   tab.click("Field notes")
   expect_whole_tables(tab)
+}
+
+test "in any window, no column of either table is cut off, even the one that it's sorted by" {
+  set_time_limit(20m)
+  tab = Viewer().tab
+  tab.click("Back an underdog")
+  tab.click("Hurry the years")
+  wait(65s)
+  tab.click("Field notes")
+  for (width, height) in windows {
+    tab.resize(width, height)
+    expect_whole_tables(tab)
+  }
 }
 
 test "nothing that a person presses makes the page panic" {
