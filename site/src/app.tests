@@ -1,5 +1,5 @@
 import shading { vec2 }
-import test_tabs { BrowserTab, css, open_tab, role, wait }
+import test_tabs { BoundingBox, BrowserTab, css, open_tab, role, wait }
 import ./life/body { Body }
 import ./life/hen { Hen }
 import ./life/prairie
@@ -587,17 +587,22 @@ test "in any window and with any card, no panel covers another or leaves the win
   }
 }
 
+fn fits_across(inner: BoundingBox, outer: BoundingBox) -> Bool {
+  outer.x <= inner.x and inner.x + inner.width <= outer.x + outer.width
+}
+
 fn expect_whole_table(tab: BrowserTab, chapter: Str, headings: [Text]) {
   tab.click(chapter)
   expect tab.texts(css("th")).filter(heading => not heading.is_empty()) == headings
   frame = tab.bounding_box(css(".notes"))
   for heading in headings {
     tab.click(css("th button", text: heading))
-    for cell in tab.bounding_boxes(css("th, td")) {
-      expect frame.x <= cell.x and cell.x + cell.width <= frame.x + frame.width
+    for cell in tab.bounding_boxes(css("th, td")) { expect fits_across(cell, frame) }
+    expect not tab.overflows_horizontally(css(".notes, .rows, th *, td"))
+    cells = tab.bounding_boxes(css("th"))
+    for k, words in tab.bounding_boxes(css("th button > span:first-child")) {
+      expect fits_across(words, cells[k])
     }
-
-    expect not tab.overflows_horizontally(css(".notes, .rows, th, th *, td"))
   }
 }
 

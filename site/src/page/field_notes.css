@@ -5,3 +5,17 @@ dl { display: grid; grid-template-columns: auto 1fr; align-items: baseline; gap:
 dt { font: 600 1rem/1.5 var(--font-sans); color: #ffd68a; }
 dd { margin: 0; }
 p { margin: 0.8rem 0 0; }
+
+/* Where the columns' own widths don't fit, each takes what it needs, with its arrow under its name. */
+@media (max-width: 700px) {
+  .notes { padding-inline: 0.75rem; }
+  .rows :global(table) { table-layout: auto; width: 100%; min-width: 0; }
+  .rows :global(:is(th, td)) {
+    width: auto; min-width: 0; max-width: none; padding-inline: 0.15rem; text-align: center;
+  }
+  .rows :global(th) { vertical-align: top; }
+  .rows :global(th button) {
+    flex-direction: column; gap: 0; height: auto; margin: 0 auto; padding: 0; text-align: center;
+  }
+  .rows :global(th button span) { white-space: normal; }
+}
