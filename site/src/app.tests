@@ -486,7 +486,7 @@ test "three years of backing found a tradition, which is labeled and written up"
   tab.click("Hurry the years")
   wait(47s)
   expect tab.texts(css(".ground b")).has("{name}'s Ground")
-  expect tab.is_visible("begun with decoys in year 1")
+  expect tab.texts(css(".label .panel small")).has("begun with decoys in year 1")
 
   tab.click("Field notes")
   tab.click("Years")
