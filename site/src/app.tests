@@ -636,6 +636,23 @@ test "in any window, no column of either table is cut off, even the one that it'
   }
 }
 
+// Any part of the picture can be as pale as a hen or the snow, or as dark as a male or the night.
+test "every word that lies over the picture has a panel or a tag behind it" {
+  set_time_limit(20m)
+  viewer = Viewer()
+  tab = viewer.tab
+  tap_a_male(viewer)
+  tab.click("Hurry the years")
+  while tab.count(css(".ground")) == 0 { wait(1s) }
+  tab.press_in(css("canvas"), "shift+up")
+  for words in [".hint", ".ground", ".sight small", ".masthead", ".favorites", ".bird, .notice"] {
+    expect tab.is_visible(css(words))
+  }
+
+  bare = tab.texts(css("main :not(.panel, .panel *, .name, :has(.panel, .name))"))
+  expect bare.filter(words => not words.is_blank()) == []
+}
+
 test "nothing that a person presses makes the page panic" {
   set_time_limit(5m)
   simulate(only: [], () => open_tab("/").run_random_steps(30))
