@@ -27,7 +27,7 @@ li span { margin-left: auto; display: flex; align-self: center; align-items: cen
 }
 .ground {
   display: grid; text-align: center; font: italic 1.25rem/1.1 var(--font-heading);
-  color: #fff6de; text-shadow: 0 1px 2px black, 0 0 8px black;
+  padding: 0.15rem 0.55rem 0.25rem; color: #fff6de;
 }
 .ground small { color: inherit; font-size: 0.8rem; }
 

@@ -42,7 +42,7 @@ pub view Favorites() {
 pub view Labels() {
   for ground in play.world.annals.grounds key ground.founder.year {
     if not ground.is_tradition() { continue }
-    <Label at={camera.to_picture(ground.center + vec2(0, -6), height: 1.5)} class="ground">
+    <Label at={camera.to_picture(ground.center + vec2(0, -6), height: 1.5)} class="panel ground">
       <b>{ground.name()}</b>
       <small>{news.origin(ground)}</small>
     </Label>

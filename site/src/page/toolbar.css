@@ -1,6 +1,6 @@
 .hint {
   margin: 0; text-align: center; font: italic 1.15rem/1.3 var(--font-heading);
-  color: white; text-shadow: 0 1px 2px black, 0 0 10px black;
+  padding-block: 0.2rem; color: white;
 }
 .tools {
   display: flex; flex-wrap: wrap; justify-content: center; align-items: center; gap: 0.25rem;
@@ -10,3 +10,7 @@ label { display: flex; align-items: center; gap: 0.5rem; margin: 0 0.25rem; whit
 input { width: 5rem; }
 output { width: 2.2rem; }
 button[aria-pressed="true"] { color: #ffc766; background: #ffffff20; }
+
+@media (max-width: 700px), (max-height: 500px) {
+  .hint { font-size: 0.9rem; }
+}

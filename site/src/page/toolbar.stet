@@ -36,7 +36,7 @@ pub view Toolbar() {
   live decoys_out = play.world.decoys.all.size
 
   if not play.has_meddled {
-    <p class="hint">
+    <p class="panel hint">
       "Tap the grass beside a dancer to put down a decoy hen, or tap a bird to follow it."
     </p>
   }
