@@ -1,6 +1,7 @@
 import shading { vec2 }
 import test_tabs { BoundingBox, BrowserTab, css, open_tab, role, wait }
 import ./life/body { Body }
+import ./life/decoys { Decoy }
 import ./life/hen { Hen }
 import ./life/prairie
 import ./life/world { Bird, World }
@@ -11,6 +12,7 @@ import ./picture/motes
 import ./picture/poses
 import ./picture/thickets
 import ./picture/windmill
+import ./rules/season { HenId }
 import ./viewer { Color, Viewer }
 
 with test_tabs
@@ -353,6 +355,52 @@ test "tapping a hen lights the grass under her, and shows what she saw of each m
 
   viewer.look()
   expect viewer.colors(at + vec2(0, 0.35), 0, 0.3).all(color => color.b > 160)
+}
+
+// Sets "Hens copy" to 80%, gives Chester two decoys, and pauses once hen 21 has made two visits.
+fn pause_after_two_visits(edit viewer: Viewer) -> HenId {
+  viewer.tab.type(css("input"), "80")
+  viewer.twin.copying = 80
+  viewer.pass(4)
+  ring = viewer.twin.males[22].ring()
+  for place in [ring - vec2(2, 0), ring + vec2(2, 0)] {
+    viewer.tap(place)
+    viewer.twin.decoys.put(Decoy { at: place, ring })
+  }
+
+  viewer.pass(13)
+  viewer.tab.click("Pause")
+  expect viewer.twin.season.hens[21].visits.size == 2
+  21
+}
+
+// The colors at each half step from a male toward a hen, short of the circle round her.
+fn colors_between(viewer: Viewer, male: Body, hen: Body) -> List<Color> {
+  steps = (prairie.distance(male.at, hen.at) * 2).to_int_clamped(3, 99) - 3
+  way = (hen.at - male.at).normalize_or_zero()
+  List.filled_by(steps, k => viewer.color(male.at + way * (F32(k) / 2)))
+}
+
+test "a dotted line is drawn from a hen to each of the two males she has visited, and no other" {
+  set_time_limit(20m)
+  var viewer = Viewer()
+  id = pause_after_two_visits(edit viewer)
+  world = copy viewer.twin
+  hen = world.hens[id].body
+  viewer.look()
+  before = world.males.map(male => colors_between(viewer, male.body, hen))
+
+  viewer.tap(hen.at, height: 0.5)
+  viewer.look()
+  for k, male in world.males {
+    var dots = 0
+    for step, color in colors_between(viewer, male.body, hen) {
+      if color.b > before[k][step].b + 60 { dots += 1 }
+    }
+
+    // Birds stand in front of some of the dots.
+    expect if world.season.hens[id].has_visited(k) { dots * 2 > before[k].size } else { dots == 0 }
+  }
 }
 
 test "the card of a male who dies gives way to a notice, and not to the yearling who takes his ring" {
