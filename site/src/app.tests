@@ -403,6 +403,23 @@ test "a dotted line is drawn from a hen to each of the two males she has visited
   }
 }
 
+// Each bar's parts for effort and for company, as percentages of a full bar.
+fn bars(tab: BrowserTab) -> List<F64> {
+  full = tab.bounding_boxes(css(".bar"))[0].width
+  tab.bounding_boxes(css(".bar i")).map(part => part.width * 100 / full)
+}
+
+test "the bars on a hen's card show the opinions by which she chooses" {
+  set_time_limit(20m)
+  var viewer = Viewer()
+  id = pause_after_two_visits(edit viewer)
+  tab = viewer.tab
+  viewer.tap(viewer.twin.hens[id].body.at, height: 0.5)
+  expect tab.texts(css(".bird small.effort")) == ["10 stamps", "14 stamps"]
+  expect tab.texts(css(".bird small.company")) == ["0 hens, 2 decoys", "0 hens"]
+  expect bars(tab).map(part => part.round()) == [29, 71, 41, 0]
+}
+
 test "the card of a male who dies gives way to a notice, and not to the yearling who takes his ring" {
   set_time_limit(20m)
   tab = Viewer().tab
