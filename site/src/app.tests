@@ -418,6 +418,16 @@ test "the bars on a hen's card show the opinions by which she chooses" {
   expect tab.texts(css(".bird small.effort")) == ["10 stamps", "14 stamps"]
   expect tab.texts(css(".bird small.company")) == ["0 hens, 2 decoys", "0 hens"]
   expect bars(tab).map(part => part.round()) == [29, 71, 41, 0]
+
+  // Two decoys are worth six stamps.
+  for copying in 5..=95 by 5 {
+    tab.type(css("input"), "{copying}")
+    parts = [10 * (100 - copying), 6 * copying, 14 * (100 - copying), 0]
+    best = max(parts[0] + parts[1], parts[2])
+    for k, shown in bars(tab) {
+      expect (shown - F64(parts[k] * 100) / F64(best)).abs() < 0.05
+    }
+  }
 }
 
 test "the card of a male who dies gives way to a notice, and not to the yearling who takes his ring" {
