@@ -115,11 +115,11 @@ view Verdict(visit: Visit, best: Int, is_mate: Bool) {
     <div class="bar">
       <i
         class="effort"
-        style.width="{opinion.for_effort(visit, play.world.copying) * 100 / best}%"
+        style.width="{F64(opinion.for_effort(visit, play.world.copying) * 100) / F64(best)}%"
       ></i>
       <i
         class="company"
-        style.width="{opinion.for_company(visit, play.world.copying) * 100 / best}%"
+        style.width="{F64(opinion.for_company(visit, play.world.copying) * 100) / F64(best)}%"
       ></i>
     </div>
   </li>
