@@ -49,6 +49,13 @@ test "three good years make a tradition, and three poor ones end it" {
   expect annals.traditions() == ["Bram's Ground"]
 }
 
+test "a male who founds two grounds gives his name to both" {
+  var annals = Annals()
+  annals.spring([otis])
+  annals.spring([Mating { ..otis, ring: bram.ring }, otis])
+  expect annals.grounds.map(ground => ground.name()) == ["Otis's Ground", "Otis's Ground"]
+}
+
 test "a tie goes to the male who is listed first, as it does in the standings" {
   var annals = Annals()
   annals.spring([bram, otis, otis, bram])
