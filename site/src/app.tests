@@ -293,7 +293,7 @@ test "the years can be paused or hurried, and go on after the GPU is lost" {
 test "a backed male's card counts his decoys as company, and not as matings" {
   tab = open_tab("/")
   tab.click("Back an underdog")
-  expect tab.texts(css(".bird dd"))[3..] == ["0 hens, 3 decoys", "0 this year"]
+  expect tab.texts(css(".bird dd"))[3..] == ["0 hens, 3 decoys", "0 this year", "Year 1"]
   expect tab.has_text(css(".bird"), "a feeble dancer")
   tab.click("Stop following")
   expect tab.count(css(".bird")) == 0

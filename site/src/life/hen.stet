@@ -50,6 +50,7 @@ pub type Hen {
   // This is 0 while she's hidden in the grass, and 1 once she's standing.
   pub readonly presence: F32 = 0,
   pub readonly home: Vec2,
+  pub readonly first_year: Int,
   // Where she starts to look for males.
   haunt: Vec2,
   sets_out_at: F32,
@@ -60,10 +61,11 @@ pub type Hen {
 }
   claim @visits_wanted >= fewest_visits
 
-pub fn Hen.new(home: Vec2, haunt: Vec2, edit dice: Dice) -> Hen {
+pub fn Hen.new(home: Vec2, haunt: Vec2, edit dice: Dice, first_year: Int = 1) -> Hen {
   Hen {
     body: Body { at: home },
     home,
+    first_year,
     haunt,
     sets_out_at: dice.between(2, 36),
     visits_wanted: fewest_visits + dice.below(3),
@@ -203,4 +205,6 @@ fn Hen.accept(edit self, id: MaleId, lek: Lek) -> Deed? {
 }
 
 // She starts next spring's search where this one ended.
-pub fn Hen.next_spring(self, edit dice: Dice) -> Hen { Hen(@home, @haunt, edit dice) }
+pub fn Hen.next_spring(self, edit dice: Dice) -> Hen {
+  Hen(@home, @haunt, edit dice, first_year: @first_year)
+}

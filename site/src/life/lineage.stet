@@ -13,12 +13,18 @@ const names: List<Text> = """
 // How many stamps he puts into a bout when he's trying his hardest.
 pub type Vigor = Int where 7 <= it <= 15
 
-pub data Identity { name: Text, vigor: Vigor, last_year: Int, father: Text? = none }
+pub data Identity {
+  name: Text,
+  vigor: Vigor,
+  first_year: Int = 1,
+  last_year: Int,
+  father: Text? = none,
+}
 
 // A male who first dances in `year`, and whose name isn't one of those that are `taken`. Each of
 // the `fathers` is as likely as any other to be his.
 pub fn hatch(year: Int, fathers: [Identity], taken: [Text], edit dice: Dice) -> Identity {
-  claim not taken.has(result.name)
+  claim not taken.has(result.name) and result.first_year == year
   claim (result.father is none) == fathers.is_empty()
   claim if result.father is some(name) { fathers.any(father => father.name == name) }
 
@@ -28,6 +34,7 @@ pub fn hatch(year: Int, fathers: [Identity], taken: [Text], edit dice: Dice) -> 
   Identity {
     name: free[dice.below(free.size)],
     vigor: ((father?.vigor else from_mother) + from_mother + dice.below(2)) / 2,
+    first_year: year,
     last_year: year + 2 + dice.below(5),
     father: father?.name,
   }

@@ -63,7 +63,7 @@ pub fn World.new(seed: Int) -> World {
     males.push(Male(identity, site, edit dice))
   }
 
-  hens = List.filled_by(hen_count, _ => young_hen(edit dice))
+  hens = List.filled_by(hen_count, _ => young_hen(1, edit dice))
 
   // The first morning is already under way, so that the first picture has dancers in it.
   var world = World { males, hens, dice }
@@ -71,9 +71,9 @@ pub fn World.new(seed: Int) -> World {
   world
 }
 
-fn young_hen(edit dice: Dice) -> Hen {
+fn young_hen(first_year: Int, edit dice: Dice) -> Hen {
   home = prairie.margin(dice.between(0, tau))
-  Hen(home, home, edit dice)
+  Hen(home, home, edit dice, first_year: first_year)
 }
 
 // Who is standing at each male's ring.
@@ -117,6 +117,13 @@ pub fn World.individual(self, bird: Bird) -> Individual {
   match bird {
     :male(id) => :named(@males[id].identity.name)
     :hen(id) => :nesting_at(@hens[id].home)
+  }
+}
+
+pub fn World.first_year(self, bird: Bird) -> Int {
+  match bird {
+    :male(id) => @males[id].identity.first_year
+    :hen(id) => @hens[id].first_year
   }
 }
 
@@ -323,7 +330,11 @@ fn World.begin_year(edit self) {
   for id, edit hen in @hens {
     invariant every earlier in 0..id { @hens[earlier].plan == :waiting }
 
-    hen = if @dice.chance(0.35) { young_hen(edit @dice) } else { hen.next_spring(edit @dice) }
+    hen = if @dice.chance(0.35) {
+      young_hen(@date.year(), edit @dice)
+    } else {
+      hen.next_spring(edit @dice)
+    }
   }
 
   @rings.regrow()

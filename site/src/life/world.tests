@@ -409,6 +409,22 @@ test "about a third of the hens give way to young ones each year" {
   expect 25 <= young <= 60
 }
 
+test "a bird keeps its first year until a youngster takes its place" {
+  var world = World(1)
+  birds =
+    List.filled_by(male_count, id => Bird.male(id)) + List.filled_by(hen_count, id => Bird.hen(id))
+  expect birds.all(bird => world.first_year(bird) == 1)
+  for year in 2..=5 {
+    run_to_years_end(edit world)
+    before = copy world
+    world.step()
+    for bird in birds {
+      survived = world.individual(bird) == before.individual(bird)
+      expect world.first_year(bird) == if survived { before.first_year(bird) } else { year }
+    }
+  }
+}
+
 test "the annals count the hens who chose, and credit decoys only in the spring that had them" {
   var world = World(each(1, 2))
   for year in 1..=3 {

@@ -72,6 +72,8 @@ view AboutMale(id: MaleId) {
     <dd>{admirers(@company.hens, @company.decoys)}</dd>
     <dt>"Matings"</dt>
     <dd>"{play.world.season.matings[id]} this year"</dd>
+    <dt>"First spring"</dt>
+    <dd>"Year {@male.identity.first_year}"</dd>
   </dl>
   <button class="small" on.click={play.back(id)}>"Give him three decoys"</button>
 }
