@@ -1,0 +1,104 @@
+// The viewer's own prairie, and the other one, which never gets a decoy.
+import shading { Vec2 }
+import ../rules/opinion { Copying, MaleId }
+import ./decoys { Decoy }
+import ./laws { recalls_decoys }
+import ./world { Bird, World }
+
+pub type Meddling = put(Vec2) | back(MaleId) | pick_up(Vec2) | gather
+
+// The two have one history until the first decoy is put down, so only then is the other copied.
+type Parting { year: Int, other: World }
+
+pub type Worlds {
+  pub readonly own: World,
+  pub readonly is_other_shown: Bool = false,
+  parting: Parting? = none,
+}
+  // The other prairie has never had a decoy.
+  claim if @parting is some(parting) { is_untouched(parting.other) } else { is_untouched(@own) }
+  // Both are at the same moment, and their hens copy as much.
+  claim if @parting is some(parting) {
+    parting.other.date == @own.date and parting.other.copying == @own.copying
+  }
+
+spec fn is_untouched(world: World) -> Bool {
+  world.decoys.all.is_empty() and not recalls_decoys(world)
+}
+
+pub fn Worlds.new(seed: Int) -> Worlds {
+  claim identical(result.own, World(seed)) and identical(result.other(), World(seed))
+  claim not result.is_other_shown and not result.have_parted()
+
+  Worlds { own: World(seed) }
+}
+
+pub fn Worlds.other(self) -> read World {
+  if @parting is some(parting) { parting.other } else { @own }
+}
+
+pub fn Worlds.shown(self) -> read World {
+  if @is_other_shown { @other() } else { @own }
+}
+
+pub fn Worlds.have_parted(self) -> Bool { @parting is not none }
+
+// Whether this id stands for the same living bird on both prairies.
+pub fn Worlds.is_on_both(self, bird: Bird) -> Bool {
+  parting = @parting else return true
+  @own.first_year(bird) <= parting.year and parting.other.first_year(bird) <= parting.year
+}
+
+// The claims use these two to say what would become of a prairie that was by itself.
+fn stepped(take world: World) -> World {
+  world.step()
+  world
+}
+
+fn with_copying(take world: World, copying: Copying) -> World {
+  world.copying = copying
+  world
+}
+
+pub fn Worlds.step(edit self) {
+  claim identical(@own, stepped(old @own)) and identical(@other(), stepped(old @other()))
+
+  @own.step()
+  if edit @parting is some(parting) { parting.other.step() }
+}
+
+pub fn Worlds.set_copying(edit self, copying: Copying) {
+  claim identical(@own, with_copying(old @own, copying))
+  claim identical(@other(), with_copying(old @other(), copying))
+
+  @own.copying = copying
+  if edit @parting is some(parting) { parting.other.copying = copying }
+}
+
+pub fn Worlds.switch(edit self) {
+  claim identical(self, Worlds { ..old self, is_other_shown: not old @is_other_shown })
+
+  @is_other_shown = not @is_other_shown
+}
+
+// Returns false, having done nothing, while the other prairie is shown.
+pub fn Worlds.meddle(edit self, meddling: Meddling) -> ignorable Bool {
+  claim result == not old @is_other_shown
+  claim result or identical(self, old self)
+  claim identical(@other(), old @other())
+  claim @have_parted() == (old @have_parted() or not @own.decoys.all.is_empty())
+
+  if @is_other_shown { return false }
+  if @parting is none and meddling is :put(_) | :back(_) {
+    @parting = Parting { year: @own.date.year(), other: @own }
+  }
+
+  match meddling {
+    :put(at) => @own.decoys.put(Decoy(at, @own.males.map(male => male.ring())))
+    :back(id) => @own.decoys.surround(@own.males[id].ring())
+    :pick_up(at) => @own.decoys.pick_up(at)
+    :gather => @own.decoys.gather()
+  }
+
+  true
+}

@@ -1,0 +1,123 @@
+import shading { vec2 }
+import ../rules/opinion { male_count }
+import ../rules/season { hen_count }
+import ./calendar { Phase }
+
+pub fn run_until(edit worlds: Worlds, year: Int, phase: Phase) {
+  while worlds.own.date.year() < year or worlds.own.date.phase() != phase { worlds.step() }
+}
+
+// The first prairie, with decoys round its underdog from the first moment.
+pub fn with_ike_backed() -> Worlds {
+  var worlds = Worlds(1)
+  worlds.meddle(:back(worlds.own.underdog()))
+  worlds
+}
+
+fn favorites(world: World) -> List<Text> {
+  world.annals.entries.map(entry => "{entry.name} {entry.matings}")
+}
+
+test "backing Ike changes five years of favorites on one prairie, and none on the other" {
+  var worlds = with_ike_backed()
+  run_until(edit worlds, 5, :summer)
+  expect favorites(worlds.own) == ["Ike 33", "Ike 21", "Harlan 23", "Pike 23", "Flint 19"]
+  expect favorites(worlds.other()) == ["Milo 20", "Pike 35", "Pike 32", "Pike 26", "Roscoe 36"]
+}
+
+// Dice can't be compared, but the birds would soon show a difference in them.
+fn expect_alike(a: World, b: World) {
+  expect a.date == b.date and a.copying == b.copying and a.decoys == b.decoys
+  expect a.males == b.males and a.hens == b.hens and a.duels == b.duels
+  expect a.season == b.season and a.rings == b.rings and a.annals == b.annals
+}
+
+type Act =
+  | put(x: i8, y: i8)
+  | back(MaleId)
+  | pick_up_oldest
+  | gather
+  | set_copying(Copying)
+  | switch
+
+// Each of the two plain worlds is told only what its prairie should hear of.
+test "each prairie is just what it would have been by itself" (seed: u16, acts: [Act; 12]) {
+  set_time_limit(5m)
+  var worlds = Worlds(seed), meddled = World(seed), left_alone = World(seed), is_away = false
+  for act in acts {
+    var decoys = copy meddled.decoys
+    match act {
+      :put(x, y) => {
+        at = vec2(F32(x), F32(y)) / 5
+        worlds.meddle(:put(at))
+        decoys.put(Decoy(at, meddled.males.map(male => male.ring())))
+      }
+      :back(id) => {
+        worlds.meddle(:back(id))
+        decoys.surround(meddled.males[id].ring())
+      }
+      :pick_up_oldest => if meddled.decoys.all.first() is some(oldest) {
+        worlds.meddle(:pick_up(oldest.at))
+        decoys.pick_up(oldest.at)
+      }
+      :gather => {
+        worlds.meddle(:gather)
+        decoys.gather()
+      }
+      :set_copying(copying) => {
+        worlds.set_copying(copying)
+        (meddled.copying, left_alone.copying) = (copying, copying)
+      }
+      :switch => {
+        worlds.switch()
+        is_away = not is_away
+      }
+    }
+
+    if not is_away { meddled.decoys = decoys }
+    for _ in 0..420 {
+      worlds.step()
+      meddled.step()
+      left_alone.step()
+    }
+
+    expect_alike(worlds.own, meddled)
+    expect_alike(worlds.other(), left_alone)
+    expect_alike(worlds.shown(), if is_away { left_alone } else { meddled })
+  }
+}
+
+fn all_birds() -> List<Bird> {
+  List.filled_by(male_count, id => Bird.male(id)) + List.filled_by(hen_count, id => Bird.hen(id))
+}
+
+test "a bird is on both prairies while it lives on both, if it saw the first decoy put down" {
+  (year, phase) = each((1, Phase.spring), (2, :winter), (3, :spring))
+  var worlds = Worlds(1)
+  worlds.meddle(:gather)
+  run_until(edit worlds, year, phase)
+  var witnesses = all_birds().map(bird => (bird, worlds.own.individual(bird)))
+  expect all_birds().all(bird => worlds.is_on_both(bird))
+
+  for later in year + 1..=year + 4 {
+    worlds.meddle(:back(worlds.own.underdog()))
+    run_until(edit worlds, later, :summer)
+    worlds.meddle(:gather)
+    witnesses.retain(
+      ((bird, who)) => worlds.own.individual(bird) == who and worlds.other().individual(bird) == who
+    )
+    expect all_birds().filter(bird => worlds.is_on_both(bird)) == witnesses.map(seen => seen.0)
+  }
+
+  expect 0 < witnesses.size < male_count
+}
+
+test "birds born after a decoy that changed nothing are different birds, though they're just alike" {
+  var worlds = Worlds(1)
+  worlds.meddle(:put(vec2(30, 0)))
+  run_until(edit worlds, 8, :spring)
+  expect worlds.own.males == worlds.other().males and worlds.own.hens == worlds.other().hens
+  for bird in all_birds() {
+    expect worlds.is_on_both(bird) == (bird is :hen(id) and worlds.own.hens[id].first_year == 1)
+  }
+}
