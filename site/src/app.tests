@@ -1,10 +1,12 @@
-import shading { vec2 }
+import shading { Vec2, vec2 }
 import test_tabs { BoundingBox, BrowserTab, css, open_tab, role, wait }
 import ./life/body { Body }
 import ./life/decoys { Decoy }
 import ./life/hen { Hen }
 import ./life/prairie
+import ./life/scenes { with_ike_backed }
 import ./life/world { Bird, World }
+import ./life/worlds { Worlds }
 import ./page/toolbar
 import ./picture/camera { to_picture }
 import ./picture/light { Light }
@@ -521,7 +523,7 @@ fn outlive_a_hen(edit viewer: Viewer) {
   wait(15s)
 }
 
-type Dismissal = button | sky | new_prairie
+type Dismissal = button | sky | switch | new_prairie
 
 test "a notice of a death stays through other business, until it's closed or the prairie goes" {
   set_time_limit(20m)
@@ -538,6 +540,7 @@ test "a notice of a death stays through other business, until it's closed or the
   match each(Dismissal.all) {
     :button => tab.click("Dismiss")
     :sky => viewer.tap(vec2(0, 0), height: 12)
+    :switch => tab.press("w")
     :new_prairie => {
       tab.click("Field notes")
       tab.click("Start a new prairie")
@@ -637,7 +640,8 @@ type Card = nothing | male | hen | notice
 test "in any window and with any card, no panel covers another or leaves the window" {
   set_time_limit(20m)
   var viewer = Viewer()
-  (tab, card) = (viewer.tab, each(Card.all))
+  (tab, card, is_away) = (viewer.tab, each(Card.all), each(false, true))
+  if is_away { tab.press("w") }
   match card {
     :nothing => viewer.pass(55)
     :male => tap_a_male(viewer)
@@ -646,6 +650,7 @@ test "in any window and with any card, no panel covers another or leaves the win
   }
 
   expect tab.count(css(".bird, .notice")) == (if card == :nothing { 0 } else { 1 })
+  expect is_other_shown(tab) == is_away
   for (width, height) in windows {
     tab.resize(width, height)
     expect tab.is_visible(css(".hint"))
@@ -746,4 +751,211 @@ test "a name stays over its male's head as the viewer zooms in" {
   viewer.tab.press_in(css("canvas"), "+")
   after = viewer.tab.bounding_box(css(".label"))
   expect (after.x + after.width / 2 - 480) / (before.x + before.width / 2 - 480) > 1.1
+}
+
+// Backs Ike on the first screen, and hurries from there on.
+fn back_ike() -> Viewer {
+  viewer = Viewer()
+  viewer.tab.click("Back an underdog")
+  viewer.tab.click("Hurry the years")
+  viewer
+}
+
+fn wait_for(tab: BrowserTab, date: Str) {
+  while tab.texts(css(".date")) != [date] { wait(1s) }
+}
+
+fn is_other_shown(tab: BrowserTab) -> Bool {
+  is_pressed = tab.attribute(css(".switch"), "aria-pressed") == "true"
+  expect tab.is_visible("Without your decoys") == is_pressed
+  is_pressed
+}
+
+fn ikes_decoys() -> List<Decoy> { with_ike_backed().own.decoys.all }
+
+fn shows_decoy(viewer: Viewer, at: Vec2) -> Bool {
+  viewer.colors(at, 0.45, 0.5).count(is_decoy_blue) >= 4
+}
+
+test "the other prairie shows Ike's spring without decoys, and nothing done there moves one" {
+  set_time_limit(20m)
+  var viewer = back_ike()
+  (tab, meadow) = (viewer.tab, vec2(19, 2))
+  wait_for(tab, "Year 1 · Summer")
+  wait(1s)
+  tab.click("Pause")
+  expect not is_other_shown(tab) and tab.texts(css(".bird dd"))[4] == "33 this year"
+
+  tab.press("w")
+  expect is_other_shown(tab) and tab.texts(css(".date")) == ["Year 1 · Summer"]
+  expect tab.texts(css(".bird h2")) == ["Ike"]
+  expect tab.texts(css(".bird dd"))[3..] == ["0 hens", "0 this year", "Year 1"]
+  expect tab.texts(css(".headline"))
+    == ["Milo, an ordinary dancer, won 20 of this spring's 40 matings."]
+  expect tab.texts(css(".favorites b"))[0] == "Milo"
+
+  viewer.tap(meadow)
+  viewer.tap(ikes_decoys()[0].at, height: 0.5)
+  for key in ["u", "g"] { tab.press(key) }
+  for button in ["Give him three decoys", "Back an underdog", "Gather the decoys"] {
+    expect tab.is_disabled(button)
+  }
+
+  viewer.look()
+  expect not ikes_decoys().any(decoy => shows_decoy(viewer, decoy.at))
+  expect not shows_decoy(viewer, meadow) and tab.texts(css(".bird h2")) == ["Ike"]
+
+  tab.press("w")
+  viewer.look()
+  expect not is_other_shown(tab) and tab.has_text("Gather the decoys", "3 of 6 decoys out")
+  expect ikes_decoys().all(decoy => shows_decoy(viewer, decoy.at))
+  expect not shows_decoy(viewer, meadow)
+}
+
+test "W switches back, though it disabled the button that had the focus" {
+  tab = open_tab("/")
+
+  // Asking about the layout moves the test to Chromium, whose disabled buttons hear no keys.
+  expect tab.bounding_box(css(".switch")).width > 0
+  tab.click("Back an underdog")
+  tab.click(each("Back an underdog", "Give him three decoys", "Gather the decoys"))
+  for is_away in [true, false] {
+    tab.press("w")
+    expect is_other_shown(tab) == is_away
+  }
+}
+
+// Each row of a table in the field notes, which are closed again afterward.
+fn rows_of(tab: BrowserTab, chapter: Str) -> List<Text> {
+  tab.click("Field notes")
+  tab.click(chapter)
+  expect tab.count(css(".notes .other")) == tab.count(css(".hint.other"))
+  columns = tab.texts(css("th")).count(heading => not heading.is_empty())
+  cells = tab.texts(css("td")).filter(cell => not cell.is_empty())
+  tab.click("Close")
+  cells.chunks(columns).map(row => row.join(" "))
+}
+
+test "each prairie has its own tables, however often the viewer switches" {
+  set_time_limit(20m)
+  tab = back_ike().tab
+  for _ in 0..10 {
+    wait(7s)
+    tab.click("Without decoys")
+  }
+
+  wait_for(tab, "Year 5 · Summer")
+  expect rows_of(tab, "Males")[0] == "Flint 11 19"
+  expect rows_of(tab, "Years") == [
+    "5 Flint 11 19 None",
+    "4 Pike 13 23 None",
+    "3 Harlan 13 23 None",
+    "2 Ike 7 21 Decoys",
+    "1 Ike 7 33 Decoys",
+  ]
+
+  tab.press("w")
+  expect rows_of(tab, "Males")[0] == "Roscoe 13 36"
+  expect rows_of(tab, "Years") == [
+    "5 Roscoe 13 36 None",
+    "4 Pike 13 26 None",
+    "3 Pike 13 32 None",
+    "2 Pike 13 35 None",
+    "1 Milo 11 20 None",
+  ]
+}
+
+test "\"Hens copy\" acts on both prairies, whichever is shown" {
+  set_time_limit(20m)
+  tab = back_ike().tab
+  wait_for(tab, "Year 1 · Summer")
+  tab.press("w")
+  tab.type(css("input"), "5")
+  wait_for(tab, "Year 2 · Summer")
+  for (name, won) in [("Percy", "9"), ("Pike", "17")] {
+    expect tab.texts(css(".favorites b"))[0] == name
+    expect tab.texts(css(".favorites li > span"))[0] == won and tab.texts(css("output")) == ["5%"]
+    tab.press("w")
+  }
+}
+
+// Backs Ike, and pauses at the first moment from this year on when a bird is found, and taps it.
+fn follow_when(year: Int, find: fn(Worlds) -> Body?) -> BrowserTab {
+  var viewer = back_ike(), twins = with_ike_backed()
+  loop {
+    wait(1s)
+    for _ in 0..300 { twins.step() }
+    if twins.own.date.year() < year { continue }
+    body = find(twins) else continue
+    viewer.twin = twins.own
+    if not viewer.sees_clearly(body) { continue }
+    viewer.tab.click("Pause")
+    viewer.tab.click("Stop following")
+    viewer.tap(body.at, height: 0.5)
+    return viewer.tab
+  }
+}
+
+test "two Flints who were born after the first decoy are different birds" {
+  set_time_limit(20m)
+  tab = follow_when(5, twins => {
+    expect twins.other().males.any(
+      male => (male.identity.name, male.identity.father, male.identity.first_year)
+        == ("Flint", "Pike", 5)
+    )
+    twins.own.males.first_where(male => male.identity.name == "Flint")?.body
+  })
+
+  expect tab.texts(css(".bird h2")) == ["Flint, son of Pike"]
+  expect tab.texts(css(".bird dt"))[4..] == ["Matings", "First spring"]
+  expect tab.texts(css(".bird dd"))[5] == "Year 5"
+  tab.press("w")
+  tab.click("Pause")
+  wait(1s)
+  expect is_other_shown(tab) and tab.count(css(".bird, .notice")) == 0
+}
+
+test "a switch keeps following a hen only if she's alive on the other prairie too" {
+  set_time_limit(20m)
+  lives_on_both = each(true, false)
+  tab = follow_when(2, twins => {
+    for id, hen in twins.own.hens {
+      is_there = twins.other().hens[id].home == hen.home
+      if hen.first_year == 1 and hen.presence == 1 and is_there == lives_on_both { return hen.body }
+    }
+
+    none
+  })
+
+  expect tab.texts(css(".bird h2")) == ["A hen's opinion"]
+  tab.press("w")
+  tab.click("Pause")
+  wait(250ms)
+  expect tab.count(css(".notice")) == 0 and tab.is_visible(css(".bird")) == lives_on_both
+}
+
+test "with no decoy, a switch keeps any bird and the camera, and a new prairie ends the visit" {
+  set_time_limit(20m)
+  var viewer = Viewer()
+  viewer.pass(88 + 54)
+  tab = viewer.tab
+  tab.click("Pause")
+  tap_a_male(viewer)
+  for _ in 0..6 { tab.press_in(css("canvas"), "+") }
+  for _ in 0..30 { tab.press("up") }
+  words = css(".masthead, .favorites, .bird")
+  (said, tag) = (tab.texts(words), tab.bounding_box(css(".name")))
+  expect tag.y > 600 and not said.any(text => text.contains("Without decoys"))
+
+  tab.press("w")
+  wait(1s)
+  expect is_other_shown(tab) and tab.texts(words) == said and tab.bounding_box(css(".name")) == tag
+
+  tab.click("Field notes")
+  expect tab.has_text(css(".chapter"), "Any nudge changes who meets whom")
+  tab.click("Start a new prairie")
+  tab.click("Start afresh")
+  expect not is_other_shown(tab)
+  tab.press("w")
+  expect tab.texts(css(".date")) == ["Year 1 · Spring dawn"]
 }

@@ -2,17 +2,7 @@ import shading { vec2 }
 import ../rules/opinion { male_count }
 import ../rules/season { hen_count }
 import ./calendar { Phase }
-
-pub fn run_until(edit worlds: Worlds, year: Int, phase: Phase) {
-  while worlds.own.date.year() < year or worlds.own.date.phase() != phase { worlds.step() }
-}
-
-// The first prairie, with decoys round its underdog from the first moment.
-pub fn with_ike_backed() -> Worlds {
-  var worlds = Worlds(1)
-  worlds.meddle(:back(worlds.own.underdog()))
-  worlds
-}
+import ./scenes { run_until, with_ike_backed }
 
 fn favorites(world: World) -> List<Text> {
   world.annals.entries.map(entry => "{entry.name} {entry.matings}")

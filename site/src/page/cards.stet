@@ -75,7 +75,9 @@ view AboutMale(id: MaleId) {
     <dt>"First spring"</dt>
     <dd>"Year {@male.identity.first_year}"</dd>
   </dl>
-  <button class="small" on.click={play.back(id)}>"Give him three decoys"</button>
+  <button class="small" disabled={play.is_other_shown} on.click={play.back(id)}>
+    "Give him three decoys"
+  </button>
 }
 
 fn intention(plan: Plan) -> Text {

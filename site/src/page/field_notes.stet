@@ -1,5 +1,6 @@
 // A dialog that explains the world, and lists its males and its years.
 import fields
+import icons { Icon }
 import extra/data_table { Table, column }
 import widgets/dialog { Dialog }
 import widgets/tabs
@@ -30,7 +31,10 @@ pub view FieldNotes() {
   var chapter = Chapter.guide
 
   <Dialog class="notes" aria-label="The field notes" on.close={play.set_reading(false)}>
-    <h2>"Field notes"</h2>
+    <h2>
+      "Field notes"
+      if play.is_other_shown { <small class="other">" {news.other_title}"</small> }
+    </h2>
     <tabs.Tabs
       id="notes"
       aria-label="Chapters"
@@ -71,6 +75,10 @@ view Guide() {
     <dt>"Rings"</dt>
     <dd>"outlast the winter and draw the birds back. Three good years make a tradition."</dd>
   </dl>
+  <p>
+    <b><Icon name={icons.split}/>" Without decoys"</b>
+    " (W) switches to another prairie, which had the same start as yours and keeps the same time, but never gets a decoy. Any nudge changes who meets whom, so some of the differences are only chance."
+  </p>
   <p>
     "Try backing an underdog for two springs. Then gather your decoys, hurry the years, and see whether his ground outlives him."
   </p>

@@ -6,6 +6,8 @@ import ../rules/opinion { male_count }
 // A male with this much fame is in fashion, and gets a name tag.
 pub const notable_fame: F32 = 2.5
 
+pub const other_title = "Without your decoys"
+
 pub table talent(vigor: Int) -> Str {
   0..=9   => "a feeble dancer"
   10..=11 => "an ordinary dancer"

@@ -1,8 +1,7 @@
-// The world that the page shows, and what the viewer can do to it.
-import shading { Vec2 }
+// The two prairies, the one that the page shows, and what the viewer can do to them.
 import ../life/calendar
-import ../life/decoys { Decoy }
-import ../life/world { Bird, Individual, World }
+import ../life/world { Bird, Individual }
+import ../life/worlds { Worlds }
 import ../rules/opinion { Copying, MaleId }
 import ./picking { Target }
 
@@ -15,7 +14,9 @@ const first_seed = 1
 // What the card is about. A dead bird's id has passed to a youngster, so it isn't kept.
 pub type Subject = living(Bird) | dead(who: Individual, last_year: Int)
 
-pub var world = World(first_seed)
+pub var worlds = Worlds(first_seed)
+pub live world = @worlds.shown()
+pub live is_other_shown = @worlds.is_other_shown
 pub var subject: Subject? = none
 pub live followed: Bird? = if @subject is some(:living(bird)) { bird } else { none }
 pub var is_paused = false
@@ -30,7 +31,7 @@ pub fn pass_time(seconds: F64) {
   @unspent_ticks += min(seconds, longest_frame_seconds) * speed * F64(calendar.ticks_per_second)
   (before, year) = (followed_individual(), @world.date.year())
   while @unspent_ticks >= 0.5 {
-    @world.step()
+    @worlds.step()
     @unspent_ticks -= 1.0
   }
 
@@ -41,33 +42,34 @@ fn followed_individual() -> Individual? { @world.individual(try @followed) }
 
 pub fn tap(target: Target) {
   match target {
-    :grass(at) => put_decoy(at)
-    :decoy(at) => @world.decoys.pick_up(at)
+    :grass(at) => if @worlds.meddle(:put(at)) { @has_meddled = true }
+    :decoy(at) => @worlds.meddle(:pick_up(at))
     :bird(bird) => follow(bird)
     :sky => follow(none)
   }
 }
 
-fn put_decoy(at: Vec2) {
-  @world.decoys.put(Decoy(at, @world.males.map(male => male.ring())))
-  @has_meddled = true
-}
-
 pub fn back(id: MaleId) {
-  @world.decoys.surround(@world.males[id].ring())
+  if not @worlds.meddle(:back(id)) { return }
   @has_meddled = true
   follow(:male(id))
 }
 
+pub fn switch_prairies() {
+  @worlds.switch()
+  is_kept = @followed is some(bird) and @worlds.is_on_both(bird)
+  if not is_kept { follow(none) }
+}
+
 pub fn follow(bird: Bird?) { @subject = bird.map(one => Subject.living(one)) }
-pub fn gather_decoys() { @world.decoys.gather() }
-pub fn set_copying(copying: Copying) { @world.copying = copying }
+pub fn gather_decoys() { @worlds.meddle(:gather) }
+pub fn set_copying(copying: Copying) { @worlds.set_copying(copying) }
 pub fn toggle_pause() { @is_paused = not @is_paused }
 pub fn toggle_hurry() { @is_hurried = not @is_hurried }
 pub fn set_reading(is_open: Bool) { @is_reading = is_open }
 
 pub fn start_over() {
-  @world = World(Random.below(1_000_000))
+  @worlds = Worlds(Random.below(1_000_000))
   @subject = none
   @is_paused = false
   @is_reading = false

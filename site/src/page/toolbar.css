@@ -2,6 +2,7 @@
   margin: 0; text-align: center; font: italic 1.15rem/1.3 var(--font-heading);
   padding-block: 0.2rem; color: white;
 }
+.other { font-style: normal; font-weight: 600; color: #ffc766; }
 .tools {
   display: flex; flex-wrap: wrap; justify-content: center; align-items: center; gap: 0.25rem;
   padding: 0.4rem;
@@ -10,6 +11,12 @@ label { display: flex; align-items: center; gap: 0.5rem; margin: 0 0.25rem; whit
 input { width: 5rem; }
 output { width: 2.2rem; }
 button[aria-pressed="true"] { color: #ffc766; background: #ffffff20; }
+
+/* Here its words would cost the toolbar another row. */
+@media (max-width: 860px) {
+  .tools .switch { width: 2.25rem; padding: 0; }
+  .switch span { display: none; }
+}
 
 @media (max-width: 700px), (max-height: 500px) {
   .hint { font-size: 0.9rem; }

@@ -2,11 +2,13 @@
 import icons { Icon }
 import widgets/shortcuts
 import ../life/decoys
+import ./news
 import ./play
 
 pub table Command | label: Str          | keys: Str {
   back_underdog   | "Back an underdog"  | "u"
   gather_decoys   | "Gather the decoys" | "g"
+  without_decoys  | "Without decoys"    | "w"
   pause           | "Pause"             | "p"
   hurry           | "Hurry the years"   | "h"
   field_notes     | "Field notes"       | "n"
@@ -26,6 +28,7 @@ fn run(command: Command) {
   match command {
     :back_underdog => play.back(play.world.underdog())
     :gather_decoys => play.gather_decoys()
+    :without_decoys => play.switch_prairies()
     :pause => play.toggle_pause()
     :hurry => play.toggle_hurry()
     :field_notes => play.set_reading(true)
@@ -35,17 +38,22 @@ fn run(command: Command) {
 pub view Toolbar() {
   live decoys_out = play.world.decoys.all.size
 
-  if not play.has_meddled {
+  if play.is_other_shown {
+    <p class="panel hint other" role="status">{news.other_title}</p>
+  } else if not play.has_meddled {
     <p class="panel hint">
       "Tap the grass beside a dancer to put down a decoy hen, or tap a bird to follow it."
     </p>
   }
   <footer class="panel tools">
-    <Tool command={:back_underdog} class="primary">
+    <Tool command={:back_underdog} class="primary" disabled={play.is_other_shown}>
       <Icon name={icons.bird}/>"Back an underdog"
     </Tool>
     <Tool command={:gather_decoys} class="ghost" disabled={@decoys_out == 0}>
       <Icon name={icons.hand}/>"{@decoys_out} of {decoys.limit} decoys out"
+    </Tool>
+    <Tool command={:without_decoys} class="ghost switch" aria-pressed={play.is_other_shown}>
+      <Icon name={icons.split}/><span>"Without decoys"</span>
     </Tool>
     <label data-tip={copying_tip}>
       "Hens copy"
