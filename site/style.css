@@ -34,7 +34,7 @@ canvas { position: fixed; inset: 0; width: 100%; height: 100%; touch-action: non
   .panels:has(.bird) :is(h1, .favorites) { display: none; }
 
   /* This keeps the card's buttons still while the headline changes. */
-  .panels:has(.bird, .notice) .headline { min-height: 2lh; }
+  .panels:has(.bird, .notice) .headline { min-height: 3lh; }
 }
 
 /* Held sideways it has no sky to spare, so the card keeps to one side, in the masthead's place. */

@@ -295,7 +295,7 @@ test "the years can be paused or hurried, and go on after the GPU is lost" {
 test "a backed male's card counts his decoys as company, and not as matings" {
   tab = open_tab("/")
   tab.click("Back an underdog")
-  expect tab.texts(css(".bird dd"))[3..] == ["0 hens, 3 decoys", "0 this year", "Year 1"]
+  expect tab.texts(css(".bird dd"))[3..] == ["0 hens, 3 decoys", "0 this year", "0", "Year 1"]
   expect tab.has_text(css(".bird"), "a feeble dancer")
   tab.click("Stop following")
   expect tab.count(css(".bird")) == 0
@@ -326,6 +326,10 @@ test "on an upright phone, a card hides neither the date, the headline nor a dan
     head = to_picture(site - vec2(0, prairie.ring_radius), height: 1.7)
     expect card.y + card.height < F64(viewer.camera.to_window(head).y)
   }
+
+  // The longest headline doesn't push the card down.
+  wait(25s)
+  expect tab.has_text(css(".headline"), "Without decoys") and tab.bounding_box(css(".bird")) == card
 }
 
 fn tap_a_male(viewer: Viewer) {
@@ -784,7 +788,12 @@ test "the other prairie shows Ike's spring without decoys, and nothing done ther
   wait_for(tab, "Year 1 · Summer")
   wait(1s)
   tab.click("Pause")
-  expect not is_other_shown(tab) and tab.texts(css(".bird dd"))[4] == "33 this year"
+  expect not is_other_shown(tab)
+  expect tab.texts(css(".bird dt"))[4..] == ["Matings", "Without decoys", "First spring"]
+  expect tab.texts(css(".bird dd"))[4..] == ["33 this year", "0", "Year 1"]
+  expect tab.texts(css(".headline")) == [
+    "Ike, a feeble dancer, won 33 of this spring's 40 matings. Without decoys, he won 0 and Milo won 20.",
+  ]
 
   tab.press("w")
   expect is_other_shown(tab) and tab.texts(css(".date")) == ["Year 1 · Summer"]

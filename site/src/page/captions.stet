@@ -17,7 +17,7 @@ pub view Masthead() {
     <div class="year">
       <span style.left="{F64(@date.second()) * 100.0 / F64(calendar.year_seconds)}%"></span>
     </div>
-    <p class="headline" role="status">{news.headline(play.world)}</p>
+    <p class="headline" role="status">{news.headline(play.worlds)}</p>
   </header>
 }
 

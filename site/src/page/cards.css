@@ -21,3 +21,8 @@ small.effort { margin-left: auto; }
 @media (max-width: 700px), (max-height: 500px) {
   .bird { background: #1f1d30; }
 }
+
+@media (max-height: 500px) {
+  .bird p, dl { margin-bottom: 0.2rem; row-gap: 0; }
+  .bird :is(h2, p, dt, dd) { line-height: 1.2; }
+}

@@ -55,6 +55,7 @@ table doing(activity: Activity) -> Str {
 view AboutMale(id: MaleId) {
   live male = play.world.males[id]
   live company = play.world.company()[id]
+  live won_without_decoys = news.matings_without_decoys(play.worlds, id)
 
   <h2>
     {@male.identity.name}
@@ -72,6 +73,10 @@ view AboutMale(id: MaleId) {
     <dd>{admirers(@company.hens, @company.decoys)}</dd>
     <dt>"Matings"</dt>
     <dd>"{play.world.season.matings[id]} this year"</dd>
+    if @won_without_decoys is some(won) {
+      <dt>"Without decoys"</dt>
+      <dd>{won}</dd>
+    }
     <dt>"First spring"</dt>
     <dd>"Year {@male.identity.first_year}"</dd>
   </dl>

@@ -1,7 +1,8 @@
 // Puts what's happening into words.
 import ../life/annals { Ground }
 import ../life/world { Individual, World }
-import ../rules/opinion { male_count }
+import ../life/worlds { Worlds }
+import ../rules/opinion { MaleId, male_count }
 
 // A male with this much fame is in fashion, and gets a name tag.
 pub const notable_fame: F32 = 2.5
@@ -36,13 +37,14 @@ pub fn standings(world: World) -> List<Standing> {
   everyone.sorted_by(standing => -standing.matings)
 }
 
-pub fn headline(world: World) -> Text {
+pub fn headline(worlds: Worlds) -> Text {
+  world = worlds.shown()
   match world.date.phase() {
     :spring => fashion(world)
-    :summer => outcome(world)
+    :summer => outcome(worlds)
     :autumn | :winter => {
       thriving = world.annals.grounds.last_where(ground => ground.poor_years_running == 0)
-      thriving.map(prospects) else outcome(world)
+      thriving.map(prospects) else outcome(worlds)
     }
   }
 }
@@ -58,11 +60,37 @@ fn fashion(world: World) -> Text {
   }
 }
 
-fn outcome(world: World) -> Text {
+fn outcome(worlds: Worlds) -> Text {
+  world = worlds.shown()
   (best, total) = (standings(world)[0], world.season.matings.sum())
   if total == 0 { return "No hen chose a mate this spring." }
   matings = total.with_noun("mating", "matings")
-  "{best.name}, {talent(best.vigor)}, won {best.matings} of this spring's {matings}."
+  said = "{best.name}, {talent(best.vigor)}, won {best.matings} of this spring's {matings}."
+  if otherwise(worlds, best.id) is some(more) { "{said} Without decoys, {more}." } else { said }
+}
+
+fn is_worth_comparing(worlds: Worlds) -> Bool { worlds.have_parted() and not worlds.is_other_shown }
+
+// How the spring went on the other prairie, given the favorite on the viewer's own.
+fn otherwise(worlds: Worlds, favorite: MaleId) -> Text? {
+  if not is_worth_comparing(worlds) { return none }
+  other = worlds.other()
+  star = try other.season.most_chosen()
+  theirs = "{other.males[star].identity.name} won {other.season.matings[star]}"
+  his = matings_without_decoys(worlds, favorite) else return theirs
+  if star == favorite { "he won {his}" } else { "he won {his} and {theirs}" }
+}
+
+// What a male of the viewer's prairie has won this year on the other.
+pub fn matings_without_decoys(worlds: Worlds, id: MaleId) -> Int? {
+  claim (result is not none)
+    == (worlds.have_parted() and not worlds.is_other_shown and worlds.is_on_both(:male(id)))
+  claim if result is some(won) {
+    won == worlds.other().season.hens.count(hen => hen.mate == id)
+  }
+
+  if not is_worth_comparing(worlds) or not worlds.is_on_both(:male(id)) { return none }
+  worlds.other().season.matings[id]
 }
 
 fn prospects(ground: Ground) -> Text {

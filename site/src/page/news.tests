@@ -1,32 +1,34 @@
+import ../life/scenes { run_until, with_ike_backed }
+
 test "the headlines follow a backed male from obscurity to a tradition" {
-  var world = World(1)
-  backed = copy world.males[world.males.find_where(male => male.identity.vigor == 11) else 0]
-  name = backed.identity.name
-  world.decoys.surround(backed.ring())
-  expect headline(world) == "Nobody is in fashion yet."
+  var worlds = Worlds(1)
+  backed = worlds.own.males.find_where(male => male.identity.vigor == 11) else 0
+  name = copy worlds.own.males[backed].identity.name
+  worlds.meddle(:back(backed))
+  expect headline(worlds) == "Nobody is in fashion yet."
 
-  while world.date.second() < 40 { world.step() }
-  expect headline(world) == "{name}, an ordinary dancer, is all the rage, with a little help."
+  while worlds.own.date.second() < 40 { worlds.step() }
+  expect headline(worlds) == "{name}, an ordinary dancer, is all the rage, with a little help."
 
-  while world.date.phase() != :winter { world.step() }
-  expect headline(world) == "The rings where {name} danced will outlast the snow."
+  while worlds.own.date.phase() != :winter { worlds.step() }
+  expect headline(worlds) == "The rings where {name} danced will outlast the snow."
 
-  while world.date.year() < 3 or world.date.phase() != :winter { world.step() }
-  expect headline(world) == "{name}'s Ground is a tradition, begun with decoys in year 1."
+  while worlds.own.date.year() < 3 or worlds.own.date.phase() != :winter { worlds.step() }
+  expect headline(worlds) == "{name}'s Ground is a tradition, begun with decoys in year 1."
 }
 
 test "on a prairie without decoys, the news counts the hens who chose and credits no help" {
-  var world = World(1)
-  while world.date.second() < 45 { world.step() }
-  expect headline(world).ends_with(" is in fashion.")
+  var worlds = Worlds(1)
+  while worlds.own.date.second() < 45 { worlds.step() }
+  expect headline(worlds).ends_with(" is in fashion.")
 
-  while world.date.phase() != :summer { world.step() }
-  mates = world.season.hens.filter_map(hen => hen.mate).sorted()
+  while worlds.own.date.phase() != :summer { worlds.step() }
+  mates = worlds.own.season.hens.filter_map(hen => hen.mate).sorted()
   star = mates.max_by(one => mates.count(other => other == one)) else panic("nobody mated")
-  (identity, won) = (world.males[star].identity, mates.count(mate => mate == star))
+  (identity, won) = (worlds.own.males[star].identity, mates.count(mate => mate == star))
   who = "{identity.name}, {talent(identity.vigor)},"
-  expect headline(world) == "{who} won {won} of this spring's {mates.size} matings."
-  expect origin(world.annals.grounds[0]) == "begun in year 1"
+  expect headline(worlds) == "{who} won {won} of this spring's {mates.size} matings."
+  expect origin(worlds.own.annals.grounds[0]) == "begun in year 1"
 }
 
 test "the standings and the annals name the same favorite, even after a tie" {
@@ -41,4 +43,72 @@ test "the standings and the annals name the same favorite, even after a tie" {
   }
 
   expect ties > 0
+}
+
+fn second_sentence(worlds: Worlds) -> Text? {
+  (_, rest) = headline(worlds).cut_text(" matings. ")
+  rest.map(words => Text(words))
+}
+
+test "a spring's result says what he won without decoys, and who won there" {
+  var worlds = with_ike_backed()
+  for (year, expected) in [
+    (1, "Without decoys, he won 0 and Milo won 20."),
+    (4, "Without decoys, he won 26."),
+    (5, "Without decoys, Roscoe won 36."),
+  ] {
+    run_until(edit worlds, year, :summer)
+    expect second_sentence(worlds) == expected
+    worlds.switch()
+    expect headline(worlds).ends_with(" matings.")
+    expect List
+      .filled_by(male_count, id => matings_without_decoys(worlds, id))
+      .all(won => won is none)
+    worlds.switch()
+  }
+}
+
+test "the comparison begins with the first decoy, and outlasts it" {
+  var worlds = Worlds(1)
+  worlds.meddle(:gather)
+  run_until(edit worlds, 1, :summer)
+  expect headline(worlds) == "Milo, an ordinary dancer, won 20 of this spring's 40 matings."
+  expect matings_without_decoys(worlds, 20) is none
+  worlds.meddle(:back(0))
+  worlds.meddle(:gather)
+  expect second_sentence(worlds) == "Without decoys, he won 20."
+  expect matings_without_decoys(worlds, 20) == 20
+}
+
+test "the second sentence names the other prairie's favorite as its standings do, even after a tie" {
+  var ties = 0
+  for seed in 0..40 {
+    var worlds = Worlds(seed)
+    worlds.set_copying(5)
+    worlds.meddle(:back(0))
+    run_until(edit worlds, 1, :summer)
+    (ours, theirs) = (standings(worlds.own)[0], standings(worlds.other()))
+    who = if theirs[0].id == ours.id { "Without decoys, he" } else { " and {theirs[0].name}" }
+    expect headline(worlds).ends_with("{who} won {theirs[0].matings}.")
+    if theirs[1].matings == theirs[0].matings { ties += 1 }
+  }
+
+  expect ties > 0
+}
+
+// No seed is known to give a whole spring without a mating, so this asks before one is over.
+test "nothing is added if no hen chose on one of the prairies" {
+  var seen = Set<(Bool, Bool)>()
+  for seed in 0..6 {
+    var worlds = Worlds(seed)
+    worlds.meddle(:back(0))
+    while worlds.own.date.second() < 30 {
+      worlds.step()
+      chose = (worlds.own.season.matings.sum() > 0, worlds.other().season.matings.sum() > 0)
+      expect outcome(worlds).contains("Without decoys") == (chose.0 and chose.1)
+      seen.add(chose)
+    }
+  }
+
+  expect seen.size == 4
 }
