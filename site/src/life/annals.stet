@@ -5,7 +5,7 @@ import ../rules/season { Season }
 import ./lineage { Identity }
 import ./prairie { distance }
 
-const ground_radius: F32 = 8.5
+pub const ground_radius: F32 = 8.5
 const years_kept = 100
 
 // Where a mating took place, and whether decoys had a part in it.
@@ -22,12 +22,21 @@ pub fn Ground.is_tradition(self) -> Bool { @good_years >= 3 }
 fn Ground.is_forgotten(self) -> Bool { @poor_years_running >= min(@good_years, 3) }
 fn Ground.covers(self, place: Vec2) -> Bool { distance(@center, place) < ground_radius }
 
+pub data Tally { ring: Vec2, matings: Int }
+
+// What a map shows. The grounds are as they were once this spring had been written up.
+pub data Spring { year: Int, favorite: Entry?, tallies: List<Tally>, grounds: List<Ground> }
+
+pub fn Spring.matings(self) -> Int { @tallies.sum(tally => tally.matings) }
+
 pub type Annals {
   pub readonly entries: List<Entry> = [],
   pub readonly grounds: List<Ground> = [],
+  // Unlike the entries, these include any spring in which no hen chose.
+  pub readonly springs: List<Spring> = [],
   pub readonly this_spring: List<Mating> = [],
 }
-  claim @entries.size <= years_kept
+  claim @entries.size <= years_kept and @springs.size <= years_kept
 
 pub fn Annals.new() -> Annals { Annals {} }
 
@@ -62,8 +71,33 @@ pub fn Annals.close_spring(edit self, year: Int, season: Season, males: [Identit
 
   matings = replace(edit @this_spring, [])
   @review_grounds(matings)
+  favorite = season.most_chosen().map(star => @enter_favorite(year, star, season, males, matings))
 
-  star = season.most_chosen() else return
+  if @springs.size == years_kept { _ = @springs.remove(0) }
+  @springs.push(Spring { year, favorite, tallies: tally_by_ring(matings), grounds: @grounds })
+}
+
+fn tally_by_ring(matings: [Mating]) -> List<Tally> {
+  var tallies = List<Tally>()
+  for mating in matings {
+    if tallies.find_where(tally => tally.ring == mating.ring) is some(k) {
+      tallies[k].matings += 1
+    } else {
+      tallies.push(Tally { ring: mating.ring, matings: 1 })
+    }
+  }
+
+  tallies
+}
+
+fn Annals.enter_favorite(
+  edit self,
+  year: Int,
+  star: Int,
+  season: Season,
+  males: [Identity],
+  matings: [Mating],
+) -> Entry {
   his = matings.filter(mating => mating.male == star)
   first = his.first() else panic("a mating wasn't noted")
   entry = Entry {
@@ -80,6 +114,7 @@ pub fn Annals.close_spring(edit self, year: Int, season: Season, males: [Identit
 
   if @entries.size == years_kept { _ = @entries.remove(0) }
   @entries.push(entry)
+  entry
 }
 
 fn Annals.review_grounds(edit self, matings: [Mating]) {

@@ -19,7 +19,7 @@ fn Annals.spring(edit self, matings: [Mating]) {
     Identity { name: "Otis", vigor: 9, last_year: 9 },
     Identity { name: "Bram", vigor: 14, last_year: 9 },
   ]
-  @close_spring((@entries.last()?.year else 0) + 1, record, males)
+  @close_spring((@springs.last()?.year else 0) + 1, record, males)
 }
 
 fn Annals.traditions(self) -> List<Text> {
@@ -74,6 +74,31 @@ test "only the last hundred years are kept" {
   var annals = Annals()
   for _ in 0..102 { annals.spring([otis]) }
   expect annals.entries.map(entry => entry.year) == List.filled_by(100, k => k + 3)
+}
+
+test "a mating stays at the ring where it took place, whoever has that ring later" {
+  var annals = Annals()
+  annals.spring([
+    otis,
+    otis,
+    Mating { ..otis, ring: bram.ring },
+    Mating { ..bram, ring: otis.ring },
+  ])
+  spring = annals.springs[0]
+  expect spring.tallies
+    == [Tally { ring: otis.ring, matings: 3 }, Tally { ring: bram.ring, matings: 1 }]
+  expect spring.favorite?.name == "Otis" and spring.favorite?.matings == 3 and spring.matings() == 4
+}
+
+test "each of the last hundred springs is kept with the grounds that it left, even an empty one" {
+  var annals = Annals()
+  for _ in 0..100 { annals.spring([otis]) }
+  for _ in 0..3 { annals.spring([]) }
+  expect annals.springs.map(spring => spring.year) == List.filled_by(100, k => k + 4)
+  expect annals.springs[0].grounds.map(ground => ground.good_years) == [4]
+  expect annals.springs[96..].map(spring => (spring.favorite?.year, spring.grounds.size))
+    == [(some(100), 1), (none, 1), (none, 1), (none, 0)]
+  expect annals.springs[97..].all(spring => spring.tallies.is_empty())
 }
 
 test "a good year makes up for the poor ones before it" {

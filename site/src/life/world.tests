@@ -439,6 +439,30 @@ test "the annals count the hens who chose, and credit decoys only in the spring 
   }
 }
 
+test "each ring's tally is the hens whom an onlooker saw choosing there that spring" {
+  var world = World(each(1, 2))
+  for year in 1..=3 {
+    if year == 2 { meddle(edit world, :back(world.underdog())) }
+    var seen = List.filled(prairie.sites.size, 0)
+    while world.date.year() < year or world.date.phase() != :winter {
+      before = copy world.season
+      world.step()
+      for id, hen in world.season.hens {
+        if before.hens[id].mate is none and hen.mate is some(mate) {
+          seen[world.males[mate].site] += 1
+        }
+      }
+    }
+
+    spring = world.annals.springs[year - 1]
+    expect spring.matings() == world.season.hens.count(hen => hen.mate is not none)
+    expect spring.tallies.size == seen.count(hens => hens > 0)
+    for tally in spring.tallies {
+      expect prairie.sites.find(tally.ring).map(site => seen[site]) == tally.matings
+    }
+  }
+}
+
 test "decoys get credit for swaying a hen, though they're gathered before she gets back to him" {
   var world = World(1)
   underdog = world.underdog()
