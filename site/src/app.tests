@@ -1,10 +1,11 @@
 import shading { Vec2, vec2 }
 import test_tabs { BoundingBox, BrowserTab, css, open_tab, role, wait }
+import ./life/annals { Spring }
 import ./life/body { Body }
 import ./life/decoys { Decoy }
 import ./life/hen { Hen }
 import ./life/prairie
-import ./life/scenes { with_ike_backed }
+import ./life/scenes { run_until, with_ike_backed }
 import ./life/world { Bird, World }
 import ./life/worlds { Worlds }
 import ./page/toolbar
@@ -962,9 +963,80 @@ test "with no decoy, a switch keeps any bird and the camera, and a new prairie e
 
   tab.click("Field notes")
   expect tab.has_text(css(".chapter"), "Any nudge changes who meets whom")
+  tab.click("Maps")
+  for side in [1, 2] {
+    expect on_map(tab, side, ".count") == ["35", "2", "1", "1", "1"]
+  }
+
   tab.click("Start a new prairie")
   tab.click("Start afresh")
   expect not is_other_shown(tab)
   tab.press("w")
   expect tab.texts(css(".date")) == ["Year 1 · Spring dawn"]
+  tab.click("Field notes")
+  tab.click("Maps")
+  expect tab.is_visible("The first spring isn't over yet.") and tab.count(css(".maps")) == 0
+}
+
+// The viewer's own map is the first, and the other is the second.
+fn on_map(tab: BrowserTab, side: Int, selector: Str) -> List<Text> {
+  tab.texts(css(".maps figure:nth-child({side}) {selector}"))
+}
+
+// Each disc is where its ring is, as judged by two of the thickets, and has an area in proportion.
+fn expect_true_to_scale(tab: BrowserTab, side: Int, spring: Spring) {
+  centers = tab.bounding_boxes(css(".maps figure:nth-child({side}) :is(.thicket, .disc)"))
+    .map(box => vec2(F32(box.x + box.width / 2), F32(box.y + box.height / 2)))
+  scale = (centers[1] - centers[0]).length() / (prairie.thickets[1] - prairie.thickets[0]).length()
+  for k, tally in spring.tallies.sorted_by(tally => -tally.matings) {
+    expected = centers[0] + (tally.ring - prairie.thickets[0]) * scale
+    expect (centers[prairie.thickets.size + k] - expected).length() < 1
+    disc = css(".maps figure:nth-child({side}) circle:nth-child({k + 1} of .disc)")
+    radius = tab.attribute(disc, "r")?.to_float() else panic("a disc has no radius")
+    expect (radius * radius - F64(tally.matings)).abs() < 0.01
+  }
+}
+
+test "the maps show any spring on both prairies, with the grounds that were remembered then" {
+  set_time_limit(20m)
+  tab = back_ike().tab
+  wait_for(tab, "Year 5 · Summer")
+  tab.press("w")
+  tab.click("Field notes")
+  tab.click("Maps")
+  expect tab.value("Spring") == "5" and tab.is_visible("Year 5")
+  expect tab.texts(css(".maps h3")) == ["Your prairie", "Without your decoys"]
+  expect on_map(tab, 1, "figcaption") == ["Flint won 19 of 40 matings. Hens chose at 3 rings."]
+  expect on_map(tab, 2, ".place") == ["Pike's Ground"]
+
+  grounds: List<Text> = ["Ike's Ground", "Pike's Ground"]
+  for (year, traditions) in [(4, 2), (3, 1)] {
+    tab.type("Spring", "{year}")
+    expect tab.texts(css(".place")) == grounds
+    expect tab.texts(css(".place.tradition")) == grounds[..traditions]
+    expect tab.count(css(".outline")) == 2 and tab.count(css(".outline.tradition")) == traditions
+  }
+
+  tab.type("Spring", "1")
+  expect on_map(tab, 1, "text") == ["33", "6", "1", "Ike's Ground"]
+  expect on_map(tab, 2, "text") == ["20", "15", "4", "1", "Milo's Ground"]
+  expect tab.texts(css("figcaption")) == [
+    "Ike won 33 of 40 matings. Hens chose at 3 rings.",
+    "Milo won 20 of 40 matings. Hens chose at 4 rings.",
+  ]
+
+  var twins = with_ike_backed()
+  run_until(edit twins, 1, :summer)
+  expect_true_to_scale(tab, 1, twins.own.annals.springs[0])
+  expect_true_to_scale(tab, 2, twins.other().annals.springs[0])
+
+  for (width, height) in windows {
+    tab.resize(width, height)
+    [own, other] = tab.bounding_boxes(css(".maps svg")) else panic("there are two maps")
+    frame = tab.bounding_box(css(".notes"))
+    expect fits_across(own, frame) and fits_across(other, frame) and not own.overlaps(other)
+    expect not tab.overflows_horizontally(css(".notes, .chapter, .maps"))
+    expect (own.width - other.width).abs() < 0.1 and (own.y == other.y) == (width >= 700)
+    expect tab.bounding_boxes(css(".maps text")).all(words => words.height >= 10)
+  }
 }

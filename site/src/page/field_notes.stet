@@ -4,6 +4,7 @@ import icons { Icon }
 import extra/data_table { Table, column }
 import widgets/dialog { Dialog }
 import widgets/tabs
+import ./maps { Maps }
 import ./news
 import ./play
 
@@ -11,6 +12,7 @@ table Chapter | title: Str {
   guide       | "Guide"
   males       | "Males"
   years       | "Years"
+  maps        | "Maps"
 }
 
 action ask_to_start_over() {
@@ -49,6 +51,7 @@ pub view FieldNotes() {
         :guide => <Guide/>
         :males => <Males/>
         :years => <Years/>
+        :maps => <Maps/>
       }
     </tabs.Panel>
     <footer>
@@ -77,7 +80,7 @@ view Guide() {
   </dl>
   <p>
     <b><Icon name={icons.split}/>" Without decoys"</b>
-    " (W) switches to another prairie, which had the same start as yours and keeps the same time, but never gets a decoy. Any nudge changes who meets whom, so some of the differences are only chance."
+    " (W) switches to another prairie, which had the same start as yours and keeps the same time, but never gets a decoy. Any nudge changes who meets whom, so some of the differences are only chance. The maps compare the two."
   </p>
   <p>
     "Try backing an underdog for two springs. Then gather your decoys, hurry the years, and see whether his ground outlives him."
@@ -122,7 +125,7 @@ view Years() {
   <Table
     table={@years}
     label="Each year's favorite"
-    empty="The first spring isn't over yet."
+    empty={news.no_springs}
     cards={false}
     class="rows"
   />

@@ -1,5 +1,5 @@
 // Puts what's happening into words.
-import ../life/annals { Ground }
+import ../life/annals { Ground, Spring }
 import ../life/world { Individual, World }
 import ../life/worlds { Worlds }
 import ../rules/opinion { MaleId, male_count }
@@ -8,6 +8,7 @@ import ../rules/opinion { MaleId, male_count }
 pub const notable_fame: F32 = 2.5
 
 pub const other_title = "Without your decoys"
+pub const no_springs = "The first spring isn't over yet."
 
 pub table talent(vigor: Int) -> Str {
   0..=9   => "a feeble dancer"
@@ -103,6 +104,14 @@ fn prospects(ground: Ground) -> Text {
 
 pub fn origin(ground: Ground) -> Text {
   "begun {if ground.founder.had_decoys { "with decoys " } else { "" }}in year {ground.founder.year}"
+}
+
+// A map's caption.
+pub fn summary(spring: Spring) -> Text {
+  favorite = spring.favorite else return "No hen chose a mate."
+  matings = spring.matings().with_noun("mating", "matings")
+  rings = spring.tallies.size.with_noun("ring", "rings")
+  "{favorite.name} won {favorite.matings} of {matings}. Hens chose at {rings}."
 }
 
 pub fn death(who: Individual, last_year: Int) -> Text {

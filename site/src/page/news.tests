@@ -1,3 +1,5 @@
+import shading { vec2 }
+import ../life/annals { Entry, Tally }
 import ../life/scenes { run_until, with_ike_backed }
 
 test "the headlines follow a backed male from obscurity to a tradition" {
@@ -111,4 +113,17 @@ test "nothing is added if no hen chose on one of the prairies" {
   }
 
   expect seen.size == 4
+}
+
+fn caption(won: Int, at_each_ring: [Int]) -> Text {
+  favorite = Entry { year: 1, name: "Otis", vigor: 9, matings: won, had_decoys: false }
+  tallies = at_each_ring.map(matings => Tally { ring: vec2(0, 0), matings })
+  summary(Spring { year: 1, favorite: if won > 0 { favorite } else { none }, tallies, grounds: [] })
+}
+
+test caption {
+  3, [3, 1] => "Otis won 3 of 4 matings. Hens chose at 2 rings."
+  2, [3, 1] => "Otis won 2 of 4 matings. Hens chose at 2 rings."
+  1, [1]    => "Otis won 1 of 1 mating. Hens chose at 1 ring."
+  0, []     => "No hen chose a mate."
 }
