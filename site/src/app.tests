@@ -1040,3 +1040,29 @@ test "the maps show any spring on both prairies, with the grounds that were reme
     expect tab.bounding_boxes(css(".maps text")).all(words => words.height >= 10)
   }
 }
+
+// How many hens stand or fly between the viewer and the middle of a decoy.
+fn hens_in_front(world: World, decoy: Decoy) -> Int {
+  middle = to_picture(decoy.at, height: 0.43)
+  world.hens.count(
+    hen => hen.presence == 1
+      and hen.body.at.y > decoy.at.y
+      and (to_picture(hen.body.at, height: hen.body.height + 0.4) - middle).length() < 0.45
+  )
+}
+
+fn is_lost_in_crowd(world: World, decoy: Decoy) -> Bool {
+  hens_in_front(world, decoy) >= 2
+    and world.males.all(male => (to_picture(male.body.at) - to_picture(decoy.at)).length() > 1.1)
+}
+
+test "a decoy is seen though several hens stand in front of it" {
+  set_time_limit(20m)
+  var viewer = Viewer()
+  viewer.tab.click("Back an underdog")
+  viewer.twin = with_ike_backed().own
+  viewer.look_when(world => world.decoys.all.any(decoy => is_lost_in_crowd(world, decoy)))
+  for decoy in viewer.twin.decoys.all {
+    if is_lost_in_crowd(viewer.twin, decoy) { expect shows_decoy(viewer, decoy.at) }
+  }
+}

@@ -3,10 +3,11 @@
 import shading { Camera2d, Vec2, Vec4, vec2, vec4 }
 import ./camera
 
-// Where a corner goes in clip space. `offset` is measured from the cutout's foot, with y up.
-pub fn place(view: Camera2d, foot: Vec2, offset: Vec2) -> Vec4 {
+// Where a corner goes in clip space. `offset` is measured from the cutout's foot, with y up. It
+// covers things as it would if it stood nearer by `lead`.
+pub fn place(view: Camera2d, foot: Vec2, offset: Vec2, lead: F32 = 0) -> Vec4 {
   clip = view.project(camera.to_picture(foot + vec2(offset.x, 0), height: offset.y))
-  vec4(clip.x, clip.y, 0.5 - foot.y / 100, 1)
+  vec4(clip.x, clip.y, 0.5 - (foot.y + lead) / 100, 1)
 }
 
 // How much of a pixel a shape covers, given the distance to its edge, which is negative inside it.

@@ -17,7 +17,8 @@ const eyebrow = rgb(1.4, 0.8, 0.03)
 pub data Plumage { base: Rgb, bars: Rgb }
 
 // `display`, `boom` and `stoop` run from 0 to 1, as it raises its tail and neck feathers, fills its
-// air sac, and lowers its head to the ground. `flap` runs from -1 to 1.
+// air sac, and lowers its head to the ground. `flap` runs from -1 to 1. It's painted over any bird
+// that's in front of it by less than `lead`.
 pub data Figure {
   body: Body,
   plumage: Plumage,
@@ -26,13 +27,14 @@ pub data Figure {
   boom: F32 = 0,
   stoop: F32 = 0,
   flap: F32 = 0,
+  lead: F32 = 0,
   is_male: Bool = false,
   is_wooden: Bool = false,
 }
 
 pub fn draw(edit pass: RenderPass, figures: [Figure], light: Light) {
   view = pass.camera
-  far_to_near = gpu.Buffer.of(figures.sorted_by(figure => figure.body.at.y))
+  far_to_near = gpu.Buffer.of(figures.sorted_by(figure => figure.body.at.y + figure.lead))
   pass.draw(
     :triangle_strip,
     4,
@@ -41,7 +43,7 @@ pub fn draw(edit pass: RenderPass, figures: [Figure], light: Light) {
     (corner, k) => {
       figure = far_to_near.items()[k]
       point = cutout.square_corner(corner) * vec2(1.05, 0.95) + vec2(0, 0.65)
-      (cutout.place(view, figure.body.at, figure.offset_of(point)), point)
+      (cutout.place(view, figure.body.at, figure.offset_of(point), lead: figure.lead), point)
     },
     (_, point, k) => far_to_near.items()[k].color_at(point, light),
     depth: :test_and_write,

@@ -1,11 +1,12 @@
 // Turns what each bird is doing into a figure to paint.
 import math { pi }
-import shading { saturate, sin, srgb }
+import shading { Vec2, saturate, sin, srgb, vec2 }
 import ../life/body { Body }
 import ../life/decoys { Decoy }
 import ../life/hen { Hen }
 import ../life/male { Male, bout_ticks, drumming_ticks }
 import ../life/world { World }
+import ./camera
 import ./grouse { Figure, Plumage }
 
 const male_plumage = Plumage { base: srgb(0xb97f48), bars: srgb(0x3d2112) }
@@ -30,7 +31,7 @@ pub fn figures(world: World, time: F32) -> List<Figure> {
     if hen.plan == :leading_chicks { all.append(brood_of(hen)) }
   }
 
-  for decoy in world.decoys.all { all.push(of_decoy(decoy)) }
+  for decoy in world.decoys.all { all.push(of_decoy(decoy, world.hens)) }
   all
 }
 
@@ -96,9 +97,30 @@ pub fn brood_of(hen: Hen) -> List<Figure> {
     .filter(chick => chick.size > 0)
 }
 
-fn of_decoy(decoy: Decoy) -> Figure {
+fn of_decoy(decoy: Decoy, hens: [Hen]) -> Figure {
   facing: F32 = if (decoy.ring else decoy.at).x < decoy.at.x { -1 } else { 1 }
-  Figure { body: Body { at: decoy.at, facing }, plumage: decoy_paint, size: 0.82, is_wooden: true }
+  Figure {
+    body: Body { at: decoy.at, facing },
+    plumage: decoy_paint,
+    size: 0.82,
+    lead: lead_over(hens, decoy.at),
+    is_wooden: true,
+  }
+}
+
+// A decoy is painted in front of any hen who would hide it. It comes no farther forward than that,
+// since it would then hide the male whom it's watching.
+fn lead_over(hens: [Hen], at: Vec2) -> F32 {
+  (foot, reach) = (camera.to_picture(at), vec2(1.2, 0.9) * camera.scale_at(at))
+  var lead: F32 = 0
+  for hen in hens {
+    apart = camera.to_picture(hen.body.at, height: hen.body.height) - foot
+    if hen.presence > 0 and (apart / reach).max_abs_component() < 1 {
+      lead = max(lead, hen.body.at.y - at.y + 0.01)
+    }
+  }
+
+  lead
 }
 
 // The hungrier a bird is, the less often it looks up.
