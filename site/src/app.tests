@@ -1066,3 +1066,32 @@ test "a decoy is seen though several hens stand in front of it" {
     if is_lost_in_crowd(viewer.twin, decoy) { expect shows_decoy(viewer, decoy.at) }
   }
 }
+
+test "a tradition's label hides no dancer, and no panel hides it" {
+  set_time_limit(20m)
+  var viewer = back_ike()
+  tab = viewer.tab
+  wait(58s)
+  tab.click("Pause")
+  viewer.twin = with_ike_backed().own
+  for _ in 0..58 * 300 { viewer.twin.step() }
+  dancers = viewer.twin.males.filter(male => male.is_dancing())
+  expect dancers.size > 12 and tab.texts(css(".date")) == ["Year 4 · Spring dawn"]
+
+  for (width, height) in [(960, 600), (390, 800), (844, 360), (1400, 900)] {
+    viewer.resize(width, height)
+    wait(500ms)
+    expect tab.is_visible("Ike's Ground") and tab.count(css(".pointers line")) == 1
+    label = tab.bounding_box(css(".ground"))
+    expect 0 <= label.x and label.x + label.width <= F64(width) and 0 <= label.y
+    for other in tab.bounding_boxes(css(".panels > *, .name")) { expect not label.overlaps(other) }
+    for male in dancers {
+      size = poses.size_of(male)
+      head = viewer.camera.to_window(to_picture(male.body.at - vec2(size, 0), height: 1.3 * size))
+      foot = viewer.camera.to_window(to_picture(male.body.at + vec2(size, 0)))
+      (corner, extent) = (head.to_f64(), (foot - head).to_f64())
+      body = BoundingBox { x: corner.x, y: corner.y, width: extent.x, height: extent.y }
+      expect not label.overlaps(body)
+    }
+  }
+}

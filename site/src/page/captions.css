@@ -25,6 +25,9 @@ li span { margin-left: auto; display: flex; align-self: center; align-items: cen
   padding: 0.05rem 0.45rem; border-radius: 1rem;
   font-size: 0.72rem; font-weight: 600; color: #33200a; background: #ffd68ae0;
 }
+.sign { translate: -50% -50%; }
+.unplaced { visibility: hidden; }
+.pointers { position: fixed; inset: 0; width: 100%; height: 100%; pointer-events: none; stroke: #fff6de90; }
 .ground {
   display: grid; text-align: center; font: italic 1.25rem/1.1 var(--font-heading);
   padding: 0.15rem 0.55rem 0.25rem; color: #fff6de;

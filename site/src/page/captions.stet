@@ -1,12 +1,17 @@
 // The words that lie over the picture.
 import icons { Icon }
+import page
 import shading { Vec2, vec2 }
 import ../life/calendar
 import ../picture/camera
 import ../rules/season { hen_count }
 import ./news
+import ./placing { Area }
 import ./play
+import ./signs { Sign }
 import ./stage
+
+const panel_selectors = [".masthead", ".favorites", ".bird, .notice", ".hint", ".tools"]
 
 pub view Masthead() {
   live date = play.world.date
@@ -40,20 +45,72 @@ pub view Favorites() {
 
 // The names of the traditional grounds, and of the males who are in fashion.
 pub view Labels() {
-  for ground in play.world.annals.grounds key ground.founder.year {
-    if not ground.is_tradition() { continue }
-    <Label at={camera.to_picture(ground.center + vec2(0, -6), height: 1.5)} class="panel ground">
-      <b>{ground.name()}</b>
-      <small>{news.origin(ground)}</small>
-    </Label>
-  }
-
+  <Traditions/>
   for id, male in play.world.males key id {
     is_notable = male.fame >= news.notable_fame and play.world.date.phase() == :spring
     if not is_notable and play.followed != :male(id) { continue }
     <Label at={camera.to_picture(male.body.at, height: male.body.height + 1.7)} class="name">
       {male.identity.name}
     </Label>
+  }
+}
+
+fn area_of(selector: Str) -> Area? {
+  box = try page.rect(selector)
+  size = vec2(F32(box.width), F32(box.height))
+  Area { center: vec2(F32(box.x), F32(box.y)) + size / 2, size }
+}
+
+// A label stands where it hides no dancer and no panel hides it, with a line to its ground.
+view Traditions() {
+  var panels: List<Area> = []
+  var sizes: List<Vec2> = []
+  live grounds = play.world.annals.grounds.filter(ground => ground.is_tradition())
+  live rings = play.world.males.map(male => male.ring())
+  live decoys = play.world.decoys.all.map(decoy => decoy.at)
+  live taken = @panels
+    + @rings.map(ring => signs.around_dancer(ring, stage.camera))
+    + @decoys.map(at => signs.around_decoy(at, stage.camera))
+
+  // A new label has no place until the next frame, when it has been measured.
+  live measured = List.filled_by(min(@grounds.size, @sizes.size), k => Sign {
+    ground: @grounds[k].center,
+    size: @sizes[k],
+  })
+
+  live places = signs.arrange(@measured, @taken, stage.camera)
+
+  task measure {
+    run while not @grounds.is_empty()
+
+    loop {
+      _ = await Window.next_frame()
+      @panels = panel_selectors.filter_map(selector => area_of(selector))
+      @sizes = List.filled_by(@grounds.size, k => k).filter_map(k => area_of("#ground-{k}")?.size)
+    }
+  }
+
+  <svg class="pointers" aria-hidden="true">
+    for k, place in @places key k {
+      from = place?.center else continue
+      to = stage.camera.to_window(camera.to_picture(@measured[k].ground))
+      <line x1={from.x} y1={from.y} x2={to.x} y2={to.y}/>
+    }
+  </svg>
+  for k, ground in @grounds key k {
+    place = if k < @places.size { @places[k] } else { none }
+    at = place?.center else Vec2.zero()
+    <div
+      class="label sign"
+      class.unplaced={place is none}
+      style.left="{at.x}px"
+      style.top="{at.y}px"
+    >
+      <span id="ground-{k}" class="panel ground">
+        <b>{ground.name()}</b>
+        <small>{news.origin(ground)}</small>
+      </span>
+    </div>
   }
 }
 
