@@ -69,6 +69,17 @@ pub fn Annals.close_spring(edit self, year: Int, season: Season, males: [Identit
     entry.had_decoys == (old @this_spring).any(mating => mating.male == star and mating.had_decoys)
   }
 
+  // Its map has every mating that was noted, and no other map changes until it's a century old.
+  claim @this_spring.is_empty()
+  claim @springs.last() is some(spring)
+    and spring.year == year
+    and spring.matings() == old @this_spring.size
+    and identical(spring.grounds, @grounds)
+  claim identical(
+    @springs[..@springs.size - 1],
+    (old @springs)[if old @springs.size == years_kept { 1 } else { 0 }..],
+  )
+
   matings = replace(edit @this_spring, [])
   @review_grounds(matings)
   favorite = season.most_chosen().map(star => @enter_favorite(year, star, season, males, matings))
@@ -78,6 +89,8 @@ pub fn Annals.close_spring(edit self, year: Int, season: Season, males: [Identit
 }
 
 fn tally_by_ring(matings: [Mating]) -> List<Tally> {
+  claim result.sum(tally => tally.matings) == matings.size
+
   var tallies = List<Tally>()
   for mating in matings {
     if tallies.find_where(tally => tally.ring == mating.ring) is some(k) {

@@ -38,7 +38,9 @@ pub spec fn Plan.suits(self, courtship: Courtship) -> Bool {
   }
 }
 
-spec fn Plan.is_after_courting(self) -> Bool { self is :going_home | :nesting | :leading_chicks }
+pub spec fn Plan.is_after_courting(self) -> Bool {
+  self is :going_home | :nesting | :leading_chicks
+}
 
 // What she asks the season to record.
 pub type Deed = visited(Visit) | chose(MaleId)

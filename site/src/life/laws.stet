@@ -1,6 +1,7 @@
 // The terms in which world.stet states its claims. None of this runs.
 import ../rules/opinion { MaleId }
 import ../rules/season { HenId }
+import ./calendar
 import ./hen { is_true_account }
 import ./lek { Lek }
 import ./lineage { Identity }
@@ -63,6 +64,30 @@ pub spec fn hides_no_decoys(before: World, after: World, id: HenId) -> Bool {
         visit.male != male or visit.decoys == 0 or note.had_decoys
       }
   }
+}
+
+// Whether the annals gained a note for each new mating, and their maps were left alone.
+pub spec fn notes_each_choice(before: World, after: World) -> Bool {
+  identical(after.annals.springs, before.annals.springs)
+    and after.annals.this_spring.size - before.annals.this_spring.size
+      == after.season.matings.sum() - before.season.matings.sum()
+}
+
+// Whether each hen who has chosen this year is counted once: in the notes while the spring lasts,
+// and on its map from then on, when no more can choose.
+pub spec fn maps_every_choice(world: World) -> Bool {
+  choices = world.season.hens.count(hen => hen.mate is not none)
+  tick = world.date.ticks % calendar.year_ticks
+  world.date.ticks >= 0
+    and if tick < calendar.Phase.summer.starts_at * calendar.ticks_per_second {
+      world.annals.this_spring.size == choices
+    } else {
+      world.annals.this_spring.is_empty()
+        and (every hen in world.hens { hen.plan.is_after_courting() })
+        and world.annals.springs.last() is some(spring)
+        and spring.year == world.date.year()
+        and spring.tallies.sum(tally => tally.matings) == choices
+    }
 }
 
 // Whether each ring that a decoy was watching still belongs to the same male, or to his heir.

@@ -13,8 +13,8 @@ import ./duel { Duel }
 import ./hen { Hen, is_true_account }
 import ./laws {
   goes_by_favorite, has_new_name, has_own_rings, has_two_springs, have_same_stores, hides_no_decoys,
-  invents_no_decoys, is_born_of, is_worn_by_dancers, is_worth_backing, recalls_decoys,
-  records_what_she_saw, stays_with_decoys,
+  invents_no_decoys, is_born_of, is_worn_by_dancers, is_worth_backing, maps_every_choice,
+  notes_each_choice, recalls_decoys, records_what_she_saw, stays_with_decoys,
 }
 import ./lek { Company, Lek }
 import ./lineage { Identity }
@@ -49,6 +49,7 @@ pub type World {
 
 pub fn World.new(seed: Int) -> World {
   claim result.decoys.all.is_empty() and not recalls_decoys(result)
+  claim maps_every_choice(result)
 
   var dice = Dice(seed), males = List<Male>()
   var free_sites = List.filled_by(prairie.sites.size, site => site)
@@ -144,6 +145,10 @@ pub fn World.step(edit self) {
 
   claim invents_no_decoys(old self, self)
 
+  // A spring's map adds up to the hens who chose, and the maps change only as a spring ends.
+  claim if maps_every_choice(old self) { maps_every_choice(self) }
+  claim @date.is_start_of(:summer) or identical(@annals.springs, old @annals.springs)
+
   // The decoys that the viewer gives to one male never pass to a rival.
   claim stays_with_decoys(old self, self)
 
@@ -166,7 +171,7 @@ pub fn World.step(edit self) {
   claim every id, male in @males {
     before = (old @males)[id].identity
     if @date.is_start_of(:spring) and before.last_year < @date.year() {
-      is_born_of(male.identity, old self)
+      is_born_of(male.identity, old self) and male.identity.first_year == @date.year()
     } else {
       male.identity == before
     }
@@ -250,6 +255,11 @@ fn World.move_hens(edit self, company: [Company]) {
   proved require every around in company { around.decoys == 0 or not @decoys.all.is_empty() }
   proved require company.size == male_count
   claim keeps_choices(old @season, @season)
+  claim notes_each_choice(old self, self)
+  claim if @date.is_start_of(:summer) or (every hen in old @hens { hen.plan.is_after_courting() }) {
+    identical(@season, old @season) and every hen in @hens { hen.plan.is_after_courting() }
+  }
+
   claim invents_no_decoys(old self, self)
   claim have_same_stores(old @males, @males)
   claim every id in 0..hen_count { goes_by_favorite(old self, self, id) }
@@ -270,6 +280,11 @@ fn World.move_hen(edit self, id: HenId, company: [Company]) {
   proved require every around in company { around.decoys == 0 or not @decoys.all.is_empty() }
   claim goes_by_favorite(old self, self, id)
   claim hides_no_decoys(old self, self, id)
+  claim notes_each_choice(old self, self)
+  claim if @date.is_start_of(:summer) or (old @hens)[id].plan.is_after_courting() {
+    identical(@season, old @season) and @hens[id].plan.is_after_courting()
+  }
+
   claim invents_no_decoys(old self, self)
   claim every other in 0..hen_count {
     other == id
@@ -316,7 +331,10 @@ fn World.begin_year(edit self) {
   claim every id, male in @males {
     before = (old @males)[id]
     if before.identity.last_year < @date.year() {
-      is_born_of(male.identity, old self) and male.stamina == Stamina() and male.site == before.site
+      is_born_of(male.identity, old self)
+        and male.identity.first_year == @date.year()
+        and male.stamina == Stamina()
+        and male.site == before.site
     } else {
       identical(male, before)
     }
@@ -345,7 +363,10 @@ fn World.replace_old_males(edit self) {
   claim every id, male in @males {
     before = (old @males)[id]
     if before.identity.last_year < @date.year() {
-      is_born_of(male.identity, old self) and male.stamina == Stamina() and male.site == before.site
+      is_born_of(male.identity, old self)
+        and male.identity.first_year == @date.year()
+        and male.stamina == Stamina()
+        and male.site == before.site
     } else {
       identical(male, before)
     }

@@ -1,8 +1,8 @@
 // The viewer's own prairie, and the other one, which never gets a decoy.
 import shading { Vec2 }
-import ../rules/opinion { Copying, MaleId }
+import ../rules/opinion { Copying, MaleId, male_count }
 import ./decoys { Decoy }
-import ./laws { recalls_decoys }
+import ./laws { maps_every_choice, recalls_decoys }
 import ./world { Bird, World }
 
 pub type Meddling = put(Vec2) | back(MaleId) | pick_up(Vec2) | gather
@@ -20,6 +20,16 @@ pub type Worlds {
   // Both are at the same moment, and their hens copy as much.
   claim if @parting is some(parting) {
     parting.other.date == @own.date and parting.other.copying == @own.copying
+  }
+  // On both, this year's map adds up to the hens who chose.
+  claim maps_every_choice(@own)
+    and if @parting is some(parting) { maps_every_choice(parting.other) }
+  // A male who was alive at the parting is on both or on neither, and is never taken for another.
+  claim if @parting is some(parting) {
+    parting.year <= @own.date.year() and every id in 0..male_count {
+      (ours, theirs) = (@own.males[id].identity, parting.other.males[id].identity)
+      ours == theirs or (ours.first_year > parting.year and theirs.first_year > parting.year)
+    }
   }
 
 spec fn is_untouched(world: World) -> Bool {
@@ -45,6 +55,8 @@ pub fn Worlds.have_parted(self) -> Bool { @parting is not none }
 
 // Whether this id stands for the same living bird on both prairies.
 pub fn Worlds.is_on_both(self, bird: Bird) -> Bool {
+  claim if result and bird is :male(id) { @own.males[id].identity == @other().males[id].identity }
+
   parting = @parting else return true
   @own.first_year(bird) <= parting.year and parting.other.first_year(bird) <= parting.year
 }
