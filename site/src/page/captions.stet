@@ -72,7 +72,7 @@ view Traditions() {
     + @rings.map(ring => signs.around_dancer(ring, stage.camera))
     + @decoys.map(at => signs.around_decoy(at, stage.camera))
 
-  // A new label has no place until the next frame, when it has been measured.
+  // A new label has no place until it has been measured.
   live measured = List.filled_by(min(@grounds.size, @sizes.size), k => Sign {
     ground: @grounds[k].center,
     size: @sizes[k],
@@ -84,7 +84,8 @@ view Traditions() {
     run while not @grounds.is_empty()
 
     loop {
-      _ = await Window.next_frame()
+      // Measuring makes the browser lay the page out, which would slow every frame.
+      await sleep(125ms)
       @panels = panel_selectors.filter_map(selector => area_of(selector))
       @sizes = List.filled_by(@grounds.size, k => k).filter_map(k => area_of("#ground-{k}")?.size)
     }
