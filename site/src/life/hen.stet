@@ -1,5 +1,6 @@
 // A hen's morning: she watches one bout from each of several males, goes back to her favorite, and
-// then preens beside him for a while, where other hens can see whom she chose.
+// then preens beside him for a while, where other hens can see whom she chose. A fright sends
+// her home, and if she hasn't chosen yet, she starts over.
 import math { tau }
 import shading { Vec2, direction, saturate }
 import ../rules/opinion { Copying, MaleId, Visit }
@@ -13,6 +14,7 @@ import ./prairie
 
 pub const watching_distance: F32 = 1.75
 const preening_ticks = 8 * ticks_per_second
+const recovering_ticks = 2 * ticks_per_second
 
 // After this second of the year, she makes do with the fewest visits that she can.
 const hurry_at: F32 = 48
@@ -23,6 +25,7 @@ pub type Plan =
   | watching(male: MaleId, stamps_before: Int)
   | accepting(male: MaleId)
   | preening(male: MaleId)
+  | fleeing(will_start_over: Bool)
   | going_home
   | nesting
   | leading_chicks
@@ -31,15 +34,16 @@ pub type Plan =
 pub spec fn Plan.suits(self, courtship: Courtship) -> Bool {
   match self {
     :waiting | :approaching(_) | :watching(_, _) => courtship.mate is none
+    :fleeing(true) => courtship.mate is none and courtship.visits.is_empty()
     :accepting(id) => courtship.may_choose(id)
     :preening(id) => courtship.mate == id
     :leading_chicks => courtship.mate is not none
-    :going_home | :nesting => true
+    :fleeing(false) | :going_home | :nesting => true
   }
 }
 
 pub spec fn Plan.is_after_courting(self) -> Bool {
-  self is :going_home | :nesting | :leading_chicks
+  self is :fleeing(false) | :going_home | :nesting | :leading_chicks
 }
 
 // What she asks the season to record.
@@ -55,6 +59,8 @@ pub type Hen {
   pub readonly first_year: Int,
   // Where she starts to look for males.
   haunt: Vec2,
+  // Her haunt before any of this spring's visits had moved it.
+  haunt_at_dawn: Vec2,
   sets_out_at: F32,
   visits_wanted: Int,
   strolling_speed: F32,
@@ -69,6 +75,7 @@ pub fn Hen.new(home: Vec2, haunt: Vec2, edit dice: Dice, first_year: Int = 1) ->
     home,
     first_year,
     haunt,
+    haunt_at_dawn: haunt,
     sets_out_at: dice.between(2, 36),
     visits_wanted: fewest_visits + dice.below(3),
     strolling_speed: dice.between(0.5, 1.2),
@@ -82,6 +89,17 @@ pub fn Hen.host(self, males: [male.Male]) -> MaleId? {
     :watching(id, _) | :accepting(id) | :preening(id) if @body.at == males[id].ring() + @seat => id
     else => none
   }
+}
+
+// A hen also waits out on the lek, between visits or when she can find no dancer.
+pub fn Hen.is_in_long_grass(self) -> Bool {
+  @plan == :nesting or (@plan == :waiting and @body.at == @home)
+}
+
+pub fn Hen.take_fright(edit self, has_chosen: Bool) {
+  if @plan is :fleeing(_) { return }
+  if not has_chosen { @haunt = @haunt_at_dawn }
+  @begin(:fleeing(not has_chosen))
 }
 
 pub fn Hen.step(
@@ -114,7 +132,9 @@ pub fn Hen.step(
   @ticks_on_plan += 1
   @presence =
     saturate(@presence + (if @plan is :waiting | :nesting { -3 } else { 3 }) * tick_seconds)
-  if date.is_start_of(:summer) and @plan != :nesting { @begin(:going_home) }
+  if date.is_start_of(:summer) and @plan != :nesting {
+    @begin(if @plan is :fleeing(_) { :fleeing(false) } else { :going_home })
+  }
 
   match @plan {
     :waiting if date.second() < @sets_out_at => {}
@@ -126,7 +146,11 @@ pub fn Hen.step(
     :accepting(id) => return @accept(id, lek)
     :preening(id) if @ticks_on_plan < preening_ticks => @body.face(lek.males[id].ring())
     :preening(_) => @begin(:going_home)
-    :going_home => if @body.travel(@home) { @begin(:nesting) }
+    :fleeing(true) => if @body.travel(@home) {
+      @sets_out_at = Date { ticks: date.ticks + recovering_ticks }.second()
+      @begin(:waiting)
+    }
+    :fleeing(false) | :going_home => if @body.travel(@home) { @begin(:nesting) }
     :nesting => if courtship.mate is not none and date.phase() == :summer {
       @begin(:leading_chicks)
     }

@@ -132,3 +132,35 @@ test "a hen looks near the last male whom she watched, and next spring where she
   expect record.hens[0].mate == first
   expect hen.next_spring(edit dice).haunt == prairie.sites[first]
 }
+
+// Moves her on from this tick until `is_done`, and returns the next tick.
+fn Morning.run(self, edit hen: Hen, from: Int, is_done: fn(Hen) -> Bool) -> Int {
+  var dice = Dice(1), ticks = from
+  lek = Lek { males: @males, company: [Company { hens: 1 }; 24], rings: @rings }
+  while not is_done(hen) {
+    _ = hen.step(Date { ticks }, lek, season.Season().hens[0], 50, edit dice)
+    ticks += 1
+  }
+
+  ticks
+}
+
+test "a hen who starts over looks where she did at dawn, and not beside the last male she watched" {
+  var dice = Dice(1)
+  (morning, dawn) = (Morning(), shading.vec2(9, 9))
+  var hen = Hen(prairie.margin(0), dawn, edit dice)
+  ticks = morning.run(edit hen, 0, now => now.haunt != dawn)
+  expect hen.plan == :waiting and not hen.is_in_long_grass()
+
+  hen.take_fright(false)
+  _ = morning.run(edit hen, ticks, now => now.is_in_long_grass())
+  expect hen.haunt == dawn and hen.next_spring(edit dice).haunt == dawn
+}
+
+test "a hen who has chosen remembers his ring next spring, though she took fright" {
+  var dice = Dice(1)
+  var hen = Hen(prairie.margin(0), Vec2.zero(), edit dice)
+  (hen.plan, hen.haunt) = (:preening(3), prairie.sites[3])
+  hen.take_fright(true)
+  expect hen.next_spring(edit dice).haunt == prairie.sites[3]
+}

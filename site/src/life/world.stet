@@ -131,6 +131,17 @@ pub fn World.first_year(self, bird: Bird) -> Int {
 fn World.identities(self) -> List<Identity> { @males.map(male => male.identity) }
 fn World.is_dueling(self, id: MaleId) -> Bool { @duels.any(duel => duel.involves(id)) }
 
+pub fn World.can_clap(self) -> Bool { @date.phase() == :spring }
+
+pub fn World.clap(edit self) {
+  if not @can_clap() { return }
+  for id in 0..hen_count {
+    if @hens[id].is_in_long_grass() { continue }
+    @hens[id].take_fright(@season.hens[id].mate is not none)
+    @season.forget(id)
+  }
+}
+
 pub fn World.step(edit self) {
   claim every id in 0..hen_count { records_what_she_saw(old self, self, id) }
   claim every id in 0..hen_count { goes_by_favorite(old self, self, id) }

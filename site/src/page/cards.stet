@@ -92,6 +92,7 @@ fn intention(plan: Plan) -> Text {
     :watching(id, _) => "Watching {name_of(id)}"
     :accepting(id) => "Going back to {name_of(id)}"
     :preening(id) => "Preening beside {name_of(id)}"
+    :fleeing(_) => "Taking fright"
     :going_home => "Going home"
     :nesting => "Hidden in the grass"
     :leading_chicks => "Out with her chicks"

@@ -49,6 +49,11 @@ pub fn Season.visit(edit self, hen: HenId, visit: Visit) {
   if not @hens[hen].has_visited(visit.male) { @hens[hen].visits.push(visit) }
 }
 
+// A hen who has chosen forgets nothing, since her mate has to be among the males whom she visited.
+pub fn Season.forget(edit self, hen: HenId) {
+  if @hens[hen].mate is none { @hens[hen].visits.clear() }
+}
+
 // Returns whether the choice was allowed.
 pub fn Season.choose(edit self, hen: HenId, male: MaleId) -> Bool {
   spec before = old @hens[hen]

@@ -25,3 +25,21 @@ test "a hen chooses once, and the decoys that she saw add no matings" {
   expect not season.choose(7, 3)
   expect (season.matings[2], season.matings.sum()) == (1, 1)
 }
+
+test "a hen who forgets her visits needs three new ones, and judges a male afresh" {
+  var season = after_visits([1, 2, 3])
+  season.forget(7)
+  expect not season.choose(7, 2)
+
+  again = Visit { male: 2, stamps: 7, hens: 1, decoys: 0 }
+  season.visit(7, again)
+  expect season.hens[7].visits == [again] and not season.choose(7, 2)
+}
+
+test "a hen who has chosen forgets nothing" {
+  var season = after_visits([1, 2, 3])
+  expect season.choose(7, 2)
+  before = copy season
+  season.forget(7)
+  expect season == before
+}
