@@ -329,6 +329,29 @@ test "the rules hold however the viewer meddles" (seed: u16, acts: [Meddling; 12
   expect world.annals.entries[0].matings == world.season.matings.max()
 }
 
+test "the rules hold however the viewer claps and meddles" (
+  seed: u16,
+  acts: [(Meddling, Bool); 12],
+) {
+  set_time_limit(5m)
+  var world = World(seed)
+  for (act, has_clap) in acts {
+    meddle(edit world, act)
+    mates = world.season.hens.map(hen => hen.mate)
+    if has_clap { world.clap() }
+    for _ in 0..300 {
+      (males, season) = (copy world.males, copy world.season)
+      world.step()
+      for id, male in world.males { expect_honest_energy(males[id], male) }
+      expect_made_in_person(world, season)
+    }
+
+    for id, hen in world.season.hens { expect mates[id] is none or hen.mate == mates[id] }
+  }
+
+  expect world.annals.springs[0].matings() == world.season.hens.count(hen => hen.mate is not none)
+}
+
 // How many hens kept this dancer company through a tick. One who is coming back to him counts only
 // once she has stopped, since she may cross his ring on the way.
 fn hens_attending(id: MaleId, before: World, after: World) -> Int {

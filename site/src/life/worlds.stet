@@ -87,6 +87,12 @@ pub fn Worlds.set_copying(edit self, copying: Copying) {
   if edit @parting is some(parting) { parting.other.copying = copying }
 }
 
+// Both prairies hear it, so that they still differ only by the decoys.
+pub fn Worlds.clap(edit self) {
+  @own.clap()
+  if edit @parting is some(parting) { parting.other.clap() }
+}
+
 pub fn Worlds.switch(edit self) {
   claim identical(self, Worlds { ..old self, is_other_shown: not old @is_other_shown })
 

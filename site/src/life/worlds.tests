@@ -28,6 +28,7 @@ type Act =
   | pick_up_oldest
   | gather
   | set_copying(Copying)
+  | clap
   | switch
 
 // Each of the two plain worlds is told only what its prairie should hear of.
@@ -58,6 +59,11 @@ test "each prairie is just what it would have been by itself" (seed: u16, acts: 
         worlds.set_copying(copying)
         (meddled.copying, left_alone.copying) = (copying, copying)
       }
+      :clap => {
+        worlds.clap()
+        meddled.clap()
+        left_alone.clap()
+      }
       :switch => {
         worlds.switch()
         is_away = not is_away
@@ -75,6 +81,28 @@ test "each prairie is just what it would have been by itself" (seed: u16, acts: 
     expect_alike(worlds.other(), left_alone)
     expect_alike(worlds.shown(), if is_away { left_alone } else { meddled })
   }
+}
+
+test "a clap reaches both prairies, whichever is shown, and doesn't part them" {
+  (has_decoys, is_away) = (each(false, true), each(false, true))
+  var worlds = if has_decoys { with_ike_backed() } else { Worlds(1) }
+  var meddled = copy worlds.own, left_alone = World(1)
+  if is_away { worlds.switch() }
+  for tick in 0..1200 {
+    if tick == 600 {
+      worlds.clap()
+      meddled.clap()
+      left_alone.clap()
+    }
+
+    worlds.step()
+    meddled.step()
+    left_alone.step()
+  }
+
+  expect_alike(worlds.own, meddled)
+  expect_alike(worlds.other(), left_alone)
+  expect worlds.have_parted() == has_decoys and worlds.is_other_shown == is_away
 }
 
 fn all_birds() -> List<Bird> {
