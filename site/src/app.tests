@@ -15,6 +15,7 @@ import ./picture/motes
 import ./picture/poses
 import ./picture/thickets
 import ./picture/windmill
+import ./rules/opinion { MaleId }
 import ./rules/season { HenId }
 import ./viewer { Color, Viewer }
 
@@ -1094,4 +1095,162 @@ test "a tradition's label hides no dancer, and no panel hides it" {
       expect not label.overlaps(body)
     }
   }
+}
+
+// Pauses, and taps a hen who fits the description.
+fn follow_hen(viewer: Viewer, fits: fn(HenId) -> Bool) -> HenId {
+  viewer.tab.click("Pause")
+  id = List.filled_by(40, id => id).first_where(fits) else panic("there's no such hen")
+  body = viewer.twin.hens[id].body
+  viewer.tap(body.at, height: body.height + 0.5)
+  id
+}
+
+fn dots_toward(viewer: Viewer, hen: HenId, males: [MaleId]) -> List<Color> {
+  world = viewer.twin
+  males.flat_map(male => colors_between(viewer, world.males[male].body, world.hens[hen].body))
+}
+
+test "a clap while paused empties a hen's card and lines, and she starts over when time goes on" {
+  set_time_limit(20m)
+  var viewer = Viewer()
+  viewer.pass(6)
+  (tab, before) = (viewer.tab, copy viewer.twin)
+  id = follow_hen(viewer, one => before.season.hens[one].visits.size == 2)
+  judged = before.season.hens[id].visits.map(visit => visit.male)
+  expect tab.is_visible("0 of 40 hens have chosen") and tab.count(css(".bar")) == 2
+
+  // The twin goes on while the page is paused, so it's put back after each look.
+  viewer.look()
+  viewer.twin = before
+  dotted = dots_toward(viewer, id, judged)
+  tab.press("c")
+  expect tab.texts(css(".bird p")) == ["Taking fright"] and tab.count(css(".bar")) == 0
+  expect tab.is_visible("She hasn't judged anyone yet.")
+  viewer.look()
+  viewer.twin = before
+  bare = dots_toward(viewer, id, judged)
+  tab.click("Stop following")
+  viewer.look()
+  viewer.twin = before
+  expect bare == dots_toward(viewer, id, judged) and bare != dotted
+
+  // She's still where she was.
+  viewer.tap(before.hens[id].body.at, height: before.hens[id].body.height + 0.5)
+  viewer.twin.clap()
+  tab.click("Pause")
+  while viewer.twin.hens[id].body.at != before.hens[id].home {
+    expect tab.texts(css(".bird p")) == ["Taking fright"]
+    viewer.pass(1)
+  }
+
+  expect tab.texts(css(".bird p")) == ["Looking around"]
+  viewer.pass(2)
+  expect tab.has_text(css(".bird p"), "Going to see")
+
+  while viewer.twin.date.phase() == :spring { viewer.pass(1) }
+  visits = viewer.twin.season.hens[id].visits
+  expect 3 <= visits.size <= 5 and tab.count(css(".bird .chosen")) == 1
+  expect tab.texts(css(".bird b")) == visits.map(visit => before.males[visit.male].identity.name)
+  expect tab.is_visible("40 of 40 hens have chosen")
+}
+
+test "a clap takes Ike's hens, and leaves him dancing among his decoys" {
+  set_time_limit(20m)
+  var viewer = Viewer()
+  tab = viewer.tab
+  tab.click("Back an underdog")
+  viewer.pass(6)
+  tab.click("Pause")
+  (tag, energy) = (tab.bounding_boxes(css(".name")), tab.attribute(css("meter"), "value"))
+  expect tab.texts(css(".bird dd"))[3] != "0 hens, 3 decoys"
+
+  tab.click("Clap")
+  expect tab.texts(css(".bird h2")) == ["Ike"] and tab.texts(css(".bird p")) == ["Dancing"]
+  expect tab.texts(css(".bird dd"))[3] == "0 hens, 3 decoys"
+  expect tab.bounding_boxes(css(".name")) == tag
+  expect energy is not none and tab.attribute(css("meter"), "value") == energy
+  viewer.look()
+  expect ikes_decoys().all(decoy => shows_decoy(viewer, decoy.at))
+}
+
+test "clapping all spring leaves no hen a mate on either prairie, and the next spring recovers" {
+  set_time_limit(20m)
+  tab = Viewer().tab
+  tab.click("Back an underdog")
+  while not tab.is_disabled("Clap") {
+    tab.click("Clap")
+    tab.press("w")
+    wait(5s)
+  }
+
+  for _ in 0..2 {
+    expect tab.texts(css(".headline")) == ["No hen chose a mate this spring."]
+    tab.press("w")
+  }
+
+  tab.click("Hurry the years")
+  wait_for(tab, "Year 2 · Summer")
+  expect tab.is_visible("40 of 40 hens have chosen")
+}
+
+test "after the spring, \"Clap\" is disabled and C does nothing, until the next spring starts" {
+  set_time_limit(20m)
+  var viewer = Viewer()
+  tab = viewer.tab
+  viewer.pass(52)
+  expect not tab.is_disabled("Clap")
+  viewer.pass(7)
+  _ = follow_hen(
+    viewer,
+    id => viewer.twin.hens[id].plan == :leading_chicks
+      and viewer.sees_clearly(viewer.twin.hens[id].body),
+  )
+  tab.press("p")
+
+  for (season, seconds) in [("Summer", 5), ("Autumn", 14), ("Winter", 1)] {
+    expect tab.texts(css(".date")) == ["Year 1 · {season}"] and tab.is_disabled("Clap")
+    before = tab.screen()
+    tab.press("c")
+    expect tab.screen() == before
+    expect season == "Winter" or tab.texts(css(".bird p")) == ["Out with her chicks"]
+    viewer.pass(seconds)
+  }
+
+  expect tab.texts(css(".date")) == ["Year 2 · Spring dawn"] and not tab.is_disabled("Clap")
+}
+
+test "the keys still work once the summer has disabled \"Clap\" while it had the focus" {
+  set_time_limit(20m)
+  tab = Viewer().tab
+  tab.click("Hurry the years")
+  tab.click("Clap")
+  wait_for(tab, "Year 1 · Summer")
+  tab.press("w")
+  expect is_other_shown(tab)
+}
+
+test "\"Clap\" can be pressed in any window, with a card open" {
+  set_time_limit(20m)
+  var viewer = Viewer()
+  tab = viewer.tab
+  tab.click("Back an underdog")
+  for (width, height) in windows {
+    tab.resize(width, height)
+    while tab.texts(css(".bird dd"))[3] == "0 hens, 3 decoys" { wait(250ms) }
+    button = tab.bounding_box("Clap")
+    expect button.width >= 24 and button.height >= 24
+    expect fits_across(button, tab.bounding_box(css(".tools")))
+    tab.click("Clap")
+    expect tab.texts(css(".bird dd"))[3] == "0 hens, 3 decoys"
+  }
+}
+
+test "the Guide suggests clapping just after backing an underdog late, and still fits its dialog" {
+  tab = open_tab("/")
+  tab.resize(960, 600)
+  tab.click("Field notes")
+  expect tab.has_text(css(".chapter"), "Try clapping just after backing an underdog late")
+  (close, frame) = (tab.bounding_box("Close"), tab.bounding_box(css(".notes")))
+  expect close.y + close.height <= frame.y + frame.height
 }

@@ -79,8 +79,12 @@ view Guide() {
     <dd>"outlast the winter and draw the birds back. Three good years make a tradition."</dd>
   </dl>
   <p>
+    <b>"Clap"</b>
+    " (C) in the spring, and the hens flee. Those who haven't chosen forget the males they've seen, and start over if there's time. Try clapping just after backing an underdog late."
+  </p>
+  <p>
     <b><Icon name={icons.split}/>" Without decoys"</b>
-    " (W) switches to another prairie, which had the same start as yours and keeps the same time, but never gets a decoy. Any nudge changes who meets whom, so some of the differences are only chance. The maps compare the two."
+    " (W) switches to another prairie, which had the same start as yours, keeps the same time and hears the same claps, but never gets a decoy. Any nudge changes who meets whom, so some of the differences are only chance. The maps compare the two."
   </p>
   <p>
     "Try backing an underdog for two springs. Then gather your decoys, hurry the years, and see whether his ground outlives him."

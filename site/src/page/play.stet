@@ -63,6 +63,7 @@ pub fn switch_prairies() {
 
 pub fn follow(bird: Bird?) { @subject = bird.map(one => Subject.living(one)) }
 pub fn gather_decoys() { @worlds.meddle(:gather) }
+pub fn clap() { @worlds.clap() }
 pub fn set_copying(copying: Copying) { @worlds.set_copying(copying) }
 pub fn toggle_pause() { @is_paused = not @is_paused }
 pub fn toggle_hurry() { @is_hurried = not @is_hurried }

@@ -12,6 +12,12 @@ input { width: 5rem; }
 output { width: 2.2rem; }
 button[aria-pressed="true"] { color: #ffc766; background: #ffffff20; }
 
+/* Here its icon would cost the toolbar another row. */
+@media (max-width: 920px) {
+  .tools .clap { padding: 0 0.25rem; }
+  .clap :global(svg) { display: none; }
+}
+
 /* Here its words would cost the toolbar another row. */
 @media (max-width: 860px) {
   .tools .switch { width: 2.25rem; padding: 0; }

@@ -9,6 +9,7 @@ pub table Command | label: Str          | keys: Str {
   back_underdog   | "Back an underdog"  | "u"
   gather_decoys   | "Gather the decoys" | "g"
   without_decoys  | "Without decoys"    | "w"
+  clap            | "Clap"              | "c"
   pause           | "Pause"             | "p"
   hurry           | "Hurry the years"   | "h"
   field_notes     | "Field notes"       | "n"
@@ -29,6 +30,7 @@ fn run(command: Command) {
     :back_underdog => play.back(play.world.underdog())
     :gather_decoys => play.gather_decoys()
     :without_decoys => play.switch_prairies()
+    :clap => play.clap()
     :pause => play.toggle_pause()
     :hurry => play.toggle_hurry()
     :field_notes => play.set_reading(true)
@@ -69,6 +71,9 @@ pub view Toolbar() {
       />
       <output>"{play.world.copying}%"</output>
     </label>
+    <Tool command={:clap} class="ghost clap" disabled={not play.world.can_clap()}>
+      <Icon name={icons.volume_2}/>"Clap"
+    </Tool>
     <Tool command={:pause} class="ghost icon" aria-pressed={play.is_paused}>
       <Icon name={if play.is_paused { icons.play } else { icons.pause }}/>
     </Tool>
