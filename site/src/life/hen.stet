@@ -68,6 +68,9 @@ pub type Hen {
   seat: Vec2,
 }
   claim @visits_wanted >= fewest_visits
+  // A hen who's going to start over isn't drawn to any male whom she has watched this spring.
+  claim if @plan == :fleeing(true) { identical(@haunt, @haunt_at_dawn) }
+  claim every method { identical(@haunt_at_dawn, old @haunt_at_dawn) }
 
 pub fn Hen.new(home: Vec2, haunt: Vec2, edit dice: Dice, first_year: Int = 1) -> Hen {
   Hen {
@@ -161,7 +164,11 @@ pub fn Hen.step(
   none
 }
 
-fn Hen.begin(edit self, plan: Plan) { (@plan, @ticks_on_plan) = (plan, 0) }
+fn Hen.begin(edit self, plan: Plan) {
+  proved require plan != :fleeing(true) or identical(@haunt, @haunt_at_dawn)
+
+  (@plan, @ticks_on_plan) = (plan, 0)
+}
 
 fn Hen.go_to(edit self, id: MaleId, lek: Lek) -> Bool { @body.travel(lek.males[id].ring() + @seat) }
 
@@ -215,8 +222,8 @@ fn Hen.watch(edit self, id: MaleId, stamps_before: Int, lek: Lek) -> Deed? {
   @body.face(dancer.ring())
   if dancer.is_dancing() and @ticks_on_plan < bout_ticks { return none }
 
-  @haunt = dancer.ring()
   @begin(:waiting)
+  @haunt = dancer.ring()
   stamps = u16(dancer.stamina.stamps - stamps_before)
   other_hens = company.hens - 1
   :visited(Visit { male: id, stamps, hens: other_hens, decoys: company.decoys })
@@ -225,8 +232,8 @@ fn Hen.watch(edit self, id: MaleId, stamps_before: Int, lek: Lek) -> Deed? {
 // If he's away, she waits at his ring.
 fn Hen.accept(edit self, id: MaleId, lek: Lek) -> Deed? {
   if not @go_to(id, lek) or not lek.males[id].is_dancing() { return none }
-  @haunt = lek.males[id].ring()
   @begin(:preening(id))
+  @haunt = lek.males[id].ring()
   :chose(id)
 }
 

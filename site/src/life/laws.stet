@@ -41,6 +41,21 @@ pub spec fn records_what_she_saw(before: World, after: World, id: HenId) -> Bool
   }
 }
 
+// Whether this hen did as she should at a clap in the spring. If she was hidden or already fleeing,
+// she carries on. Otherwise she takes fright where she stands, and if she hasn't chosen, forgets
+// her visits and will start over.
+pub spec fn heeds_clap(before: World, after: World, id: HenId) -> Bool {
+  (was, hen, courtship) = (before.hens[id], after.hens[id], after.season.hens[id])
+  is_hidden = was.plan == :nesting or (was.plan == :waiting and was.body.at == was.home)
+  if is_hidden or was.plan is :fleeing(_) {
+    identical(hen, was) and (not is_hidden or courtship == before.season.hens[id])
+  } else {
+    identical(hen.body, was.body)
+      and hen.plan == :fleeing(courtship.mate is none)
+      and (courtship.mate is not none or courtship.visits.is_empty())
+  }
+}
+
 // Whether the annals mention a decoy, or a hen has counted one this season.
 pub spec fn recalls_decoys(world: World) -> Bool {
   world.annals.mentions_decoys()

@@ -12,9 +12,9 @@ import ./dice { Dice }
 import ./duel { Duel }
 import ./hen { Hen, is_true_account }
 import ./laws {
-  goes_by_favorite, has_new_name, has_own_rings, has_two_springs, have_same_stores, hides_no_decoys,
-  invents_no_decoys, is_born_of, is_worn_by_dancers, is_worth_backing, maps_every_choice,
-  notes_each_choice, recalls_decoys, records_what_she_saw, stays_with_decoys,
+  goes_by_favorite, has_new_name, has_own_rings, has_two_springs, have_same_stores, heeds_clap,
+  hides_no_decoys, invents_no_decoys, is_born_of, is_worn_by_dancers, is_worth_backing,
+  maps_every_choice, notes_each_choice, recalls_decoys, records_what_she_saw, stays_with_decoys,
 }
 import ./lek { Company, Lek }
 import ./lineage { Identity }
@@ -134,6 +134,24 @@ fn World.is_dueling(self, id: MaleId) -> Bool { @duels.any(duel => duel.involves
 pub fn World.can_clap(self) -> Bool { @date.phase() == :spring }
 
 pub fn World.clap(edit self) {
+  claim if @date.phase() == :spring {
+    every id in 0..hen_count { heeds_clap(old self, self, id) }
+  } else {
+    identical(self, old self)
+  }
+
+  // It touches no male, ring or decoy, takes no time, and leaves the dice alone.
+  claim identical(self, World { ..old self, hens: @hens, season: @season })
+
+  // It neither makes nor undoes a choice, and a hen who has chosen keeps her reasons.
+  claim @season.matings == (old @season).matings
+  claim every id, before in (old @season).hens {
+    if before.mate is none { @season.hens[id].mate is none } else { @season.hens[id] == before }
+  }
+
+  claim invents_no_decoys(old self, self)
+  claim if maps_every_choice(old self) { maps_every_choice(self) }
+
   if not @can_clap() { return }
   for id in 0..hen_count {
     if @hens[id].is_in_long_grass() { continue }

@@ -61,7 +61,7 @@ pub fn Worlds.is_on_both(self, bird: Bird) -> Bool {
   @own.first_year(bird) <= parting.year and parting.other.first_year(bird) <= parting.year
 }
 
-// The claims use these two to say what would become of a prairie that was by itself.
+// The claims use these three to say what would become of a prairie that was by itself.
 fn stepped(take world: World) -> World {
   world.step()
   world
@@ -69,6 +69,11 @@ fn stepped(take world: World) -> World {
 
 fn with_copying(take world: World, copying: Copying) -> World {
   world.copying = copying
+  world
+}
+
+fn clapped(take world: World) -> World {
+  world.clap()
   world
 }
 
@@ -89,6 +94,8 @@ pub fn Worlds.set_copying(edit self, copying: Copying) {
 
 // Both prairies hear it, so that they still differ only by the decoys.
 pub fn Worlds.clap(edit self) {
+  claim identical(@own, clapped(old @own)) and identical(@other(), clapped(old @other()))
+
   @own.clap()
   if edit @parting is some(parting) { parting.other.clap() }
 }

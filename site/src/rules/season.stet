@@ -51,6 +51,12 @@ pub fn Season.visit(edit self, hen: HenId, visit: Visit) {
 
 // A hen who has chosen forgets nothing, since her mate has to be among the males whom she visited.
 pub fn Season.forget(edit self, hen: HenId) {
+  spec before = old @hens[hen]
+
+  claim if before.mate is none { @hens[hen].visits.is_empty() } else { identical(self, old self) }
+  claim every other in 0..hen_count { other == hen or @hens[other] == (old @hens)[other] }
+  claim @matings == old @matings and @hens[hen].mate == before.mate
+
   if @hens[hen].mate is none { @hens[hen].visits.clear() }
 }
 
