@@ -73,6 +73,8 @@ pub type Hen {
   claim every method { identical(@haunt_at_dawn, old @haunt_at_dawn) }
 
 pub fn Hen.new(home: Vec2, haunt: Vec2, edit dice: Dice, first_year: Int = 1) -> Hen {
+  claim identical(result.haunt_at_dawn, result.haunt)
+
   Hen {
     body: Body { at: home },
     home,
