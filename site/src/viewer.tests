@@ -64,7 +64,10 @@ pub fn Viewer.sees_clearly(self, body: Body) -> Bool {
 }
 
 pub fn Viewer.tap(self, ground: Vec2, height: F32 = 0) {
-  pixel = @camera.to_window(to_picture(ground, height: height))
+  @tap_pixel(@camera.to_window(to_picture(ground, height: height)))
+}
+
+pub fn Viewer.tap_pixel(self, pixel: Vec2) {
   @tab.point_at(css("canvas"), pixel.x, pixel.y)
   @tab.pointer_down()
   @tab.pointer_up()
