@@ -46,6 +46,7 @@ fn food_near(at: Vec2, edit dice: Dice) -> Vec2 {
 
 pub fn Male.ring(self) -> Vec2 { prairie.sites[@site] }
 pub fn Male.is_dancing(self) -> Bool { @stamina.activity == :dancing }
+pub fn Male.is_at_ring(self) -> Bool { prairie.distance(@body.at, @ring()) <= prairie.ring_radius }
 
 pub fn Male.is_between_bouts(self) -> Bool { @is_dancing() and @beat == bout_ticks - 1 }
 

@@ -5,7 +5,8 @@ import ./decoys { Decoy }
 import ./laws { maps_every_choice, recalls_decoys }
 import ./world { Bird, World }
 
-pub type Meddling = put(Vec2) | back(MaleId) | pick_up(Vec2) | gather
+// A decoy that's put beside a male watches his ring, though another's may be nearer.
+pub type Meddling = put(at: Vec2, beside: MaleId?) | back(MaleId) | pick_up(Vec2) | gather
 
 // The two have one history until the first decoy is put down, so only then is the other copied.
 type Parting { year: Int, other: World }
@@ -112,14 +113,19 @@ pub fn Worlds.meddle(edit self, meddling: Meddling) -> ignorable Bool {
   claim result or identical(self, old self)
   claim identical(@other(), old @other())
   claim @have_parted() == (old @have_parted() or not @own.decoys.all.is_empty())
+  claim if result and meddling is :put(at, some(id)) {
+    @own.decoys.all.last() is some(decoy)
+      and identical(decoy, Decoy { at, ring: @own.males[id].ring() })
+  }
 
   if @is_other_shown { return false }
-  if @parting is none and meddling is :put(_) | :back(_) {
+  if @parting is none and meddling is :put(_, _) | :back(_) {
     @parting = Parting { year: @own.date.year(), other: @own }
   }
 
   match meddling {
-    :put(at) => @own.decoys.put(Decoy(at, @own.males.map(male => male.ring())))
+    :put(at, some(id)) => @own.decoys.put(Decoy { at, ring: @own.males[id].ring() })
+    :put(at, none) => @own.decoys.put(Decoy(at, @own.males.map(male => male.ring())))
     :back(id) => @own.decoys.surround(@own.males[id].ring())
     :pick_up(at) => @own.decoys.pick_up(at)
     :gather => @own.decoys.gather()

@@ -40,7 +40,7 @@ test "each prairie is just what it would have been by itself" (seed: u16, acts: 
     match act {
       :put(x, y) => {
         at = vec2(F32(x), F32(y)) / 5
-        worlds.meddle(:put(at))
+        worlds.meddle(:put(at, none))
         decoys.put(Decoy(at, meddled.males.map(male => male.ring())))
       }
       :back(id) => {
@@ -132,7 +132,7 @@ test "a bird is on both prairies while it lives on both, if it saw the first dec
 
 test "birds born after a decoy that changed nothing are different birds, though they're just alike" {
   var worlds = Worlds(1)
-  worlds.meddle(:put(vec2(30, 0)))
+  worlds.meddle(:put(vec2(30, 0), none))
   run_until(edit worlds, 8, :spring)
   expect worlds.own.males == worlds.other().males and worlds.own.hens == worlds.other().hens
   for bird in all_birds() {

@@ -1,19 +1,43 @@
 // Finds what's under the pointer.
 import shading { Vec2 }
 import ../life/body { Body }
+import ../life/male { Male }
 import ../life/world { Bird, World }
 import ../picture/camera
+import ../picture/grouse
+import ../picture/poses
+import ../rules/opinion { MaleId, male_count }
 
 // Only a bird's body counts, so that it's easy to put a decoy right beside one.
 const body_radius: F32 = 0.6
 
-pub type Target = bird(Bird) | decoy(Vec2) | grass(Vec2) | sky
+pub type Target = bird(Bird) | decoy(Vec2) | grass(at: Vec2, beside: MaleId?) | sky
 
 // `at` is a place in the picture.
 pub fn target_at(world: World, at: Vec2) -> Target {
   nearest = things_in(world).min_by(((_, body)) => distance_to(body, at))
   if nearest is some((target, body)) and distance_to(body, at) < body_radius { return target }
-  if at.y > camera.skyline { :grass(camera.to_ground(at)) } else { :sky }
+  if at.y > camera.skyline { :grass(camera.to_ground(at), male_beside(world, at)) } else { :sky }
+}
+
+// The male whom a decoy at this place in the picture is meant for.
+fn male_beside(world: World, at: Vec2) -> MaleId? {
+  claim (result is none) == every male in world.males { not is_beside(male, at) }
+  claim if result is some(id) {
+    is_beside(world.males[id], at) and every other in world.males {
+      not is_beside(other, at) or gap(world.males[id].body, at) <= gap(other.body, at)
+    }
+  }
+
+  List
+    .filled_by(male_count, id => id)
+    .filter(id => is_beside(world.males[id], at))
+    .min_by(id => gap(world.males[id].body, at))
+}
+
+fn is_beside(male: Male, at: Vec2) -> Bool {
+  length = grouse.body_length * poses.size_of(male) * camera.scale_at(male.body.at)
+  male.is_at_ring() and gap(male.body, at) <= length
 }
 
 fn things_in(world: World) -> List<(Target, Body)> {
@@ -27,6 +51,9 @@ fn things_in(world: World) -> List<(Target, Body)> {
   things
 }
 
-fn distance_to(body: Body, at: Vec2) -> F32 {
-  (at - camera.to_picture(body.at, height: body.height + 0.5)).length() / camera.scale_at(body.at)
+// How far a place in the picture is from the middle of a body.
+fn gap(body: Body, at: Vec2) -> F32 {
+  (at - camera.to_picture(body.at, height: body.height + 0.5)).length()
 }
+
+fn distance_to(body: Body, at: Vec2) -> F32 { gap(body, at) / camera.scale_at(body.at) }

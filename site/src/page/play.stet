@@ -42,7 +42,7 @@ fn followed_individual() -> Individual? { @world.individual(try @followed) }
 
 pub fn tap(target: Target) {
   match target {
-    :grass(at) => if @worlds.meddle(:put(at)) { @has_meddled = true }
+    :grass(at, beside) => if @worlds.meddle(:put(at, beside)) { @has_meddled = true }
     :decoy(at) => @worlds.meddle(:pick_up(at))
     :bird(bird) => follow(bird)
     :sky => follow(none)

@@ -8,6 +8,9 @@ import ./camera
 import ./cutout { circle, coverage, ellipse, taper }
 import ./light { Light }
 
+// From beak to tail, for a figure whose size is 1.
+pub const body_length: F32 = 1.6
+
 const soot = srgb(0x24160f)
 const cream = srgb(0xfff3dc)
 const ochre = srgb(0xd9a441)
