@@ -1,7 +1,7 @@
 // Taps on the page, at the pixels that a viewer would aim for.
 import shading { vec2 }
 import test_tabs { css, wait }
-import ./viewer { Viewer }
+import ./viewer { Viewer, in_ikes_fourth_spring }
 
 with test_tabs
 
@@ -24,4 +24,28 @@ test "three decoys that touch Ike are his, and win him the spring" {
   tab.click("Hurry the years")
   wait(11s)
   expect tab.has_text(css(".headline"), "Ike, a feeble dancer, won 33 of this spring's 40 matings.")
+}
+
+test "a tap on a decoy picks it up, though a hen is right behind it" {
+  set_time_limit(20m)
+  viewer = Viewer()
+  tab = viewer.tab
+  tab.press("u")
+  tab.click("Stop following")
+  wait(25250ms)
+  tab.click("Pause")
+  viewer.tap_pixel(vec2(568, 345))
+  expect tab.has_text("Gather the decoys", "2 of 6 decoys out") and tab.count(css(".bird")) == 0
+}
+
+test "a tap on a famous male's air sac opens his card, and one on open grass puts down a decoy" {
+  set_time_limit(20m)
+  var viewer = in_ikes_fourth_spring()
+  tab = viewer.tab
+  for _ in 0..4 { viewer.scroll_in(vec2(532, 350)) }
+  viewer.tap_pixel(vec2(320, 218))
+  expect tab.texts(css(".bird h2")) == ["Pike"]
+  expect tab.has_text("Gather the decoys", "3 of 6 decoys out")
+  viewer.tap_pixel(vec2(680, 480))
+  expect tab.has_text("Gather the decoys", "4 of 6 decoys out")
 }

@@ -73,7 +73,24 @@ pub fn Viewer.tap_pixel(self, pixel: Vec2) {
   @tab.pointer_up()
 }
 
-// Does the same with keys alone, by moving the sight as near to the place as it will go.
+pub fn Viewer.drag(edit self, from: Vec2, way: Vec2) {
+  @tab.point_at(css("canvas"), from.x, from.y)
+  @tab.pointer_down()
+  @tab.point_at(css("canvas"), from.x + way.x, from.y + way.y)
+  @tab.pointer_up()
+  @camera.drag(way)
+}
+
+// Looks one notch closer at a pixel. A test's wheel turns in the middle of the window, so the place
+// has to be dragged back.
+pub fn Viewer.scroll_in(edit self, pixel: Vec2) {
+  (middle, place) = (@camera.window / 2, @camera.from_window(pixel))
+  @tab.scroll_by(css("canvas"), 0, -100)
+  @camera.zoom_at(middle, shading.exp(0.3))
+  @drag(middle, (pixel - @camera.to_window(place)).map(part => part.round()))
+}
+
+// Taps with keys alone, by moving the sight as near to the place as it will go.
 pub fn Viewer.tap_by_keys(self, ground: Vec2, height: F32 = 0) {
   pixel = @camera.to_window(to_picture(ground, height: height))
   @tab.press_in(css("canvas"), "shift+up")
@@ -98,4 +115,19 @@ pub fn Viewer.look_when(edit self, is_due: fn(World) -> Bool) {
     if is_due(ahead) { return @look() }
     @run_frames(1)
   }
+}
+
+// Backs Ike on the first screen, closes his card, and pauses at second 34 of year 4.
+pub fn in_ikes_fourth_spring() -> Viewer {
+  var viewer = Viewer()
+  viewer.tab.press("u")
+  viewer.tab.click("Stop following")
+  viewer.twin.decoys.surround(viewer.twin.males[viewer.twin.underdog()].ring())
+  viewer.tab.press("h")
+  wait(57s)
+  for _ in 0..57 * 300 { viewer.twin.step() }
+  viewer.tab.press("h")
+  viewer.pass(4)
+  viewer.tab.click("Pause")
+  viewer
 }
