@@ -17,7 +17,7 @@ import ./picture/thickets
 import ./picture/windmill
 import ./rules/opinion { MaleId }
 import ./rules/season { HenId }
-import ./viewer { Color, Viewer }
+import ./viewer { Color, Viewer, is_decoy_blue }
 
 with test_tabs
 
@@ -99,8 +99,6 @@ test "in the second summer, there are rings in the grass, berries on the bushes 
   chicks = mothers.flat_map(poses.brood_of)
   expect chicks.count(chick => is_orange(viewer.color(chick.body.at, height: 0.22))) >= 5
 }
-
-fn is_decoy_blue(color: Color) -> Bool { color.b > 170 and color.b > color.r + 50 }
 
 test "a tap on the grass puts a decoy and its shadow there, and a tap on the decoy takes it away" {
   set_time_limit(20m)

@@ -1,7 +1,10 @@
 // Taps on the page, at the pixels that a viewer would aim for.
 import shading { vec2 }
 import test_tabs { css, wait }
-import ./viewer { Viewer, in_ikes_fourth_spring }
+import ./life/scenes { with_ike_backed }
+import ./page/picking
+import ./picture/camera { to_picture }
+import ./viewer { Viewer, in_ikes_fourth_spring, is_decoy_blue }
 
 with test_tabs
 
@@ -48,4 +51,24 @@ test "a tap on a famous male's air sac opens his card, and one on open grass put
   expect tab.has_text("Gather the decoys", "3 of 6 decoys out")
   viewer.tap_pixel(vec2(680, 480))
   expect tab.has_text("Gather the decoys", "4 of 6 decoys out")
+}
+
+test "in a crowd, each pixel of a decoy's blue is that decoy's to tap" {
+  set_time_limit(20m)
+  var viewer = Viewer()
+  viewer.tab.press("u")
+  viewer.twin = with_ike_backed().own
+  viewer.pass(25)
+  viewer.look()
+  var blue = 0
+  for decoy in viewer.twin.decoys.all {
+    for k in 0..35 {
+      (ground, height) = (decoy.at + vec2(F32(k % 7 - 3) / 10, 0), 0.25 + F32(k / 7) / 11)
+      if not is_decoy_blue(viewer.color(ground, height: height)) { continue }
+      expect picking.target_at(viewer.twin, to_picture(ground, height: height)) == :decoy(decoy.at)
+      blue += 1
+    }
+  }
+
+  expect blue > 60
 }

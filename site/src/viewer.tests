@@ -12,6 +12,8 @@ const ticks_per_frame = 15
 pub data Color { r: Int, g: Int, b: Int }
 pub data Viewer { tab: BrowserTab, twin: World, camera: Camera }
 
+pub fn is_decoy_blue(color: Color) -> Bool { color.b > 170 and color.b > color.r + 50 }
+
 pub fn Viewer.new() -> Viewer {
   tab = open_blank_tab()
   tab.add_gpu()

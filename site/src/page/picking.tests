@@ -1,7 +1,9 @@
-import shading { direction }
+import shading { direction, vec2 }
 import ../life/decoys { Decoy }
 import ../life/prairie
 import ../life/worlds { Worlds }
+import ../picture/grouse { Figure }
+import ../picture/light { Light }
 
 type Second = Int where 0 <= it < 150
 
@@ -81,4 +83,56 @@ test "a decoy in a feeding male's ring is his when he's back, and one beside him
   }
 
   expect tried > 0
+}
+
+// A place in the picture, given in a figure's own measure, with x forward and y up.
+fn place_on(figure: Figure, point: Vec2) -> Vec2 {
+  (body, offset) = (figure.body, point * figure.size)
+  forward = max(body.facing.abs(), 0.55) * (if body.facing < 0 { -1 } else { 1 })
+  camera.to_picture(body.at + vec2(offset.x * forward, 0), height: body.height + offset.y)
+}
+
+// Its breast, rump, back and belly, and a dancer's air sac and head.
+fn places_on_body(figure: Figure) -> List<Vec2> {
+  var points: List<Vec2> = [vec2(0.4, 0.54), vec2(-0.4, 0.5), vec2(0, 0.77), vec2(0, 0.27)]
+  if figure.display == 1 and figure.stoop == 0 { points.extend([vec2(0.55, 0.5), vec2(0.7, 0.72)]) }
+  points.map(point => place_on(figure, point))
+}
+
+fn could_reach(figure: Figure, at: Vec2) -> Bool {
+  (at - place_on(figure, vec2(0, 0.6))).length() < figure.size * camera.scale_at(figure.body.at)
+}
+
+fn is_aimed_at(target: Target, figure: Figure, world: World) -> Bool {
+  match target {
+    :decoy(at) => figure.is_wooden and figure.body.at == at
+    :bird(:male(id)) => figure.is_male and figure.body.at == world.males[id].body.at
+    :bird(:hen(id)) => {
+      hen = world.hens[id]
+      (not figure.is_male and figure.body == hen.body)
+        or (hen.plan == :leading_chicks
+          and poses.brood_of(hen).any(chick => chick.body == figure.body))
+    }
+    :grass(_, _) | :sky => false
+  }
+}
+
+test "a tap on a body goes to its owner, unless another is painted in front there" (
+  seed: u16,
+  second: Second,
+) {
+  set_time_limit(5m)
+  var worlds = Worlds(seed)
+  for _ in 0..2 { worlds.meddle(:back(worlds.own.underdog())) }
+  for _ in 0..second * 60 { worlds.step() }
+  world = worlds.own
+  figures = poses.figures(world, Light(world.date, 0).time)
+  for figure in figures {
+    in_front =
+      figures.filter(other => other.body.at.y + other.lead >= figure.body.at.y + figure.lead)
+    for at in places_on_body(figure) {
+      target = target_at(world, at)
+      expect in_front.any(other => could_reach(other, at) and is_aimed_at(target, other, world))
+    }
+  }
 }
