@@ -5,18 +5,27 @@ import ../life/male { Male }
 import ../life/world { Bird, World }
 import ../picture/camera
 import ../picture/grouse
+import ../picture/light { Light }
 import ../picture/poses
 import ../rules/opinion { MaleId, male_count }
 
-// Only a bird's body counts, so that it's easy to put a decoy right beside one.
-const body_radius: F32 = 0.6
+// A tap that's on no body still counts this near the middle of one. It's no more, so that it's easy
+// to put a decoy right beside a bird.
+const near_miss: F32 = 0.6
 
 pub type Target = bird(Bird) | decoy(Vec2) | grass(at: Vec2, beside: MaleId?) | sky
 
 // `at` is a place in the picture.
 pub fn target_at(world: World, at: Vec2) -> Target {
+  in_front = poses.of_all(world, Light(world.date, 0).time)
+    .sorted_by(pose => pose.figure.nearness())
+    .last_where(pose => pose.figure.covers(at))
+  if in_front is some(pose) {
+    return if pose.bird is some(bird) { :bird(bird) } else { :decoy(pose.figure.body.at) }
+  }
+
   nearest = things_in(world).min_by(((_, body)) => distance_to(body, at))
-  if nearest is some((target, body)) and distance_to(body, at) < body_radius { return target }
+  if nearest is some((target, body)) and distance_to(body, at) < near_miss { return target }
   if at.y > camera.skyline { :grass(camera.to_ground(at), male_beside(world, at)) } else { :sky }
 }
 

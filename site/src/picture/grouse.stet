@@ -37,7 +37,7 @@ pub data Figure {
 
 pub fn draw(edit pass: RenderPass, figures: [Figure], light: Light) {
   view = pass.camera
-  far_to_near = gpu.Buffer.of(figures.sorted_by(figure => figure.body.at.y + figure.lead))
+  far_to_near = gpu.Buffer.of(figures.sorted_by(figure => figure.nearness()))
   pass.draw(
     :triangle_strip,
     4,
@@ -53,11 +53,22 @@ pub fn draw(edit pass: RenderPass, figures: [Figure], light: Light) {
   )
 }
 
-// A bird narrows as it turns, but never to a sliver.
-fn Figure.offset_of(self, point: Vec2) -> Vec2 {
-  width = max(abs(@body.facing), 0.55)
-  point * vec2(if @body.facing < 0 { -width } else { width }, 1) * @size + vec2(0, @body.height)
+// Of two that are as near, the later one is painted in front.
+pub fn Figure.nearness(self) -> F32 { @body.at.y + @lead }
+
+// Whether it paints this place in the picture.
+pub fn Figure.covers(self, at: Vec2) -> Bool {
+  from_foot = (at - camera.to_picture(@body.at, height: @body.height)) / camera.scale_at(@body.at)
+  @painted(from_foot * vec2(1, -1) / @stretch(), 0.05).a > 0.5
 }
+
+// A bird narrows as it turns, but never to a sliver.
+fn Figure.stretch(self) -> Vec2 {
+  width = max(abs(@body.facing), 0.55)
+  vec2(if @body.facing < 0 { -width } else { width }, 1) * @size
+}
+
+fn Figure.offset_of(self, point: Vec2) -> Vec2 { point * @stretch() + vec2(0, @body.height) }
 
 // One pixel, as the parts are painted over it in turn. `color` is premultiplied.
 type Brush { point: Vec2, pixel: F32, color: Rgba = shading.transparent }
@@ -71,19 +82,24 @@ fn Brush.fill_outlined(edit self, distance: F32, color: Rgb) {
   @fill(distance, color)
 }
 
-fn Figure.color_at(self, point: Vec2, light: Light) -> Rgba? {
-  var brush = Brush { point, pixel: light.pixel / (@size * camera.scale_at(@body.at)) }
+fn Figure.painted(self, point: Vec2, pixel: F32) -> Rgba {
+  var brush = Brush { point, pixel }
   if @is_wooden { paint_stand(edit brush) } else { @paint_legs(edit brush) }
   @paint_tail(edit brush)
   @paint_trunk(edit brush)
   @paint_wing(edit brush)
   if @is_male { @paint_finery(edit brush) }
   @paint_face(edit brush)
-  alpha = brush.color.a
+  brush.color
+}
+
+fn Figure.color_at(self, point: Vec2, light: Light) -> Rgba? {
+  color = @painted(point, light.pixel / (@size * camera.scale_at(@body.at)))
+  alpha = color.a
   if alpha < 0.04 { return none }
 
   // Birds keep a little of their own color in any light, so that they can always be told apart.
-  paint = brush.color.rgb() / alpha
+  paint = color.rgb() / alpha
   lit = light.shine_on(paint, smoothstep(0.15, 0.9, point.y), camera.to_picture(@body.at))
   lit.mix(paint, 0.3 - light.night * 0.2).opaque() * alpha
 }

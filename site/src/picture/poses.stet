@@ -5,7 +5,7 @@ import ../life/body { Body }
 import ../life/decoys { Decoy }
 import ../life/hen { Hen }
 import ../life/male { Male, bout_ticks, drumming_ticks }
-import ../life/world { World }
+import ../life/world { Bird, World }
 import ./camera
 import ./grouse { Figure, Plumage }
 
@@ -16,22 +16,29 @@ const down = Plumage { base: srgb(0xffe24a), bars: srgb(0xffcb30) }
 // Decoys are painted blue for the viewer's sake. The grouse don't seem to mind.
 const decoy_paint = Plumage { base: srgb(0x8ff4ff), bars: srgb(0x3cc0ee) }
 
-pub fn figures(world: World, time: F32) -> List<Figure> {
-  var all = List<Figure>()
+// A chick's `bird` is its mother, and a decoy has none.
+pub data Pose { figure: Figure, bird: Bird? }
+
+pub fn figures(world: World, time: F32) -> List<Figure> { of_all(world, time).map(pose => pose.figure) }
+
+pub fn of_all(world: World, time: F32) -> List<Pose> {
+  var all = List<Pose>()
 
   // Each bird has a clock of its own, so that they don't all flap and peck together.
   for id, male in world.males {
-    figure = of_male(male, time + F32(id) * 1.7)
+    var figure = of_male(male, time + F32(id) * 1.7)
     is_sparring = world.duels.any(duel => duel.involves(id) and duel.ticks > 0)
-    all.push(if is_sparring { Figure { ..figure, display: 1 } } else { figure })
+    if is_sparring { figure.display = 1 }
+    all.push(Pose { figure, bird: :male(id) })
   }
 
   for id, hen in world.hens {
-    if hen.presence > 0 { all.push(of_hen(hen, time + F32(id) * 1.3)) }
-    if hen.plan == :leading_chicks { all.append(brood_of(hen)) }
+    bird = Bird.hen(id)
+    if hen.presence > 0 { all.push(Pose { figure: of_hen(hen, time + F32(id) * 1.3), bird }) }
+    if hen.plan == :leading_chicks { all.append(brood_of(hen).map(figure => Pose { figure, bird })) }
   }
 
-  for decoy in world.decoys.all { all.push(of_decoy(decoy, world.hens)) }
+  for decoy in world.decoys.all { all.push(Pose { figure: of_decoy(decoy, world.hens), bird: none }) }
   all
 }
 
