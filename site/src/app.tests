@@ -1192,6 +1192,49 @@ test "clapping all spring leaves no hen a mate on either prairie, and the next s
   expect tab.is_visible("40 of 40 hens have chosen")
 }
 
+// The cells of the Years table, with a line for each row.
+fn years_shown(tab: BrowserTab) -> List<Text> {
+  tab.texts(css("td:nth-child(-n + 5)")).chunks(5).map(row => row.join("|"))
+}
+
+test "a spring in which no hen chose has its row in the Years table, which still sorts" {
+  set_time_limit(20m)
+  tab = Viewer().tab
+  while not tab.is_disabled("Clap") {
+    tab.click("Field notes")
+    tab.click("Years")
+    expect tab.is_visible("The first spring isn't over yet.")
+    tab.click("Close")
+    tab.click("Clap")
+    wait(5s)
+  }
+
+  tab.click("Field notes")
+  tab.click("Years")
+  expect not tab.is_visible("The first spring isn't over yet.")
+  (first, second) = ("1|Nobody||0|None", "2|Pike|13|26|None")
+  expect years_shown(tab) == [first]
+  tab.click("Close")
+
+  tab.click("Hurry the years")
+  wait_for(tab, "Year 2 · Summer")
+  tab.click("Field notes")
+  tab.click("Years")
+  expect years_shown(tab) == [second, first]
+  for heading in ["Year", "Favorite", "Matings"] {
+    tab.click(css("th button", text: heading))
+    expect years_shown(tab) == [first, second]
+    tab.click(css("th button", text: heading))
+    expect years_shown(tab) == [second, first]
+  }
+
+  for heading in ["Stamps a bout", "Help"] {
+    tab.click(css("th button", text: heading))
+    expect tab.texts(css("th[aria-sort='ascending']")) == [heading]
+    expect years_shown(tab).sorted() == [first, second]
+  }
+}
+
 test "after the spring, \"Clap\" is disabled and C does nothing, until the next spring starts" {
   set_time_limit(20m)
   var viewer = Viewer()
