@@ -92,7 +92,7 @@ view Guide() {
   <p class="muted">"Scroll or pinch to look closer, and drag to look around."</p>
 }
 
-data Row { name: Text, vigor: Int, matings: Int, year: Int = 0, help: Text = "" }
+data Row { name: Text, vigor: Int, matings: Int }
 Row is fields.Fields
 
 view Males() {
@@ -109,14 +109,7 @@ view Males() {
 }
 
 view Years() {
-  live rows = play.world.annals.entries.reversed().map(entry => Row {
-    year: entry.year,
-    name: entry.name,
-    vigor: entry.vigor,
-    matings: entry.matings,
-    help: if entry.had_decoys { "Decoys" } else { "None" },
-  })
-
+  live rows = news.years(play.world.annals).reversed()
   live columns = [
     column("year", "Year", width: 80),
     column("name", "Favorite", width: 130),

@@ -1,5 +1,6 @@
 // Puts what's happening into words.
-import ../life/annals { Ground, Spring }
+import fields
+import ../life/annals { Annals, Ground, Spring }
 import ../life/world { Individual, World }
 import ../life/worlds { Worlds }
 import ../rules/opinion { MaleId, male_count }
@@ -36,6 +37,33 @@ pub fn standings(world: World) -> List<Standing> {
   })
 
   everyone.sorted_by(standing => -standing.matings)
+}
+
+pub data YearRow { year: Int, name: Text, vigor: Int?, matings: Int, help: Text }
+pub YearRow is fields.Fields
+
+// The rows of the Years table, with the oldest first.
+pub fn years(annals: Annals) -> List<YearRow> {
+  // Each spring that's remembered has a row, which credits just what its favorite won.
+  claim result.size == annals.springs.size
+  claim every k, spring in annals.springs {
+    row = result[k]
+    row.year == spring.year
+      and if spring.favorite is some(star) {
+        (row.name, row.vigor, row.matings) == (star.name, some(star.vigor), star.matings)
+          and (row.help == "Decoys") == star.had_decoys
+      } else {
+        row.name == "Nobody" and row.vigor is none and row.matings == 0 and row.help == "None"
+      }
+  }
+
+  annals.entries.map(entry => YearRow {
+    year: entry.year,
+    name: entry.name,
+    vigor: entry.vigor,
+    matings: entry.matings,
+    help: if entry.had_decoys { "Decoys" } else { "None" },
+  })
 }
 
 pub fn headline(worlds: Worlds) -> Text {

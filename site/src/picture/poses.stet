@@ -19,7 +19,9 @@ const decoy_paint = Plumage { base: srgb(0x8ff4ff), bars: srgb(0x3cc0ee) }
 // A chick's `bird` is its mother, and a decoy has none.
 pub data Pose { figure: Figure, bird: Bird? }
 
-pub fn figures(world: World, time: F32) -> List<Figure> { of_all(world, time).map(pose => pose.figure) }
+pub fn figures(world: World, time: F32) -> List<Figure> {
+  of_all(world, time).map(pose => pose.figure)
+}
 
 pub fn of_all(world: World, time: F32) -> List<Pose> {
   var all = List<Pose>()
@@ -34,11 +36,19 @@ pub fn of_all(world: World, time: F32) -> List<Pose> {
 
   for id, hen in world.hens {
     bird = Bird.hen(id)
-    if hen.presence > 0 { all.push(Pose { figure: of_hen(hen, time + F32(id) * 1.3), bird }) }
-    if hen.plan == :leading_chicks { all.append(brood_of(hen).map(figure => Pose { figure, bird })) }
+    if hen.presence > 0 {
+      all.push(Pose { figure: of_hen(hen, time + F32(id) * 1.3), bird })
+    }
+
+    if hen.plan == :leading_chicks {
+      all.append(brood_of(hen).map(figure => Pose { figure, bird }))
+    }
   }
 
-  for decoy in world.decoys.all { all.push(Pose { figure: of_decoy(decoy, world.hens), bird: none }) }
+  for decoy in world.decoys.all {
+    all.push(Pose { figure: of_decoy(decoy, world.hens), bird: none })
+  }
+
   all
 }
 
