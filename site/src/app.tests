@@ -5,7 +5,7 @@ import ./life/body { Body }
 import ./life/decoys { Decoy }
 import ./life/hen { Hen }
 import ./life/prairie
-import ./life/scenes { run_until, with_ike_backed }
+import ./life/scenes { entries, run_until, with_ike_backed }
 import ./life/world { Bird, World }
 import ./life/worlds { Worlds }
 import ./page/toolbar
@@ -560,7 +560,7 @@ test "three years of backing found a tradition, which is labeled and written up"
   viewer = Viewer()
   var twin = copy viewer.twin
   twin.decoys.surround(twin.males[twin.underdog()].ring())
-  while twin.annals.entries.size < 3 { twin.step() }
+  while entries(twin.annals).size < 3 { twin.step() }
 
   tab = viewer.tab
   tab.click("Back an underdog")
@@ -573,7 +573,7 @@ test "three years of backing found a tradition, which is labeled and written up"
   tab.click("Field notes")
   tab.click("Years")
   years = tab.texts(css("td")).filter(cell => not cell.is_empty())
-  (first, third) = (twin.annals.entries[0], twin.annals.entries[2])
+  (first, third) = (entries(twin.annals)[0], entries(twin.annals)[2])
   expect years[..2] == ["3", third.name]
   expect years[10..] == ["1", name, "7", "{first.matings}", "Decoys"]
   tab.click("Males")

@@ -24,38 +24,42 @@ fn Ground.covers(self, place: Vec2) -> Bool { distance(@center, place) < ground_
 
 pub data Tally { ring: Vec2, matings: Int }
 
-// What a map shows. The grounds are as they were once this spring had been written up.
+// A finished spring, which has no favorite if no hen chose. The grounds are as they were once it
+// had been written up.
 pub data Spring { year: Int, favorite: Entry?, tallies: List<Tally>, grounds: List<Ground> }
 
 pub fn Spring.matings(self) -> Int { @tallies.sum(tally => tally.matings) }
+pub fn Spring.was_helped(self) -> Bool { @favorite is some(entry) and entry.had_decoys }
 
 pub type Annals {
-  pub readonly entries: List<Entry> = [],
   pub readonly grounds: List<Ground> = [],
-  // Unlike the entries, these include any spring in which no hen chose.
   pub readonly springs: List<Spring> = [],
   pub readonly this_spring: List<Mating> = [],
 }
-  claim @entries.size <= years_kept and @springs.size <= years_kept
+  claim @springs.size <= years_kept
 
 pub fn Annals.new() -> Annals { Annals {} }
 
 pub fn Annals.note(edit self, mating: Mating) { @this_spring.push(mating) }
 
-// Whether the latest entry is for this season's most chosen male, and counts the hens who chose
-// him.
+// Whether the latest spring is this one, with the season's most chosen male and a count of the hens
+// who chose him. It has no favorite if the season has none.
 pub spec fn Annals.has_written_up(self, year: Int, season: Season, males: [Identity]) -> Bool {
-  if season.most_chosen() is some(star) {
-    @entries.last() is some(entry)
-      and entry.year == year
-      and entry.name == males[star].name
-      and entry.matings == season.hens.count(hen => hen.mate == star)
-  }
+  @springs.last() is some(spring)
+    and spring.year == year
+    and if season.most_chosen() is some(star) {
+      spring.favorite is some(entry)
+        and entry.year == year
+        and entry.name == males[star].name
+        and entry.matings == season.hens.count(hen => hen.mate == star)
+    } else {
+      spring.favorite is none
+    }
 }
 
 pub spec fn Annals.mentions_decoys(self) -> Bool {
   @this_spring.any(mating => mating.had_decoys)
-    or @entries.any(entry => entry.had_decoys)
+    or @springs.any(spring => spring.was_helped())
     or @grounds.any(ground => ground.founder.had_decoys)
 }
 
@@ -65,8 +69,9 @@ pub fn Annals.close_spring(edit self, year: Int, season: Season, males: [Identit
   claim if @mentions_decoys() { old @mentions_decoys() }
 
   // The favorite is said to have had help just when one of his own matings did.
-  claim if season.most_chosen() is some(star) and @entries.last() is some(entry) {
-    entry.had_decoys == (old @this_spring).any(mating => mating.male == star and mating.had_decoys)
+  claim if season.most_chosen() is some(star) and @springs.last() is some(spring) {
+    spring.was_helped()
+      == (old @this_spring).any(mating => mating.male == star and mating.had_decoys)
   }
 
   // Its map has every mating that was noted, and no other map changes until it's a century old.
@@ -125,8 +130,6 @@ fn Annals.enter_favorite(
     @grounds.push(Ground { founder: entry, center: first.ring })
   }
 
-  if @entries.size == years_kept { _ = @entries.remove(0) }
-  @entries.push(entry)
   entry
 }
 

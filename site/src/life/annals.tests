@@ -1,5 +1,6 @@
 import ../rules/opinion { Visit, male_count }
 import ./dice { Dice }
+import ./scenes { entries }
 
 const otis = Mating { male: 0, ring: shading.vec2(-10, 0), had_decoys: true }
 const bram = Mating { male: 1, ring: shading.vec2(10, 0), had_decoys: false }
@@ -30,7 +31,8 @@ test "each spring's entry is for its most chosen male" {
   var annals = Annals()
   annals.spring([bram, otis, otis])
   annals.spring([])
-  expect annals.entries == [Entry { year: 1, name: "Otis", vigor: 9, matings: 2, had_decoys: true }]
+  expect entries(annals)
+    == [Entry { year: 1, name: "Otis", vigor: 9, matings: 2, had_decoys: true }]
   expect annals.grounds.is_empty()
 }
 
@@ -59,7 +61,7 @@ test "a male who founds two grounds gives his name to both" {
 test "a tie goes to the male who is listed first, as it does in the standings" {
   var annals = Annals()
   annals.spring([bram, otis, otis, bram])
-  expect annals.entries.map(entry => entry.name) == ["Otis"]
+  expect entries(annals).map(entry => entry.name) == ["Otis"]
 }
 
 test "a favorite had help if decoys stood by at any of his own matings" {
@@ -67,13 +69,13 @@ test "a favorite had help if decoys stood by at any of his own matings" {
   annals.spring([otis, bram, bram])
   annals.spring([bram, Mating { ..bram, had_decoys: true }, bram])
   annals.spring([bram])
-  expect annals.entries.map(entry => entry.had_decoys) == [false, true, false]
+  expect entries(annals).map(entry => entry.had_decoys) == [false, true, false]
 }
 
 test "only the last hundred years are kept" {
   var annals = Annals()
   for _ in 0..102 { annals.spring([otis]) }
-  expect annals.entries.map(entry => entry.year) == List.filled_by(100, k => k + 3)
+  expect entries(annals).map(entry => entry.year) == List.filled_by(100, k => k + 3)
 }
 
 test "a mating stays at the ring where it took place, whoever has that ring later" {

@@ -3,6 +3,7 @@ import ../rules/opinion { MaleId, Visit }
 import ../rules/season { HenId, hen_count }
 import ./calendar { ticks_per_second }
 import ./hen { Plan }
+import ./scenes { entries }
 import ./world { World }
 
 fn run_for(edit world: World, seconds: Int) {
@@ -192,7 +193,7 @@ test "a male whom she visits again is judged by the new visit alone, without his
       var clapped = copy world
       seen = later_visits(edit clapped, id, ike)
       expect clapped.season.hens[id].visits.filter(visit => visit.male == ike) == seen
-      expect clapped.annals.entries[0].had_decoys
+      expect entries(clapped.annals)[0].had_decoys
         == (clapped.season.most_chosen() == ike and world.season.matings[ike] > 0)
       revisits += seen.size
     }

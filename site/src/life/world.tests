@@ -1,6 +1,7 @@
 import shading
 import ../rules/opinion { Visit }
 import ../rules/stamina { stamp_cost }
+import ./scenes { entries }
 
 fn expect_honest_energy(before: Male, after: Male) {
   (at, gain) = (after.body.at, after.stamina.energy - before.stamina.energy)
@@ -263,7 +264,7 @@ test "the first prairie has no second Pike, and its favorites win what they alwa
   }
 
   run_to_winter(edit world)
-  expect world.annals.entries.map(entry => entry.matings)
+  expect entries(world.annals).map(entry => entry.matings)
     == [20, 35, 32, 26, 36, 30, 25, 25, 21, 25, 21, 25]
 }
 
@@ -326,7 +327,7 @@ test "the rules hold however the viewer meddles" (seed: u16, acts: [Meddling; 12
   }
 
   expect 30 <= world.season.matings.sum() <= 40
-  expect world.annals.entries[0].matings == world.season.matings.max()
+  expect entries(world.annals)[0].matings == world.season.matings.max()
 }
 
 test "the rules hold however the viewer claps and meddles" (
@@ -457,7 +458,7 @@ test "the annals count the hens who chose, and credit decoys only in the spring 
     won = List.filled_by(male_count, id => world.season.hens.count(hen => hen.mate == id))
     star = won.find(won.max() else 0) else panic("there are always males")
     (name, vigor) = (world.males[star].identity.name, world.males[star].identity.vigor)
-    expect world.annals.entries[year - 1..]
+    expect entries(world.annals)[year - 1..]
       == [annals.Entry { year, name, vigor, matings: won[star], had_decoys: year == 2 }]
   }
 }
@@ -493,7 +494,7 @@ test "decoys get credit for swaying a hen, though they're gathered before she ge
   while not world.hens.any(hen => hen.plan == :accepting(underdog)) { world.step() }
   world.decoys.gather()
   run_to_winter(edit world)
-  entry = world.annals.entries[0]
+  entry = entries(world.annals)[0]
   expect entry.name == world.males[underdog].identity.name
   expect entry.had_decoys and world.annals.grounds[0].founder.had_decoys
 }

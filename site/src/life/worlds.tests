@@ -2,10 +2,10 @@ import shading { vec2 }
 import ../rules/opinion { male_count }
 import ../rules/season { hen_count }
 import ./calendar { Phase }
-import ./scenes { run_until, with_ike_backed }
+import ./scenes { entries, run_until, with_ike_backed }
 
 fn favorites(world: World) -> List<Text> {
-  world.annals.entries.map(entry => "{entry.name} {entry.matings}")
+  entries(world.annals).map(entry => "{entry.name} {entry.matings}")
 }
 
 test "backing Ike changes five years of favorites on one prairie, and none on the other" {

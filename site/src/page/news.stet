@@ -57,12 +57,12 @@ pub fn years(annals: Annals) -> List<YearRow> {
       }
   }
 
-  annals.entries.map(entry => YearRow {
-    year: entry.year,
-    name: entry.name,
-    vigor: entry.vigor,
-    matings: entry.matings,
-    help: if entry.had_decoys { "Decoys" } else { "None" },
+  annals.springs.map(spring => YearRow {
+    year: spring.year,
+    name: spring.favorite?.name else "Nobody",
+    vigor: spring.favorite?.vigor,
+    matings: spring.favorite?.matings else 0,
+    help: if spring.was_helped() { "Decoys" } else { "None" },
   })
 }
 

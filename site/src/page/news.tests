@@ -1,6 +1,6 @@
 import shading { vec2 }
 import ../life/annals { Entry, Tally }
-import ../life/scenes { run_until, with_ike_backed }
+import ../life/scenes { entries, run_until, with_ike_backed }
 
 test "the headlines follow a backed male from obscurity to a tradition" {
   var worlds = Worlds(1)
@@ -39,7 +39,7 @@ test "the standings and the annals name the same favorite, even after a tie" {
     var world = World(seed)
     world.copying = 5
     while world.date.phase() != :summer { world.step() }
-    (top, entry) = (standings(world), world.annals.entries[0])
+    (top, entry) = (standings(world), entries(world.annals)[0])
     expect (top[0].name, top[0].matings) == (entry.name, entry.matings)
     if top[1].matings == top[0].matings { ties += 1 }
   }
