@@ -17,7 +17,7 @@ import ./picture/thickets
 import ./picture/windmill
 import ./rules/opinion { MaleId }
 import ./rules/season { HenId }
-import ./viewer { Color, Viewer, is_decoy_blue }
+import ./viewer { Color, Viewer, in_ikes_fourth_spring, is_decoy_blue }
 
 with test_tabs
 
@@ -1084,15 +1084,29 @@ test "a tradition's label hides no dancer, and no panel hides it" {
     label = tab.bounding_box(css(".ground"))
     expect 0 <= label.x and label.x + label.width <= F64(width) and 0 <= label.y
     for other in tab.bounding_boxes(css(".panels > *, .name")) { expect not label.overlaps(other) }
-    for male in dancers {
-      size = poses.size_of(male)
-      head = viewer.camera.to_window(to_picture(male.body.at - vec2(size, 0), height: 1.3 * size))
-      foot = viewer.camera.to_window(to_picture(male.body.at + vec2(size, 0)))
-      (corner, extent) = (head.to_f64(), (foot - head).to_f64())
-      body = BoundingBox { x: corner.x, y: corner.y, width: extent.x, height: extent.y }
-      expect not label.overlaps(body)
-    }
+    for male in dancers { expect not label.overlaps(viewer.male_box(male)) }
   }
+}
+
+test "a tradition's label stays as the viewer zooms in on its ground, and goes when that does" {
+  set_time_limit(20m)
+  var viewer = in_ikes_fourth_spring()
+  (tab, world) = (viewer.tab, copy viewer.twin)
+  for _ in 0..6 {
+    viewer.scroll_in(vec2(532, 350))
+    wait(500ms)
+    expect tab.is_visible("Ike's Ground") and tab.count(css(".pointers line")) == 1
+    label = tab.bounding_box(css(".ground"))
+    expect 0 <= label.x <= 960 - label.width and 0 <= label.y <= 600 - label.height
+    others = tab.bounding_boxes(css(".panels > *, .name"))
+      + world.males.filter(male => male.is_dancing()).map(male => viewer.male_box(male))
+      + world.decoys.all.map(decoy => viewer.decoy_box(decoy.at))
+    for other in others { expect not label.overlaps(other) }
+  }
+
+  for _ in 0..2 { viewer.drag(vec2(900, 300), vec2(-800, 0)) }
+  wait(500ms)
+  expect not tab.is_visible("Ike's Ground") and tab.count(css(".pointers line")) == 0
 }
 
 // Pauses, and taps a hen who fits the description.

@@ -1,10 +1,12 @@
 // Opens the page for a test, and keeps a twin of its world in step with it. The twin says where
 // everything should be, and the picture shows whether it's there.
 import shading { Vec2, vec2 }
-import test_tabs { BrowserTab, css, open_blank_tab, wait }
+import test_tabs { BoundingBox, BrowserTab, css, open_blank_tab, wait }
 import ./life/body { Body }
+import ./life/male { Male }
 import ./life/world { World }
 import ./picture/camera { Camera, to_picture }
+import ./picture/poses
 
 // The test's GPU is slow, so there are four frames a second, and it only draws the ones looked at.
 const ticks_per_frame = 15
@@ -63,6 +65,17 @@ pub fn Viewer.sees_clearly(self, body: Body) -> Bool {
     other => (to_picture(other.at, height: other.height) - to_picture(body.at)).length() < 1.5
   )
   overlapping == 1 and not body.is_flying() and body.facing.abs() == 1 and body.at.y > -8
+}
+
+pub fn Viewer.male_box(self, male: Male) -> BoundingBox { @box(male.body, poses.size_of(male), 1.3 * poses.size_of(male)) }
+pub fn Viewer.decoy_box(self, at: Vec2) -> BoundingBox { @box(Body { at }, 0.65, 0.93) }
+
+fn Viewer.box(self, body: Body, half_width: F32, height: F32) -> BoundingBox {
+  side = vec2(half_width, 0)
+  head = @camera.to_window(to_picture(body.at - side, height: body.height + height))
+  foot = @camera.to_window(to_picture(body.at + side, height: body.height))
+  (corner, extent) = (head.to_f64(), (foot - head).to_f64())
+  BoundingBox { x: corner.x, y: corner.y, width: extent.x, height: extent.y }
 }
 
 pub fn Viewer.tap(self, ground: Vec2, height: F32 = 0) {
