@@ -47,12 +47,24 @@ pub view Favorites() {
 pub view Labels() {
   <Traditions/>
   for id, male in play.world.males key id {
-    is_notable = male.fame >= news.notable_fame and play.world.date.phase() == :spring
-    if not is_notable and play.followed != :male(id) { continue }
-    <Label at={camera.to_picture(male.body.at, height: male.body.height + 1.7)} class="name">
-      {male.identity.name}
-    </Label>
+    if not has_name_tag(id) { continue }
+    <Label at={signs.name_tag_foot(male)} class="name">{male.identity.name}</Label>
   }
+}
+
+fn has_name_tag(id: Int) -> Bool {
+  is_notable = play.world.males[id].fame >= news.notable_fame and play.world.date.phase() == :spring
+  is_notable or play.followed == :male(id)
+}
+
+fn around_males() -> List<Area> {
+  var areas = List<Area>()
+  for id, male in play.world.males {
+    areas.push(signs.around_male(male, stage.camera))
+    if has_name_tag(id) { areas.push(signs.around_name_tag(male, stage.camera)) }
+  }
+
+  areas
 }
 
 fn area_of(selector: Str) -> Area? {
@@ -67,10 +79,9 @@ view Traditions() {
   var sizes: List<Vec2> = []
   live grounds = play.world.annals.grounds.filter(ground => ground.is_tradition())
   live rings = play.world.males.map(male => male.ring())
+  live around_rings = @rings.map(ring => signs.around_dancer(ring, stage.camera))
   live decoys = play.world.decoys.all.map(decoy => decoy.at)
-  live taken = @panels
-    + @rings.map(ring => signs.around_dancer(ring, stage.camera))
-    + @decoys.map(at => signs.around_decoy(at, stage.camera))
+  live taken = @panels + @decoys.map(at => signs.around_decoy(at, stage.camera))
 
   // A new label has no place until it has been measured.
   live measured = List.filled_by(min(@grounds.size, @sizes.size), k => Sign {
@@ -78,7 +89,7 @@ view Traditions() {
     size: @sizes[k],
   })
 
-  live places = signs.arrange(@measured, @taken, stage.camera)
+  live places = signs.arrange(@measured, @taken, @around_rings, () => around_males(), stage.camera)
 
   task measure {
     run while not @grounds.is_empty()

@@ -1,8 +1,6 @@
-import ../life/male { Male }
 import ../life/prairie
 import ../life/scenes { with_ike_backed }
 import ../life/world { World }
-import ../picture/poses
 
 test "the area round a ring holds all of its male, whenever he dances or spars there" {
   var world = with_ike_backed().own, view = Camera(960, 600)
@@ -25,15 +23,14 @@ test "the area round a ring holds all of its male, whenever he dances or spars t
 test "labels keep clear of each other, and one whose ground is out of view is left out" {
   signs = [vec2(0, 0), vec2(2, 0), vec2(19, 0)].map(ground => Sign { ground, size: vec2(160, 44) })
   [some(first), some(second), none] =
-    arrange(signs, [], Camera(390, 800)) else panic("the wrong labels were placed")
+    arrange(signs, [], [], () => [], Camera(390, 800)) else panic("the wrong labels were placed")
   expect not first.overlaps(second)
 }
 
 fn place_label(sign: Sign, world: World, panels: List<Area>, view: Camera) -> Area? {
-  taken = panels
-    + world.males.map(male => around_dancer(male.ring(), view))
-    + world.decoys.all.map(decoy => around_decoy(decoy.at, view))
-  arrange([sign], taken, view)[0]
+  taken = panels + world.decoys.all.map(decoy => around_decoy(decoy.at, view))
+  rings = world.males.map(male => around_dancer(male.ring(), view))
+  arrange([sign], taken, rings, () => world.males.map(male => around_male(male, view)), view)[0]
 }
 
 fn box_at(foot: Vec2, height: F32, size: Vec2, view: Camera) -> Area {
@@ -56,6 +53,7 @@ test "at any zoom, a label shows on open grass just while its ground's middle is
   zoom: Tenths,
   shift: (i8, i8),
   is_phone: Bool,
+  open_rows: u8,
 ) {
   set_time_limit(5m)
   var world = with_ike_backed().own
@@ -67,8 +65,11 @@ test "at any zoom, a label shows on open grass just while its ground's middle is
   view.drag(aim - view.to_window(to_picture(sign.ground)))
 
   window = Area { center: view.window / 2, size: view.window }
-  panels: List<Area> =
-    [0, 1].map(edge => Area { center: view.window * vec2(0.5, F32(edge)), size: vec2(900, 240) })
+  panels: List<Area> = [0, 1].map(edge => Area {
+    center: view.window * vec2(0.5, F32(edge)),
+    size: vec2(960, view.window.y - F32(open_rows) * 2),
+  })
+
   fixtures = panels + world.decoys.all.map(decoy => box_at(decoy.at, 0, vec2(1.3, 0.93), view))
   is_in_view =
     window.contains(Area { center: view.to_window(to_picture(sign.ground)), size: Vec2.zero() })
