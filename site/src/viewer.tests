@@ -12,19 +12,22 @@ import ./picture/poses
 const ticks_per_frame = 15
 
 pub data Color { r: Int, g: Int, b: Int }
-pub data Viewer { tab: BrowserTab, twin: World, camera: Camera }
+
+// `shift` is how many pixels the page's picture lies from where `camera` has it.
+pub data Viewer { tab: BrowserTab, twin: World, camera: Camera, shift: Vec2 = vec2(0, 0), has_touch: Bool }
 
 pub fn is_decoy_blue(color: Color) -> Bool { color.b > 170 and color.b > color.r + 50 }
 
-pub fn Viewer.new() -> Viewer {
+pub fn Viewer.new(width: Int = 960, height: Int = 600, has_touch: Bool = false) -> Viewer {
   tab = open_blank_tab()
   tab.add_gpu()
-  tab.resize(960, 600)
+  if has_touch { tab.add_touch_screen() }
+  tab.resize(width, height)
   tab.set_frame_rate(4)
   tab.visit("/")
   tab.set_gpu_drawing(false)
 
-  Viewer { tab, twin: World(1), camera: Camera(960, 600) }
+  Viewer { tab, twin: World(1), camera: Camera(F32(width), F32(height)), has_touch }
 }
 
 fn Viewer.run_frames(edit self, frames: Int) {
@@ -46,9 +49,22 @@ pub fn Viewer.look(edit self) {
   @tab.set_gpu_drawing(false)
 }
 
+pub fn Viewer.pixel(self, ground: Vec2, height: F32 = 0) -> Vec2 {
+  @camera.to_window(to_picture(ground, height: height)) + @shift
+}
+
+// Finds where the page has moved its picture to, by the name over a male who has one.
+pub fn Viewer.find_picture(edit self) {
+  name = @tab.texts(css(".name"))[0]
+  tag = @tab.bounding_boxes(css(".label:has(.name)"))[0]
+  male = @twin.males.first_where(one => one.identity.name == name) else panic("the twin has no {name}")
+  foot = vec2(F32(tag.x + tag.width / 2), F32(tag.y + tag.height))
+  @shift += foot - @pixel(male.body.at, height: male.body.height + 1.7)
+}
+
 // The color of what's at this height above a place on the ground.
 pub fn Viewer.color(self, ground: Vec2, height: F32 = 0) -> Color {
-  pixel = @camera.to_window(to_picture(ground, height: height))
+  pixel = @pixel(ground, height: height)
   color = @tab.color_at(css("canvas"), pixel.x, pixel.y)
   Color { r: color.r, g: color.g, b: color.b }
 }
@@ -72,27 +88,40 @@ pub fn Viewer.decoy_box(self, at: Vec2) -> BoundingBox { @box(Body { at }, 0.65,
 
 fn Viewer.box(self, body: Body, half_width: F32, height: F32) -> BoundingBox {
   side = vec2(half_width, 0)
-  head = @camera.to_window(to_picture(body.at - side, height: body.height + height))
-  foot = @camera.to_window(to_picture(body.at + side, height: body.height))
+  head = @pixel(body.at - side, height: body.height + height)
+  foot = @pixel(body.at + side, height: body.height)
   (corner, extent) = (head.to_f64(), (foot - head).to_f64())
   BoundingBox { x: corner.x, y: corner.y, width: extent.x, height: extent.y }
 }
 
 pub fn Viewer.tap(self, ground: Vec2, height: F32 = 0) {
-  @tap_pixel(@camera.to_window(to_picture(ground, height: height)))
+  @tap_pixel(@pixel(ground, height: height))
 }
 
 pub fn Viewer.tap_pixel(self, pixel: Vec2) {
+  if @has_touch {
+    @tab.finger_down(css("canvas"), pixel.x, pixel.y)
+    return @tab.finger_up()
+  }
+
   @tab.point_at(css("canvas"), pixel.x, pixel.y)
   @tab.pointer_down()
   @tab.pointer_up()
 }
 
 pub fn Viewer.drag(edit self, from: Vec2, way: Vec2) {
-  @tab.point_at(css("canvas"), from.x, from.y)
-  @tab.pointer_down()
-  @tab.point_at(css("canvas"), from.x + way.x, from.y + way.y)
-  @tab.pointer_up()
+  to = from + way
+  if @has_touch {
+    @tab.finger_down(css("canvas"), from.x, from.y)
+    @tab.finger_move(css("canvas"), to.x, to.y)
+    @tab.finger_up()
+  } else {
+    @tab.point_at(css("canvas"), from.x, from.y)
+    @tab.pointer_down()
+    @tab.point_at(css("canvas"), to.x, to.y)
+    @tab.pointer_up()
+  }
+
   @camera.drag(way)
 }
 
@@ -107,7 +136,7 @@ pub fn Viewer.scroll_in(edit self, pixel: Vec2) {
 
 // Taps with keys alone, by moving the sight as near to the place as it will go.
 pub fn Viewer.tap_by_keys(self, ground: Vec2, height: F32 = 0) {
-  pixel = @camera.to_window(to_picture(ground, height: height))
+  pixel = @pixel(ground, height: height)
   @tab.press_in(css("canvas"), "shift+up")
   expect @tab.count(css(".sight")) == 1
   sight = @tab.bounding_box(css(".sight"))

@@ -1,0 +1,115 @@
+// What the panels leave in view in small windows, with a mouse and with a finger.
+import shading { Vec2, vec2 }
+import test_tabs { BoundingBox, css, wait }
+import ./life/male { Male }
+import ./life/scenes { with_ike_backed }
+import ./life/world { World }
+import ./viewer { Viewer, is_decoy_blue }
+
+with test_tabs
+
+fn panels(viewer: Viewer) -> List<BoundingBox> { viewer.tab.bounding_boxes(css(".panels > *")) }
+
+fn is_within(box: BoundingBox, outer: BoundingBox) -> Bool {
+  outer.x <= box.x <= outer.x + outer.width - box.width
+    and outer.y <= box.y <= outer.y + outer.height - box.height
+}
+
+fn window(viewer: Viewer) -> BoundingBox {
+  BoundingBox { x: 0, y: 0, width: viewer.camera.window.x, height: viewer.camera.window.y }
+}
+
+fn is_clear(box: BoundingBox, viewer: Viewer, covers: [BoundingBox]) -> Bool {
+  is_within(box, window(viewer)) and not covers.any(panel => panel.overlaps(box))
+}
+
+// Nobody has a name over him at first, so it takes a few seconds to learn where the picture is.
+fn expect_most_dancers_clear(edit viewer: Viewer) {
+  (covers, dancers) = (panels(viewer), viewer.twin.males.filter(male => male.is_dancing()))
+  while viewer.tab.count(css(".name")) == 0 { viewer.pass(2) }
+  viewer.find_picture()
+  boxes = dancers.map(male => viewer.male_box(male))
+  across = boxes.count(box => -box.width < box.x < window(viewer).width)
+  expect boxes.count(box => is_clear(box, viewer, covers)) * 2 > across > 10
+}
+
+test "on a small phone, most of the dancers are clear, and Cyrus can be dragged up and tapped" {
+  set_time_limit(20m)
+  var viewer = Viewer(360, 640, has_touch: true)
+  expect_most_dancers_clear(edit viewer)
+  viewer.tab.tap("Pause")
+  cyrus = viewer.twin.males[19]
+  before = viewer.pixel(cyrus.body.at)
+  viewer.drag(vec2(180, 300), vec2(0, -60))
+  viewer.find_picture()
+  expect viewer.pixel(cyrus.body.at).y < before.y - 30
+  expect is_clear(viewer.male_box(cyrus), viewer, panels(viewer))
+  viewer.tap(cyrus.body.at, height: 0.5)
+  expect viewer.tab.texts(css(".bird h2")) == ["Cyrus"]
+}
+
+fn back_ike(edit viewer: Viewer) {
+  if viewer.has_touch {
+    viewer.tab.tap("Back an underdog")
+  } else {
+    viewer.tab.click("Back an underdog")
+  }
+
+  viewer.twin = with_ike_backed().own
+}
+
+fn expect_ike_clear(edit viewer: Viewer) {
+  viewer.find_picture()
+  covers = panels(viewer)
+  expect is_clear(viewer.male_box(viewer.twin.males[13]), viewer, covers)
+  for decoy in viewer.twin.decoys.all {
+    expect is_clear(viewer.decoy_box(decoy.at), viewer, covers)
+  }
+}
+
+// The picture bears out where the decoys are, and the card scrolls past each of its rows.
+fn expect_decoys_and_card_seen(edit viewer: Viewer) {
+  viewer.look()
+  for decoy in viewer.twin.decoys.all {
+    expect viewer.colors(decoy.at, 0.45, 0.5).any(is_decoy_blue)
+  }
+
+  (tab, card) = (viewer.tab, viewer.tab.bounding_box(css(".bird")))
+  var unread = List.filled_by(tab.count(css(".bird :is(h2, p, dd, dl + button)")), k => k)
+  for _ in 0..8 {
+    rows = tab.bounding_boxes(css(".bird :is(h2, p, dd, dl + button)"))
+    unread.retain(k => not is_within(rows[k], card))
+    if unread.is_empty() { return }
+    tab.scroll_by(css(".bird"), 0, card.height / 2)
+  }
+
+  expect unread == []
+}
+
+fn expect_backing_seen(edit viewer: Viewer) {
+  back_ike(edit viewer)
+  expect_ike_clear(edit viewer)
+  viewer.pass(6)
+  expect_ike_clear(edit viewer)
+  expect_decoys_and_card_seen(edit viewer)
+}
+
+test "a backed underdog and his decoys are under no panel, and his card can be read" {
+  set_time_limit(20m)
+  (width, height) = each((700, 600), (700, 501), (360, 640), (320, 568), (320, 480))
+  var viewer = Viewer(width, height, has_touch: each(false, true))
+  expect_backing_seen(edit viewer)
+}
+
+test "a followed male stays clear of the panels when the phone is turned, and turned back" {
+  set_time_limit(20m)
+  var viewer = Viewer(390, 800, has_touch: true)
+  back_ike(edit viewer)
+  for (width, height) in [(800, 390), (390, 800)] {
+    viewer.resize(width, height)
+    expect_ike_clear(edit viewer)
+    viewer.pass(6)
+    expect_ike_clear(edit viewer)
+    expect_decoys_and_card_seen(edit viewer)
+  }
+}
