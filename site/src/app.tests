@@ -8,6 +8,7 @@ import ./life/prairie
 import ./life/scenes { entries, run_until, with_ike_backed }
 import ./life/world { Bird, World }
 import ./life/worlds { Worlds }
+import ./page/placing { Area }
 import ./page/toolbar
 import ./picture/camera { to_picture }
 import ./picture/light { Light }
@@ -17,7 +18,7 @@ import ./picture/thickets
 import ./picture/windmill
 import ./rules/opinion { MaleId }
 import ./rules/season { HenId }
-import ./viewer { Color, Viewer, in_ikes_fourth_spring, is_decoy_blue }
+import ./viewer { Color, Viewer, area_of, in_ikes_fourth_spring, is_decoy_blue, windows }
 
 with test_tabs
 
@@ -633,18 +634,21 @@ fn tap_a_well_traveled_hen(edit viewer: Viewer) {
   }
 }
 
-// Each shape that the style sheets tell apart, with the smallest windows that have it.
-const windows = [
-  (320, 480), (320, 568), (360, 640), (390, 800), (700, 501), (568, 320), (844, 360), (701, 501),
-  (960, 600),
-]
-
 type Card = nothing | male | hen | notice
 
 test "in any window and with any card, no panel covers another or leaves the window" {
   set_time_limit(20m)
-  var viewer = Viewer()
-  (tab, card, is_away) = (viewer.tab, each(Card.all), each(false, true))
+  expect_panels_apart(each(Card.all), each(false, true), false)
+}
+
+test "no panel covers another or leaves the window with a touch screen's larger buttons, either" {
+  set_time_limit(20m)
+  expect_panels_apart(each(Card.all), false, true)
+}
+
+fn expect_panels_apart(card: Card, is_away: Bool, has_touch: Bool) {
+  var viewer = Viewer(has_touch: has_touch)
+  tab = viewer.tab
   if is_away { tab.press("w") }
   match card {
     :nothing => viewer.pass(55)
@@ -667,6 +671,21 @@ test "in any window and with any card, no panel covers another or leaves the win
       expect 0 <= panel.x and panel.x + panel.width <= F64(width)
       expect 0 <= panel.y and panel.y + panel.height <= F64(height)
       for other in panels[..k] { expect not panel.overlaps(other) }
+    }
+
+    // They leave room to see a dancer, and each control can be pressed.
+    areas = panels.map(area_of)
+    window = area_of(BoundingBox { x: 0, y: 0, width: F64(width), height: F64(height) })
+    expect placing.find_room(Area { ..window, size: vec2(120, 80) }, areas, window) is not none
+    tools = area_of(tab.bounding_box(css(".tools")))
+    for control in tab.bounding_boxes(css(".tools button")) {
+      expect control.width >= 32 and control.height >= 32 and tools.contains(area_of(control))
+    }
+
+    expect tools.contains(area_of(tab.bounding_box(css("input"))))
+    if card != :nothing {
+      expect area_of(tab.bounding_box(css(".bird, .notice")))
+        .contains(area_of(tab.bounding_box(css(".close"))))
     }
   }
 }

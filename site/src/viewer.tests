@@ -5,11 +5,23 @@ import test_tabs { BoundingBox, BrowserTab, css, open_blank_tab, wait }
 import ./life/body { Body }
 import ./life/male { Male }
 import ./life/world { World }
+import ./page/placing { Area }
 import ./picture/camera { Camera, to_picture }
 import ./picture/poses
 
 // The test's GPU is slow, so there are four frames a second, and it only draws the ones looked at.
 const ticks_per_frame = 15
+
+// Each shape that the style sheets tell apart, with the smallest windows that have it, and two more.
+pub const windows = [
+  (320, 480), (320, 568), (360, 640), (390, 800), (700, 501), (568, 320), (844, 360), (701, 501),
+  (960, 600), (700, 600), (800, 390),
+]
+
+pub fn area_of(box: BoundingBox) -> Area {
+  size = vec2(F32(box.width), F32(box.height))
+  Area { center: vec2(F32(box.x), F32(box.y)) + size / 2, size }
+}
 
 pub data Color { r: Int, g: Int, b: Int }
 

@@ -1,12 +1,15 @@
 // What the panels leave in view in small windows, with a mouse and with a finger.
 import shading { Vec2, vec2 }
 import test_tabs { BoundingBox, css, wait }
-import ./life/male { Male }
+import ./life/prairie
 import ./life/scenes { with_ike_backed }
-import ./life/world { World }
-import ./viewer { Viewer, is_decoy_blue }
+import ./page/placing { Area }
+import ./page/signs
+import ./viewer { Viewer, area_of, is_decoy_blue, windows }
 
 with test_tabs
+
+const ike = 13
 
 fn panels(viewer: Viewer) -> List<BoundingBox> { viewer.tab.bounding_boxes(css(".panels > *")) }
 
@@ -58,10 +61,10 @@ fn back_ike(edit viewer: Viewer) {
   viewer.twin = with_ike_backed().own
 }
 
-fn expect_ike_clear(edit viewer: Viewer) {
+fn expect_clear_with_decoys(edit viewer: Viewer, id: Int) {
   viewer.find_picture()
   covers = panels(viewer)
-  expect is_clear(viewer.male_box(viewer.twin.males[13]), viewer, covers)
+  expect is_clear(viewer.male_box(viewer.twin.males[id]), viewer, covers)
   for decoy in viewer.twin.decoys.all {
     expect is_clear(viewer.decoy_box(decoy.at), viewer, covers)
   }
@@ -88,9 +91,9 @@ fn expect_decoys_and_card_seen(edit viewer: Viewer) {
 
 fn expect_backing_seen(edit viewer: Viewer) {
   back_ike(edit viewer)
-  expect_ike_clear(edit viewer)
+  expect_clear_with_decoys(edit viewer, ike)
   viewer.pass(6)
-  expect_ike_clear(edit viewer)
+  expect_clear_with_decoys(edit viewer, ike)
   expect_decoys_and_card_seen(edit viewer)
 }
 
@@ -107,9 +110,49 @@ test "a followed male stays clear of the panels when the phone is turned, and tu
   back_ike(edit viewer)
   for (width, height) in [(800, 390), (390, 800)] {
     viewer.resize(width, height)
-    expect_ike_clear(edit viewer)
+    expect_clear_with_decoys(edit viewer, ike)
     viewer.pass(6)
-    expect_ike_clear(edit viewer)
+    expect_clear_with_decoys(edit viewer, ike)
     expect_decoys_and_card_seen(edit viewer)
   }
+}
+
+// Returns the pixel that the middle of the prairie ends up at.
+fn drag_to_end(edit viewer: Viewer, way: F32) -> Vec2 {
+  viewer.drag(vec2(3, 3), vec2(2000, 2000) * way)
+  viewer.find_picture()
+  viewer.pixel(vec2(0, 0))
+}
+
+// Drags the picture as far as it will go each way. Somewhere between, each ring has to be clear.
+fn expect_any_ring_can_be_cleared(edit viewer: Viewer) {
+  least = drag_to_end(edit viewer, -1)
+  most = drag_to_end(edit viewer, 1)
+  whole = area_of(window(viewer))
+  outside = [vec2(-1, 0), vec2(1, 0), vec2(0, -1), vec2(0, 1)].map(side => Area {
+    center: whole.center + side * (whole.size / 2 + 5000),
+    size: vec2(10000, 10000),
+  })
+
+  taken = panels(viewer).map(area_of) + outside
+  for site in prairie.sites {
+    ring = signs.around_dancer(site, viewer.camera)
+    from_origin = ring.center - viewer.camera.to_window(vec2(0, 0))
+    reach = Area { center: (least + most) / 2 + from_origin, size: most - least + ring.size * 1.1 }
+    expect placing.find_room(Area { ..ring, center: reach.center }, taken, reach) is not none
+  }
+}
+
+test "in any window, most dancers start clear, a drag clears any, and so does backing him" {
+  set_time_limit(20m)
+  (width, height) = each(windows)
+  var viewer = Viewer(width, height, has_touch: each(false, true))
+  expect_most_dancers_clear(edit viewer)
+  expect_any_ring_can_be_cleared(edit viewer)
+
+  id = viewer.twin.underdog()
+  viewer.tab.press("u")
+  viewer.twin.decoys.surround(viewer.twin.males[id].ring())
+  expect_clear_with_decoys(edit viewer, id)
+  expect_any_ring_can_be_cleared(edit viewer)
 }
