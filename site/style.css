@@ -24,17 +24,29 @@ canvas { position: fixed; inset: 0; width: 100%; height: 100%; touch-action: non
 .tools { grid-area: tools; justify-self: center; }
 .bird, .notice, .tools { pointer-events: auto; }
 
-/* An upright phone has plenty of sky and little ground, so the card goes under the masthead. */
+/* An upright phone has plenty of sky and little ground, so the card goes under the masthead. It
+   gives way to a row that's left open for the birds. */
 @media (max-width: 700px) and (min-height: 501px), (max-width: 500px) {
   .panels {
-    inset: 0.5rem 0.5rem 0.75rem;
-    grid-template: "masthead" auto "card" minmax(0, auto) "favorites" 1fr "hint" auto "tools" auto / 100%;
+    inset: 0.5rem 0.5rem 0.75rem; gap: 0.25rem;
+    grid-template:
+      "masthead"  auto
+      "card"      minmax(0, auto)
+      "favorites" auto
+      "."         minmax(5.5rem, 1fr)
+      "hint"      auto
+      "tools"     auto / 100%;
   }
-  .masthead, .bird, .notice { width: auto; }
+  .masthead { width: auto; }
   .panels:has(.bird) :is(h1, .favorites) { display: none; }
 
   /* This keeps the card's buttons still while the headline changes. */
   .panels:has(.bird, .notice) .headline { min-height: 3lh; }
+}
+
+/* Here there's no room for the birds beside a card. */
+@media (max-width: 500px) {
+  .bird, .notice { width: auto; }
 }
 
 /* Held sideways it has no sky to spare, so the card keeps to one side, in the masthead's place. */

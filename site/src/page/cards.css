@@ -18,6 +18,12 @@ small.effort { margin-left: auto; }
 .bar { display: flex; width: 100%; height: 5px; }
 .bar i { background: currentColor; }
 
+/* This leaves room for a touch screen's larger button. */
+@media (pointer: coarse) {
+  .notice { min-height: 3rem; }
+  .notice p { margin-right: 2rem; }
+}
+
 @media (max-width: 700px), (max-height: 500px) {
   .bird { background: #1f1d30; }
 }

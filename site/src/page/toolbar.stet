@@ -48,10 +48,10 @@ pub view Toolbar() {
     </p>
   }
   <footer class="panel tools">
-    <Tool command={:back_underdog} class="primary" disabled={play.is_other_shown}>
+    <Tool command={:back_underdog} class="primary worded" disabled={play.is_other_shown}>
       <Icon name={icons.bird}/>"Back an underdog"
     </Tool>
-    <Tool command={:gather_decoys} class="ghost" disabled={@decoys_out == 0}>
+    <Tool command={:gather_decoys} class="ghost worded" disabled={@decoys_out == 0}>
       <Icon name={icons.hand}/>"{@decoys_out} of {decoys.limit} decoys out"
     </Tool>
     <Tool command={:without_decoys} class="ghost switch" aria-pressed={play.is_other_shown}>
