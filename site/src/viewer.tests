@@ -12,7 +12,8 @@ import ./picture/poses
 // The test's GPU is slow, so there are four frames a second, and it only draws the ones looked at.
 const ticks_per_frame = 15
 
-// Each shape that the style sheets tell apart, with the smallest windows that have it, and two more.
+// Each shape that the style sheets tell apart, with the smallest windows that have it, and two
+// more.
 pub const windows = [
   (320, 480), (320, 568), (360, 640), (390, 800), (700, 501), (568, 320), (844, 360), (701, 501),
   (960, 600), (700, 600), (800, 390),
@@ -26,7 +27,13 @@ pub fn area_of(box: BoundingBox) -> Area {
 pub data Color { r: Int, g: Int, b: Int }
 
 // `shift` is how many pixels the page's picture lies from where `camera` has it.
-pub data Viewer { tab: BrowserTab, twin: World, camera: Camera, shift: Vec2 = vec2(0, 0), has_touch: Bool }
+pub data Viewer {
+  tab: BrowserTab,
+  twin: World,
+  camera: Camera,
+  shift: Vec2 = vec2(0, 0),
+  has_touch: Bool,
+}
 
 pub fn is_decoy_blue(color: Color) -> Bool { color.b > 170 and color.b > color.r + 50 }
 
@@ -69,7 +76,8 @@ pub fn Viewer.pixel(self, ground: Vec2, height: F32 = 0) -> Vec2 {
 pub fn Viewer.find_picture(edit self) {
   name = @tab.texts(css(".name"))[0]
   tag = @tab.bounding_boxes(css(".label:has(.name)"))[0]
-  male = @twin.males.first_where(one => one.identity.name == name) else panic("the twin has no {name}")
+  male =
+    @twin.males.first_where(one => one.identity.name == name) else panic("the twin has no {name}")
   foot = vec2(F32(tag.x + tag.width / 2), F32(tag.y + tag.height))
   @shift += foot - @pixel(male.body.at, height: male.body.height + 1.7)
 }
@@ -95,7 +103,10 @@ pub fn Viewer.sees_clearly(self, body: Body) -> Bool {
   overlapping == 1 and not body.is_flying() and body.facing.abs() == 1 and body.at.y > -8
 }
 
-pub fn Viewer.male_box(self, male: Male) -> BoundingBox { @box(male.body, poses.size_of(male), 1.3 * poses.size_of(male)) }
+pub fn Viewer.male_box(self, male: Male) -> BoundingBox {
+  @box(male.body, poses.size_of(male), 1.3 * poses.size_of(male))
+}
+
 pub fn Viewer.decoy_box(self, at: Vec2) -> BoundingBox { @box(Body { at }, 0.65, 0.93) }
 
 fn Viewer.box(self, body: Body, half_width: F32, height: F32) -> BoundingBox {
@@ -135,6 +146,12 @@ pub fn Viewer.drag(edit self, from: Vec2, way: Vec2) {
   }
 
   @camera.drag(way)
+}
+
+// Drags from corner to corner until the picture can go no farther. Each part of `way` is 1 or -1.
+pub fn Viewer.drag_to_end(edit self, way: Vec2) {
+  stroke = (@camera.window - 6) * way
+  for _ in 0..3 { @drag((@camera.window - stroke) / 2, stroke) }
 }
 
 // Looks one notch closer at a pixel. A test's wheel turns in the middle of the window, so the place

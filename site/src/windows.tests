@@ -5,6 +5,7 @@ import ./life/prairie
 import ./life/scenes { with_ike_backed }
 import ./page/placing { Area }
 import ./page/signs
+import ./picture/camera { bottom, half_width, to_ground }
 import ./viewer { Viewer, area_of, is_decoy_blue, windows }
 
 with test_tabs
@@ -118,16 +119,16 @@ test "a followed male stays clear of the panels when the phone is turned, and tu
 }
 
 // Returns the pixel that the middle of the prairie ends up at.
-fn drag_to_end(edit viewer: Viewer, way: F32) -> Vec2 {
-  viewer.drag(vec2(3, 3), vec2(2000, 2000) * way)
+fn farthest(edit viewer: Viewer, way: F32) -> Vec2 {
+  viewer.drag_to_end(vec2(way, way))
   viewer.find_picture()
   viewer.pixel(vec2(0, 0))
 }
 
 // Drags the picture as far as it will go each way. Somewhere between, each ring has to be clear.
 fn expect_any_ring_can_be_cleared(edit viewer: Viewer) {
-  least = drag_to_end(edit viewer, -1)
-  most = drag_to_end(edit viewer, 1)
+  least = farthest(edit viewer, -1)
+  most = farthest(edit viewer, 1)
   whole = area_of(window(viewer))
   outside = [vec2(-1, 0), vec2(1, 0), vec2(0, -1), vec2(0, 1)].map(side => Area {
     center: whole.center + side * (whole.size / 2 + 5000),
@@ -155,4 +156,19 @@ test "in any window, most dancers start clear, a drag clears any, and so does ba
   viewer.twin.decoys.surround(viewer.twin.males[id].ring())
   expect_clear_with_decoys(edit viewer, id)
   expect_any_ring_can_be_cleared(edit viewer)
+}
+
+test "the grass goes on where the picture is dragged out from under the panels" {
+  set_time_limit(20m)
+  var viewer = Viewer(844, 360)
+  back_ike(edit viewer)
+  viewer.drag_to_end(vec2(1, -1))
+  viewer.find_picture()
+  viewer.look()
+
+  // Bare soil is smooth, and blades aren't.
+  for place in [vec2(-half_width - 8, 5), vec2(0, bottom + 4)] {
+    greens = viewer.colors(to_ground(place), 0, 2).map(color => color.g).sorted()
+    expect greens[6] > greens[0] + 15
+  }
 }

@@ -1,17 +1,15 @@
 // The words that lie over the picture.
 import icons { Icon }
-import page
-import shading { Vec2, vec2 }
+import shading { Vec2 }
 import ../life/calendar
 import ../picture/camera
 import ../rules/season { hen_count }
 import ./news
+import ./panels
 import ./placing { Area }
 import ./play
 import ./signs { Sign }
 import ./stage
-
-const panel_selectors = [".masthead", ".favorites", ".bird, .notice", ".hint", ".tools"]
 
 pub view Masthead() {
   live date = play.world.date
@@ -67,21 +65,15 @@ fn around_males() -> List<Area> {
   areas
 }
 
-fn area_of(selector: Str) -> Area? {
-  box = try page.rect(selector)
-  size = vec2(F32(box.width), F32(box.height))
-  Area { center: vec2(F32(box.x), F32(box.y)) + size / 2, size }
-}
-
 // A label stands where it hides no dancer and no panel hides it, with a line to its ground.
 view Traditions() {
-  var panels: List<Area> = []
+  var covered: List<Area> = []
   var sizes: List<Vec2> = []
   live grounds = play.world.annals.grounds.filter(ground => ground.is_tradition())
   live rings = play.world.males.map(male => male.ring())
   live around_rings = @rings.map(ring => signs.around_dancer(ring, stage.camera))
   live decoys = play.world.decoys.all.map(decoy => decoy.at)
-  live taken = @panels + @decoys.map(at => signs.around_decoy(at, stage.camera))
+  live taken = @covered + @decoys.map(at => signs.around_decoy(at, stage.camera))
 
   // A new label has no place until it has been measured.
   live measured = List.filled_by(min(@grounds.size, @sizes.size), k => Sign {
@@ -97,8 +89,9 @@ view Traditions() {
     loop {
       // Measuring makes the browser lay the page out, which would slow every frame.
       await sleep(125ms)
-      @panels = panel_selectors.filter_map(selector => area_of(selector))
-      @sizes = List.filled_by(@grounds.size, k => k).filter_map(k => area_of("#ground-{k}")?.size)
+      @covered = panels.measure()
+      @sizes =
+        List.filled_by(@grounds.size, k => k).filter_map(k => panels.area_of("#ground-{k}")?.size)
     }
   }
 

@@ -27,3 +27,25 @@ test "a label goes as near as any place on a grid that has room to spare" (
     }
   }
 }
+
+test "the largest room is as large as any on a grid that has room to spare" (
+  others: [(i8, i8); 4],
+) {
+  taken = others.map(((x, y)) => area_at(x, y, vec2(30, 20)))
+  room = largest_room(taken, frame, 1) else panic("four of them can't fill the frame")
+  expect Area { ..frame, size: frame.size + 0.01 }.contains(room)
+  grid = List.filled_by(11 * 7, k => vec2(F32(k % 11 - 5), F32(k / 11 - 3)) * 10)
+  for start in grid {
+    for end in grid.filter(end => end.x > start.x and end.y > start.y) {
+      spare = Area.between(start - 1.1, end + 1.1)
+      if taken.any(other => other.overlaps(spare)) { continue }
+      expect room.size.x * room.size.y >= (end.x - start.x) * (end.y - start.y) - 0.1
+    }
+  }
+}
+
+test "a broad room is better than a larger one that's too narrow" {
+  taken = [Area.between(vec2(-50, -30), vec2(29, 14))]
+  expect largest_room(taken, frame, 1) == Area.between(vec2(-50, 15), vec2(50, 30))
+  expect largest_room(taken, frame, 20) == Area.between(vec2(30, -30), vec2(50, 30))
+}

@@ -6,6 +6,8 @@ import shading { Vec2, clamp, vec2 }
 import extra/gestures
 import ../picture/camera { Camera, to_picture }
 import ../picture/scene { Scene }
+import ./framing
+import ./panels
 import ./picking
 import ./play
 
@@ -88,6 +90,7 @@ fn move_sight(way: Vec2) {
 }
 
 fn move_camera(motion: gestures.Motion) {
+  framing.look_between(edit @camera, panels.measure())
   @camera.drag(vec2(F32(motion.dx), F32(motion.dy)))
   @camera.zoom_at(vec2(F32(motion.x), F32(motion.y)), F32(motion.scale))
 }

@@ -24,26 +24,49 @@ pub fn to_ground(picture: Vec2) -> Vec2 {
   vec2(picture.x / scale, eye_distance - eye_distance / scale)
 }
 
-pub type Camera { pub readonly window: Vec2, center: Vec2 = vec2(0, -1.5), zoom: F32 = 1 }
+const first_center = vec2(0, -1.5)
+
+// The *opening* is the part of the window that the panels leave clear. The picture's edges can be
+// dragged as far in as its edges, so that no bird has to stay under a panel.
+pub type Camera {
+  pub readonly window: Vec2,
+  center: Vec2 = first_center,
+  zoom: F32 = 1,
+  opening_from: Vec2 = vec2(0, 0),
+  opening_to: Vec2,
+}
 
 pub fn Camera.new(width: F32, height: F32) -> Camera {
-  var camera = Camera { window: vec2(1, 1) }
+  var camera = Camera { window: vec2(1, 1), opening_to: vec2(1, 1) }
   camera.resize(width, height)
   camera
 }
 
 pub fn Camera.resize(edit self, width: F32, height: F32) {
-  @window = vec2(max(width, 1), max(height, 1))
+  window = vec2(max(width, 1), max(height, 1))
+  if window == @window { return }
+
+  // A tall window has to look up at the sky, and shouldn't go on doing so once it's turned.
+  if @center.y >= bottom - @view().size.y / 2 - 0.01 { @center.y = max(@center.y, first_center.y) }
+  @window = window
+  @set_opening(vec2(0, 0), window)
   @stay_on_picture()
 }
 
+// This moves nothing by itself, so the picture doesn't jump when a panel goes.
+pub fn Camera.set_opening(edit self, top_left: Vec2, bottom_right: Vec2) {
+  (@opening_from, @opening_to) = (top_left, bottom_right)
+}
+
+// If a panel's going has left it past an edge, it may stay there, but goes no farther.
 pub fn Camera.drag(edit self, pixels: Vec2) {
-  @center -= pixels / @pixels_per_unit()
-  @stay_on_picture()
+  (least, most) = @range()
+  @center = within(@center - pixels / @pixels_per_unit(), least.min(@center), most.max(@center))
 }
 
 // What's under the pixel stays there, unless an edge of the picture is in the way.
 pub fn Camera.zoom_at(edit self, pixel: Vec2, factor: F32) {
+  if factor == 1 { return }
   anchor = @from_window(pixel)
   @zoom = @allowed_zoom(@zoom * factor)
   @center += anchor - @from_window(pixel)
@@ -70,10 +93,20 @@ fn Camera.unzoomed_pixels_per_unit(self) -> F32 {
 
 fn Camera.stay_on_picture(edit self) {
   @zoom = @allowed_zoom(@zoom)
-  half = @view().size / 2
-  spare = max(half_width - half.x, 0)
-  @center = vec2(clamp(@center.x, -spare, spare), min(max(@center.y, skyline), bottom - half.y))
+  (least, most) = @range()
+  @center = within(@center, least, most)
 }
+
+// Where the center may be. The skyline comes no lower than the middle of the window, or of the
+// opening if that's lower, unless the picture's bottom would then show.
+fn Camera.range(self) -> (Vec2, Vec2) {
+  from = (@opening_from - @window / 2) / @pixels_per_unit()
+  to = (@opening_to - @window / 2) / @pixels_per_unit()
+  most = vec2(half_width, bottom) - to
+  (vec2(-half_width - from.x, skyline - max((from.y + to.y) / 2, 0)).min(most), most)
+}
+
+fn within(place: Vec2, least: Vec2, most: Vec2) -> Vec2 { place.max(least).min(most) }
 
 pub fn Camera.view(self) -> Camera2d {
   size = @window / @pixels_per_unit()

@@ -22,6 +22,27 @@ test "no window sees past the picture's edges" (
   expect view.top_left.y + view.size.y <= bottom + slack
 }
 
+test "the picture's edges come as far in as the opening's, and stay put when the panels go" {
+  var camera = Camera(844, 360)
+  camera.set_opening(vec2(300, 50), vec2(844, 280))
+  camera.drag(vec2(2000, -2000))
+  corner = camera.to_window(vec2(-half_width, bottom))
+  expect (corner - vec2(300, 280)).length() < 0.01
+
+  camera.set_opening(vec2(0, 0), vec2(844, 360))
+  camera.resize(844, 360)
+  camera.drag(vec2(10, -10))
+  expect camera.to_window(vec2(-half_width, bottom)) == corner
+  camera.drag(vec2(-10, 10))
+  expect (camera.to_window(vec2(-half_width, bottom)) - vec2(290, 290)).length() < 0.01
+}
+
+test "a phone that's turned shows what it would have if it had been opened that way" {
+  var camera = Camera(390, 800)
+  camera.resize(800, 390)
+  expect camera == Camera(800, 390)
+}
+
 test "zooming in keeps the same place under the pointer" {
   var camera = Camera(1280, 800)
   before = camera.from_window(vec2(900, 500))

@@ -10,6 +10,12 @@ import ./light { Light }
 import ./trodden { Ring }
 
 const tuft_count = 9000
+
+// More tufts lie this far below the picture, for when it's dragged up from under the toolbar.
+const spare_tuft_count = 3000
+const spare_depth: F32 = 22
+
+const sown_half_width = camera.half_width + 1
 const blades_per_tuft = 6
 const root_half_width: F32 = 0.038
 const flower_radius: F32 = 0.075
@@ -20,11 +26,13 @@ pub data Blade { root: Vec2, height: F32, lean: F32, luck: F32, has_flower: Bool
 
 // The blades are in order from far to near, so that their soft edges blend properly.
 pub fn sow() -> gpu.Buffer<Blade> {
-  gpu.Buffer.filled_by(tuft_count * blades_per_tuft, k => {
+  gpu.Buffer.filled_by((tuft_count + spare_tuft_count) * blades_per_tuft, k => {
     (tuft, luck) = (k / blades_per_tuft, random(k +% 500_000))
-    nearness = (F32(tuft) / F32(tuft_count)).pow(1.45)
-    across = (random(tuft) * 2 - 1) * (camera.half_width + 1)
-    center = camera.to_ground(vec2(across, mix(camera.skyline, camera.bottom + 1.5, nearness)))
+    nearness = (F32(min(tuft, tuft_count)) / F32(tuft_count)).pow(1.45)
+    beyond = F32(max(tuft - tuft_count, 0)) / F32(spare_tuft_count) * spare_depth
+    across = (random(tuft) * 2 - 1) * sown_half_width
+    center =
+      camera.to_ground(vec2(across, mix(camera.skyline, camera.bottom + 1.5, nearness) + beyond))
     fan = F32(k % blades_per_tuft) / F32(blades_per_tuft - 1) - 0.5
     lushness = 0.3 + noise(center * 0.3) * 0.3 + random(tuft +% 90_000).powi(8) * 0.3
 
@@ -71,15 +79,19 @@ pub fn draw(
   light: Light,
 ) {
   view = pass.camera
+  bottom_middle = view.top_left + view.size * vec2(0.5, 1)
+  spare_tufts = (
+    (bottom_middle.y - camera.bottom) * 1.2 / spare_depth * F32(spare_tuft_count)
+  ).to_int_clamped(0, spare_tuft_count)
   pass.draw(
     :triangle_strip,
-    blades.size * 10,
+    (tuft_count + spare_tufts) * blades_per_tuft * 10,
     1,
     :alpha,
     (vertex, _) => {
       // All the blades are one strip, which is quicker than an instance each. A blade's first and
       // last corners are repeated, so that the triangles between blades have no area.
-      blade = blades.items()[vertex / 10]
+      blade = blades.items()[vertex / 10].nearest_to(bottom_middle.x)
       flatness = rings.items()[blade.site].flatness(blade.root)
       (offset, surface) = blade.corner((vertex % 10 - 1).clamp(0, 7), flatness, light)
       (cutout.place(view, blade.root, offset), surface)
@@ -87,6 +99,13 @@ pub fn draw(
     (_, surface, _) => surface.color(),
     depth: :test_only,
   )
+}
+
+// The grass repeats from side to side, so it goes on past the picture's edges at no cost.
+fn Blade.nearest_to(self, across: F32) -> Blade {
+  (scale, period) = (camera.scale_at(@root), 2 * sown_half_width)
+  laps = shading.floor((across - @root.x * scale) / period + 0.5)
+  Blade { ..self, root: @root + vec2(laps * period / scale, 0) }
 }
 
 // A blade is a strip of three pieces. It reaches a little past its tip, to leave room for a flower.
