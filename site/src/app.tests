@@ -370,7 +370,7 @@ fn pause_after_two_visits(edit viewer: Viewer) -> HenId {
   viewer.twin.copying = 80
   viewer.pass(4)
   ring = viewer.twin.males[22].ring()
-  for place in [ring - vec2(2, 0), ring + vec2(2, 0)] {
+  for place in [ring - vec2(2, 0), ring + vec2(0, 2)] {
     viewer.tap(place)
     viewer.twin.decoys.put(Decoy { at: place, ring })
   }
@@ -380,6 +380,9 @@ fn pause_after_two_visits(edit viewer: Viewer) -> HenId {
   expect viewer.twin.season.hens[21].visits.size == 2
   21
 }
+
+// Another hen stands in front of her middle.
+fn tap_her_back(viewer: Viewer, hen: Body) { viewer.tap(hen.at - vec2(0.15, 0), height: 0.55) }
 
 // The colors at each half step from a male toward a hen, short of the circle round her.
 fn colors_between(viewer: Viewer, male: Body, hen: Body) -> List<Color> {
@@ -397,7 +400,7 @@ test "a dotted line is drawn from a hen to each of the two males she has visited
   viewer.look()
   before = world.males.map(male => colors_between(viewer, male.body, hen))
 
-  viewer.tap(hen.at, height: 0.5)
+  tap_her_back(viewer, hen)
   viewer.look()
   for k, male in world.males {
     var dots = 0
@@ -421,7 +424,7 @@ test "the bars on a hen's card show the opinions by which she chooses" {
   var viewer = Viewer()
   id = pause_after_two_visits(edit viewer)
   tab = viewer.tab
-  viewer.tap(viewer.twin.hens[id].body.at, height: 0.5)
+  tap_her_back(viewer, viewer.twin.hens[id].body)
   expect tab.texts(css(".bird small.effort")) == ["10 stamps", "14 stamps"]
   expect tab.texts(css(".bird small.company")) == ["0 hens, 2 decoys", "0 hens"]
   expect bars(tab).map(part => part.round()) == [29, 71, 41, 0]
