@@ -24,8 +24,7 @@ canvas { position: fixed; inset: 0; width: 100%; height: 100%; touch-action: non
 .tools { grid-area: tools; justify-self: center; }
 .bird, .notice, .tools { pointer-events: auto; }
 
-/* An upright phone has plenty of sky and little ground, so the card goes under the masthead. It
-   gives way to a row that's left open for the birds. */
+/* An upright phone has plenty of sky and little ground, so the card goes under the masthead. */
 @media (max-width: 700px) and (min-height: 501px), (max-width: 500px) {
   .panels {
     inset: 0.5rem 0.5rem 0.75rem; gap: 0.25rem;
@@ -33,7 +32,7 @@ canvas { position: fixed; inset: 0; width: 100%; height: 100%; touch-action: non
       "masthead"  auto
       "card"      minmax(0, auto)
       "favorites" auto
-      "."         minmax(5.5rem, 1fr)
+      "."         minmax(var(--open-row, 0px), 1fr)
       "hint"      auto
       "tools"     auto / 100%;
   }
@@ -44,8 +43,9 @@ canvas { position: fixed; inset: 0; width: 100%; height: 100%; touch-action: non
   .panels:has(.bird, .notice) .headline { min-height: 3lh; }
 }
 
-/* Here there's no room for the birds beside a card. */
+/* Here there's no room for the birds beside a card, so it gives way to a row that's left open. */
 @media (max-width: 500px) {
+  .panels { --open-row: 5.5rem; }
   .bird, .notice { width: auto; }
 }
 

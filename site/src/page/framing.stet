@@ -1,6 +1,10 @@
 // Aims the camera between the panels.
-import ../picture/camera { Camera }
+import shading { Vec2 }
+import ../life/male { Male }
+import ../life/world { World }
+import ../picture/camera { Camera, to_picture }
 import ./placing { Area }
+import ./signs
 
 // A strip that's narrower than this many pixels is of little use, however long it is.
 const useful_breadth: F32 = 80
@@ -12,4 +16,38 @@ pub fn look_between(edit camera: Camera, panels: [Area]) -> ignorable Area {
   opening
 }
 
-pub fn window_of(camera: Camera) -> Area { Area { center: camera.window / 2, size: camera.window } }
+pub fn is_out_of_view(male: Male, camera: Camera) -> Bool {
+  feet = Area { center: camera.to_window(to_picture(male.body.at)), size: Vec2.zero() }
+  not window_of(camera).contains(feet)
+}
+
+// Brings a male and his decoys to the middle of the opening, unless they're all clear already. If
+// he's too far from them to show both, it shows him.
+pub fn show(edit camera: Camera, male: Male, world: World, panels: [Area]) {
+  if parts_of(male, world, camera).all(part => is_clear(part, camera, panels)) { return }
+  opening = look_between(edit camera, panels)
+  while not fits(placing.around(parts_of(male, world, camera)), opening) and camera.back_away() {}
+
+  whole = placing.around(parts_of(male, world, camera))
+  subject = if fits(whole, opening) { whole } else { signs.around_male(male, camera) }
+  camera.drag(opening.center - subject.center)
+}
+
+// He goes round his ring as he dances, so all of it counts.
+fn parts_of(male: Male, world: World, camera: Camera) -> List<Area> {
+  var parts = world.decoys.all
+    .filter(decoy => decoy.ring == male.ring())
+    .map(decoy => signs.around_decoy(decoy.at, camera))
+  if male.is_at_ring() { parts.push(signs.around_dancer(male.ring(), camera)) }
+  parts + [signs.around_male(male, camera)]
+}
+
+fn fits(area: Area, opening: Area) -> Bool {
+  opening.contains(Area { ..area, center: opening.center })
+}
+
+fn is_clear(area: Area, camera: Camera, panels: [Area]) -> Bool {
+  window_of(camera).contains(area) and not panels.any(panel => panel.overlaps(area))
+}
+
+fn window_of(camera: Camera) -> Area { Area { center: camera.window / 2, size: camera.window } }

@@ -20,6 +20,16 @@ pub fn Area.contains(self, other: Area) -> Bool {
   apart.x.abs() <= spare.x and apart.y.abs() <= spare.y
 }
 
+// The smallest area that holds them all.
+pub fn around(areas: [Area]) -> Area {
+  var from = areas[0].top_left(), to = areas[0].bottom_right()
+  for area in areas {
+    (from, to) = (from.min(area.top_left()), to.max(area.bottom_right()))
+  }
+
+  Area.between(from, to)
+}
+
 // The nearest place to the one that's wanted which is within bounds and clear of all that's taken.
 // Across and down, it's either where it was wanted or just beside something, so only those are
 // tried.

@@ -23,6 +23,7 @@ pub var is_paused = false
 pub var is_hurried = false
 pub var is_reading = false
 pub var has_meddled = false
+pub var backings = 0
 var unspent_ticks = 0.0
 
 pub fn pass_time(seconds: F64) {
@@ -52,6 +53,7 @@ pub fn tap(target: Target) {
 pub fn back(id: MaleId) {
   if not @worlds.meddle(:back(id)) { return }
   @has_meddled = true
+  @backings += 1
   follow(:male(id))
 }
 

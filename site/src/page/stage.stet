@@ -4,14 +4,16 @@ import gpu
 import graphics
 import shading { Vec2, clamp, vec2 }
 import extra/gestures
-import ../picture/camera { Camera, to_picture }
+import ../picture/camera { Camera }
 import ../picture/scene { Scene }
+import ../rules/opinion { MaleId }
 import ./framing
 import ./panels
 import ./picking
 import ./play
 
 pub var camera = Camera(1280, 800)
+live window = @camera.window
 var screen: HTMLCanvasElement? = none
 var has_gpu: Bool? = none
 var pointers = gestures.Pointers()
@@ -48,12 +50,25 @@ task animate {
   }
 }
 
+// The picture stays still under a tap, unless he's at its very edge.
 task show_followed_male {
   restart on play.followed
 
-  if play.followed is some(:male(id)) {
-    @camera.bring_into_view(to_picture(play.world.males[id].body.at))
-  }
+  await next_draw()
+  some(:male(id)) = play.followed else return
+  if framing.is_out_of_view(play.world.males[id], @camera) { show(id) }
+}
+
+// Backing him may open a card, which has to be drawn before it can be measured.
+task show_him_with_decoys {
+  restart on play.backings, @window
+
+  await next_draw()
+  if play.followed is some(:male(id)) { show(id) }
+}
+
+fn show(id: MaleId) {
+  framing.show(edit @camera, play.world.males[id], play.world, panels.measure())
 }
 
 fn tap(pixel: Vec2) {

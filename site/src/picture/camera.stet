@@ -49,6 +49,7 @@ pub fn Camera.resize(edit self, width: F32, height: F32) {
   // A tall window has to look up at the sky, and shouldn't go on doing so once it's turned.
   if @center.y >= bottom - @view().size.y / 2 - 0.01 { @center.y = max(@center.y, first_center.y) }
   @window = window
+  @zoom = max(@zoom, @least_zoom())
   @set_opening(vec2(0, 0), window)
   @stay_on_picture()
 }
@@ -68,21 +69,24 @@ pub fn Camera.drag(edit self, pixels: Vec2) {
 pub fn Camera.zoom_at(edit self, pixel: Vec2, factor: F32) {
   if factor == 1 { return }
   anchor = @from_window(pixel)
-  @zoom = @allowed_zoom(@zoom * factor)
+  @zoom = clamp(@zoom * factor, min(@least_zoom(), @zoom), 5)
   @center += anchor - @from_window(pixel)
   @stay_on_picture()
 }
 
-// The camera stays still if the place is already in view.
-pub fn Camera.bring_into_view(edit self, picture: Vec2) {
-  if ((picture - @center) / @view().size).max_abs_component() > 0.5 { @center = picture }
-  @stay_on_picture()
+// Zooms out a little, which may be farther than the viewer can. Returns false if the window already
+// shows the picture's whole width.
+pub fn Camera.back_away(edit self) -> Bool {
+  zoom = max(@zoom * 0.9, @zoom_to_show(2 * half_width))
+  if zoom >= @zoom { return false }
+  @zoom = zoom
+  true
 }
 
 // A narrow window can zoom out until it shows the whole dancing ground.
-fn Camera.allowed_zoom(self, zoom: F32) -> F32 {
-  clamp(zoom, min(@window.x / @unzoomed_pixels_per_unit() / 46, 1), 5)
-}
+fn Camera.least_zoom(self) -> F32 { min(@zoom_to_show(46), 1) }
+
+fn Camera.zoom_to_show(self, width: F32) -> F32 { @window.x / @unzoomed_pixels_per_unit() / width }
 
 pub fn Camera.pixels_per_unit(self) -> F32 { @unzoomed_pixels_per_unit() * @zoom }
 
@@ -92,7 +96,6 @@ fn Camera.unzoomed_pixels_per_unit(self) -> F32 {
 }
 
 fn Camera.stay_on_picture(edit self) {
-  @zoom = @allowed_zoom(@zoom)
   (least, most) = @range()
   @center = within(@center, least, most)
 }

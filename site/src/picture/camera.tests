@@ -43,18 +43,17 @@ test "a phone that's turned shows what it would have if it had been opened that 
   expect camera == Camera(800, 390)
 }
 
+test "once it has backed away to the picture's width, zooming out doesn't zoom in" {
+  var camera = Camera(390, 800)
+  while camera.back_away() {}
+  camera.zoom_at(vec2(195, 400), 0.9)
+  expect (camera.view().size.x - 2 * half_width).abs() < 0.01
+}
+
 test "zooming in keeps the same place under the pointer" {
   var camera = Camera(1280, 800)
   before = camera.from_window(vec2(900, 500))
   camera.zoom_at(vec2(900, 500), 3)
   expect (camera.from_window(vec2(900, 500)) - before).length() < 0.001
   expect (camera.view().size.y - 10).abs() < 0.001
-}
-
-test "a phone turns to a place that's out of view, and a wide window has no need to" {
-  var phone = Camera(390, 800), desktop = Camera(1280, 800)
-  phone.bring_into_view(vec2(18, 0))
-  desktop.bring_into_view(vec2(18, 0))
-  expect (phone.to_window(vec2(18, 0)).x - 195).abs() < 0.01
-  expect desktop == Camera(1280, 800)
 }
