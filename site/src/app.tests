@@ -1331,3 +1331,105 @@ test "the Guide suggests clapping just after backing an underdog late, and still
   (close, frame) = (tab.bounding_box("Close"), tab.bounding_box(css(".notes")))
   expect close.y + close.height <= frame.y + frame.height
 }
+
+test "the button on Cyrus's card gives him three decoys, which win him the spring" {
+  set_time_limit(20m)
+  viewer = Viewer()
+  tab = viewer.tab
+  viewer.tap_pixel(vec2(383, 394))
+  tab.click("Give him three decoys")
+  tab.click("Hurry the years")
+  wait_for(tab, "Year 1 · Summer")
+  expect tab.texts(css(".headline")) == [
+    "Cyrus, an ordinary dancer, won 36 of this spring's 40 matings. Without decoys, he won 0 and Milo won 20.",
+  ]
+}
+
+test "after two springs of decoys, Ike's Ground outlives him" {
+  set_time_limit(20m)
+  tab = back_ike().tab
+  wait_for(tab, "Year 2 · Summer")
+  tab.click("Gather the decoys")
+  wait_for(tab, "Year 8 · Autumn")
+  expect tab.texts(css(".notice p")) == ["Ike died in the winter of year 6."]
+  expect tab.texts(css(".headline"))
+    == ["Ike's Ground is a tradition, begun with decoys in year 1."]
+  expect rows_of(tab, "Years").reversed() == [
+    "1 Ike 7 33 Decoys",
+    "2 Ike 7 21 Decoys",
+    "3 Harlan 13 26 None",
+    "4 Harlan 13 26 None",
+    "5 Silas 12 17 None",
+    "6 Wilbur 11 16 None",
+    "7 Hiram 11 15 None",
+    "8 Dusty 12 22 None",
+  ]
+}
+
+test "a new prairie keeps only the hurry, and doesn't bring back the opening hint" {
+  tab = open_tab("/")
+  expect tab.count(css(".hint")) == 1
+  tab.click("Back an underdog")
+  tab.type(css("input"), "85")
+  for button in ["Hurry the years", "Pause", "Field notes", "Start a new prairie", "Start afresh"] {
+    tab.click(button)
+  }
+
+  expect tab.attribute("Pause", "aria-pressed") == "false"
+  expect tab.attribute("Hurry the years", "aria-pressed") == "true"
+  expect tab.texts(css("output")) == ["50%"] and tab.count(css(".bird, .notice, .hint")) == 0
+  expect tab.has_text("Gather the decoys", "0 of 6 decoys out")
+}
+
+test "the prairie waits while the browser's tab is hidden" {
+  set_time_limit(20m)
+  tab = Viewer().tab
+  wait(1s)
+  tab.hide()
+  wait(5m)
+  tab.show()
+  wait(1s)
+  expect tab.texts(css(".date")) == ["Year 1 · Spring dawn"]
+  expect tab.is_visible("0 of 40 hens have chosen")
+  wait_for(tab, "Year 1 · Summer")
+  expect tab.texts(css(".headline"))
+    == ["Milo, an ordinary dancer, won 20 of this spring's 40 matings."]
+}
+
+test "a spring in which no hen chose has an empty map on both prairies" {
+  set_time_limit(20m)
+  tab = Viewer().tab
+  while not tab.is_disabled("Clap") {
+    tab.click("Clap")
+    wait(5s)
+  }
+
+  tab.click("Hurry the years")
+  wait_for(tab, "Year 2 · Summer")
+  tab.click("Field notes")
+  tab.click("Maps")
+  for side in [1, 2] {
+    expect on_map(tab, side, "figcaption") == ["Pike won 26 of 40 matings. Hens chose at 5 rings."]
+  }
+
+  expect tab.count(css(".disc")) == 10 and tab.count(css(".outline")) == 2
+  tab.type("Spring", "1")
+  expect tab.texts(css("figcaption")) == ["No hen chose a mate.", "No hen chose a mate."]
+  expect tab.count(css(".disc, .outline, .place")) == 0
+}
+
+test "with a touch screen, the panels stay apart in the least windows that have each layout" {
+  set_time_limit(20m)
+  tab = Viewer(has_touch: true).tab
+  tab.tap("Back an underdog")
+  for (width, height) in [(501, 320), (501, 501), (861, 501), (921, 501)] {
+    tab.resize(width, height)
+    expect tab.is_visible(css(".bird"))
+    panels = tab.bounding_boxes(css(".panels > *"))
+    for k, panel in panels {
+      expect 0 <= panel.x and panel.x + panel.width <= F64(width)
+      expect 0 <= panel.y and panel.y + panel.height <= F64(height)
+      for other in panels[..k] { expect not panel.overlaps(other) }
+    }
+  }
+}

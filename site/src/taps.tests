@@ -72,3 +72,33 @@ test "in a crowd, each pixel of a decoy's blue is that decoy's to tap" {
 
   expect blue > 60
 }
+
+test "a near miss opens Finch's card, a wider one gives him a decoy, and the sky closes his card" {
+  set_time_limit(20m)
+  viewer = Viewer()
+  tab = viewer.tab
+  tab.click("Pause")
+  viewer.tap_pixel(vec2(373, 441))
+  expect tab.texts(css(".bird h2")) == ["Finch"]
+  expect tab.has_text("Gather the decoys", "0 of 6 decoys out")
+  viewer.tap_pixel(vec2(373, 433))
+  expect tab.texts(css(".bird dd"))[3] == "0 hens, 1 decoy"
+  viewer.tap_pixel(vec2(480, 40))
+  expect tab.count(css(".bird")) == 0 and tab.has_text("Gather the decoys", "1 of 6 decoys out")
+}
+
+test "a tap on a chick opens its mother's card, and puts down no decoy" {
+  set_time_limit(20m)
+  var viewer = Viewer()
+  tab = viewer.tab
+  viewer.pass(60)
+  tab.click("Pause")
+  viewer.tap_pixel(vec2(753, 519))
+  expect tab.texts(css(".bird p")) == ["Out with her chicks"]
+  expect tab.texts(css(".bird b")) == ["Tad", "Milo", "Cyrus", "Sedge", "Zeke"]
+  card = tab.texts(css(".bird"))
+
+  tab.click("Stop following")
+  viewer.tap_pixel(vec2(794, 490))
+  expect tab.texts(css(".bird")) == card and tab.has_text("Gather the decoys", "0 of 6 decoys out")
+}
