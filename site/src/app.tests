@@ -5,7 +5,8 @@ import ./life/body { Body }
 import ./life/decoys { Decoy }
 import ./life/hen { Hen }
 import ./life/prairie
-import ./life/scenes { entries, run_until, with_ike_backed }
+import ./life/running { run_to, start_of }
+import ./life/scenes { entries, with_ike_backed }
 import ./life/world { Bird, World }
 import ./life/worlds { Worlds }
 import ./page/placing { Area }
@@ -1047,7 +1048,7 @@ test "the maps show any spring on both prairies, with the grounds that were reme
   ]
 
   var twins = with_ike_backed()
-  run_until(edit twins, 1, :summer)
+  run_to(edit twins, start_of(:summer))
   expect_true_to_scale(tab, 1, twins.own.annals.springs[0])
   expect_true_to_scale(tab, 2, twins.other().annals.springs[0])
 

@@ -1,19 +1,11 @@
 // What a clap does to one prairie.
 import ../rules/opinion { MaleId, Visit }
 import ../rules/season { HenId, hen_count }
-import ./calendar { ticks_per_second }
+import ./calendar { Date, ticks_per_second }
 import ./hen { Plan }
+import ./running { run_for, run_to, run_until, start_of }
 import ./scenes { entries }
 import ./world { World }
-
-fn run_for(edit world: World, seconds: Int) {
-  for _ in 0..seconds * ticks_per_second { world.step() }
-}
-
-fn run_to_summer(edit world: World) {
-  world.step()
-  while not world.date.is_start_of(:summer) { world.step() }
-}
 
 fn every_hen() -> List<Int> { List.filled_by(hen_count, id => id) }
 
@@ -61,14 +53,14 @@ test "a frightened hen goes home, sets out two seconds later, and chooses among 
     world.step()
   }
 
-  while world.hens[id].plan is :fleeing(_) { world.step() }
+  run_until(edit world, now => now.hens[id].plan is not :fleeing(_))
   for _ in 0..120 {
     expect world.hens[id].plan == :waiting and is_at_home(world, id)
     world.step()
   }
 
   expect world.hens[id].plan is :approaching(_)
-  run_to_summer(edit world)
+  run_to(edit world, start_of(:summer))
   courtship = world.season.hens[id]
   expect 3 <= courtship.visits.size <= 5
   expect courtship.mate is some(mate) and courtship.has_visited(mate)
@@ -149,7 +141,7 @@ test "a hen who is still fleeing as the summer starts goes on to her nest, and s
     world.clap()
   }
 
-  while world.date.ticks < 62 * ticks_per_second - 1 { world.step() }
+  run_to(edit world, Date { ticks: start_of(:summer).ticks - 1 })
   world.clap()
   late = every_hen().filter(id => world.hens[id].plan == :fleeing(true))
   expect not late.is_empty()
@@ -214,13 +206,13 @@ test "a clap every five seconds leaves every hen without a mate, but only for th
     world.step()
   }
 
-  run_to_summer(edit world)
+  run_to(edit world, start_of(:summer, year: 2))
   expect world.season.matings.sum() >= 38
 }
 
 test "from the first tick of the summer to the last of the winter, a clap changes nothing" {
   var world = World(1)
-  run_to_summer(edit world)
+  run_to(edit world, start_of(:summer))
   while world.date.year() == 1 {
     before = copy world
     world.clap()
@@ -240,8 +232,8 @@ test "an underdog who is backed halfway through the spring does far better after
     world.decoys.surround(world.males[underdog].ring())
     var flushed = copy world
     flushed.clap()
-    run_to_summer(edit world)
-    run_to_summer(edit flushed)
+    run_to(edit world, start_of(:summer))
+    run_to(edit flushed, start_of(:summer))
     quiet += world.season.matings[underdog]
     clapped += flushed.season.matings[underdog]
   }

@@ -1,11 +1,6 @@
 // Scenes that several files of tests start from.
 import ./annals { Annals, Entry }
-import ./calendar { Phase }
 import ./worlds { Worlds }
-
-pub fn run_until(edit worlds: Worlds, year: Int, phase: Phase) {
-  while worlds.own.date.year() < year or worlds.own.date.phase() != phase { worlds.step() }
-}
 
 // The favorite of each spring that had one.
 pub fn entries(annals: Annals) -> List<Entry> {

@@ -1,6 +1,7 @@
 import shading
 import ../rules/opinion { Visit }
 import ../rules/stamina { stamp_cost }
+import ./running { at_second, last_tick_of, run_for, run_to, run_until, start_of }
 import ./scenes { entries }
 
 fn expect_honest_energy(before: Male, after: Male) {
@@ -29,7 +30,7 @@ test "a male stamps only in his ring, and gains energy only in a thicket" {
 test "a ring outlasts the winter, and grass that nobody danced on stays standing" {
   var world = World(1)
   ring = world.males[0].site
-  while world.date.year() == 1 { world.step() }
+  run_to(edit world, start_of(:spring, year: 2))
   expect world.rings.depth(ring) > 0.03
   expect List.filled_by(prairie.sites.size, site => world.rings.depth(site)).has(0)
 }
@@ -146,18 +147,13 @@ fn back_ordinary_male(edit world: World) -> Int {
   id
 }
 
-fn run_to_winter(edit world: World) {
-  world.step()
-  while not world.date.is_start_of(:winter) { world.step() }
-}
-
 test "three decoys win an ordinary male several times the matings that he'd have had" {
   var alone = 0, backed = 0
   for seed in 0..6 {
     var plain = World(seed), meddled = World(seed)
     id = back_ordinary_male(edit meddled)
-    run_to_winter(edit plain)
-    run_to_winter(edit meddled)
+    run_to(edit plain, start_of(:winter))
+    run_to(edit meddled, start_of(:winter))
     alone += plain.season.matings[id]
     backed += meddled.season.matings[id]
   }
@@ -176,7 +172,7 @@ test "lesser males crowd toward a new celebrity" {
     id = back_ordinary_male(edit world)
     ring = world.males[id].ring()
     newcomers -= males_near(world, ring)
-    run_to_winter(edit world)
+    run_to(edit world, start_of(:winter))
     newcomers += males_near(world, ring)
   }
 
@@ -203,35 +199,31 @@ fn is_challenger_stronger(world: World, duel: Duel) -> Bool {
 test "a male who is given decoys in the middle of a fight keeps them" {
   var world = World(1)
   is_challenger = each(true, false)
-  while not world.duels.any(duel => duel.ticks == 50 and is_challenger_stronger(world, duel)) {
-    world.step()
-  }
+  run_until(
+    edit world,
+    now => now.duels.any(duel => duel.ticks == 50 and is_challenger_stronger(now, duel)),
+  )
 
   duel = copy (world.duels.first_where(duel => duel.ticks == 50) else panic("it was just found"))
   id = if is_challenger { duel.challenger } else { duel.holder }
   meddle(edit world, :back(id))
-  for _ in 0..300 { world.step() }
+  run_for(edit world, 5)
   expect world.company()[id].decoys == 3
   expect world.males[id].is_dancing() and not world.males[id].body.is_flying()
 }
 
 test "within eight years, every male has given way to somebody's son" {
   var world = World(1)
-  for _ in 0..8 { run_to_winter(edit world) }
+  run_to(edit world, start_of(:winter, year: 8))
   expect world.males.all(male => male.identity.father is not none)
   expect Set.of(world.males.map(male => male.identity.name)).size == male_count
   expect world.season.matings.sum() >= 35
 }
 
-fn run_to_years_end(edit world: World) {
-  world.step()
-  while not (Date { ticks: world.date.ticks + 1 }).is_start_of(:spring) { world.step() }
-}
-
 test "a yearling's father mated last spring, even if he died in the same winter" {
   var world = World(each(0, 1)), orphans = 0
-  for _ in 0..7 {
-    run_to_years_end(edit world)
+  for year in 1..=7 {
+    run_to(edit world, last_tick_of(year))
     before = copy world
     world.step()
     chosen = before.season.hens.filter_map(hen => hen.mate).map(id => before.males[id].identity)
@@ -253,7 +245,7 @@ test "a yearling's father mated last spring, even if he died in the same winter"
 test "the first prairie has no second Pike, and its favorites win what they always did" {
   var world = World(1)
   for year in 2..=12 {
-    run_to_years_end(edit world)
+    run_to(edit world, last_tick_of(year - 1))
     before = world.identities()
     world.step()
     yearlings = world.identities().filter(male => not before.has(male)).map(male => male.name)
@@ -263,7 +255,7 @@ test "the first prairie has no second Pike, and its favorites win what they alwa
     }
   }
 
-  run_to_winter(edit world)
+  run_to(edit world, start_of(:winter, year: 12))
   expect entries(world.annals).map(entry => entry.matings)
     == [20, 35, 32, 26, 36, 30, 25, 25, 21, 25, 21, 25]
 }
@@ -280,9 +272,9 @@ test "a fashion that decoys began often outlives both them and its founder" {
   for seed in 0..8 {
     var world = World(seed)
     _ = back_ordinary_male(edit world)
-    for _ in 0..2 { run_to_winter(edit world) }
+    run_to(edit world, start_of(:winter, year: 2))
     world.decoys.gather()
-    for _ in 0..6 { run_to_winter(edit world) }
+    run_to(edit world, start_of(:winter, year: 8))
     if has_decoy_tradition(world) { lasting += 1 }
   }
 
@@ -371,7 +363,7 @@ fn hens_attending(id: MaleId, before: World, after: World) -> Int {
 test "each visit records the stamps, hens and decoys that an onlooker would have counted" {
   var world = World(each(1, 2)), stamps_seen = List.filled(hen_count, 0)
   var cut_short = 0, with_both = 0
-  run_to_years_end(edit world)
+  run_to(edit world, last_tick_of(1))
   backed = back_ordinary_male(edit world)
   decoys_ring = world.males[backed].ring()
   world.step()
@@ -423,8 +415,8 @@ test "every hen who chose leads chicks, from the summer until the winter" {
 
 test "about a third of the hens give way to young ones each year" {
   var world = World(1), young = 0
-  for _ in 0..3 {
-    run_to_years_end(edit world)
+  for year in 1..=3 {
+    run_to(edit world, last_tick_of(year))
     homes = world.hens.map(hen => hen.home)
     world.step()
     young += world.hens.count(hen => not homes.has(hen.home))
@@ -439,7 +431,7 @@ test "a bird keeps its first year until a youngster takes its place" {
     List.filled_by(male_count, id => Bird.male(id)) + List.filled_by(hen_count, id => Bird.hen(id))
   expect birds.all(bird => world.first_year(bird) == 1)
   for year in 2..=5 {
-    run_to_years_end(edit world)
+    run_to(edit world, last_tick_of(year - 1))
     before = copy world
     world.step()
     for bird in birds {
@@ -454,7 +446,7 @@ test "the annals count the hens who chose, and credit decoys only in the spring 
   for year in 1..=3 {
     if year == 2 { world.decoys.surround(world.annals.grounds[0].center) }
     if year == 3 { world.decoys.gather() }
-    run_to_winter(edit world)
+    run_to(edit world, start_of(:winter, year: year))
     won = List.filled_by(male_count, id => world.season.hens.count(hen => hen.mate == id))
     star = won.find(won.max() else 0) else panic("there are always males")
     (name, vigor) = (world.males[star].identity.name, world.males[star].identity.vigor)
@@ -493,7 +485,7 @@ test "decoys get credit for swaying a hen, though they're gathered before she ge
   meddle(edit world, :back(underdog))
   while not world.hens.any(hen => hen.plan == :accepting(underdog)) { world.step() }
   world.decoys.gather()
-  run_to_winter(edit world)
+  run_to(edit world, start_of(:winter))
   entry = entries(world.annals)[0]
   expect entry.name == world.males[underdog].identity.name
   expect entry.had_decoys and world.annals.grounds[0].founder.had_decoys
@@ -504,7 +496,7 @@ test "decoys on empty grass lure a male to them" {
   emptiest = prairie.sites.min_by(site => males_near(world, site)) else panic("there are no sites")
   expect not world.males.any(male => male.ring() == emptiest)
   world.decoys.surround(emptiest)
-  for _ in 0..600 { world.step() }
+  run_for(edit world, 10)
   expect world.males.any(male => male.ring() == emptiest)
 }
 
@@ -517,7 +509,7 @@ test "a mating adds to the reputation of the male who was chosen, and to no othe
 
 test "the underdog is a little-known male who has no decoys yet" {
   var world = World(1)
-  while world.date.second() < 45 { world.step() }
+  run_to(edit world, at_second(45))
   feeblest = world.underdog()
   for _ in 0..6 { world.males[feeblest].be_chosen() }
   unknown = world.underdog()
@@ -528,28 +520,24 @@ test "the underdog is a little-known male who has no decoys yet" {
 
 test "an underdog who is backed after the spring lives to dance for his decoys" {
   var world = World(1)
-  for _ in 0..6 { run_to_winter(edit world) }
+  run_to(edit world, start_of(:winter, year: 6))
   id = world.underdog()
   underdog = copy world.males[id].identity
-  run_to_winter(edit world)
+  run_to(edit world, start_of(:winter, year: 7))
   expect world.males[id].identity == underdog
-}
-
-fn run_until(edit world: World, year: Int, second: Int) {
-  while world.date.year() < year or world.date.second() < F32(second) { world.step() }
 }
 
 test "an underdog who is backed in year 6, or in the summer before it, dances in years 6 and 7" {
   (year, second) = each((6, 10), (5, calendar.Phase.summer.starts_at + 3))
   var world = World(1)
-  run_until(edit world, year, second)
+  run_to(edit world, at_second(second, year: year))
   id = world.underdog()
   underdog = copy world.males[id].identity
   meddle(edit world, :back(id))
   for spring in [6, 7] {
-    run_until(edit world, spring, 10)
+    run_to(edit world, at_second(10, year: spring))
     stamps = world.males[id].stamina.stamps
-    run_until(edit world, spring, 60)
+    run_to(edit world, at_second(60, year: spring))
     expect world.males[id].identity == underdog and world.males[id].stamina.stamps > stamps
   }
 }
@@ -564,7 +552,7 @@ test "the underdog is the least promising with two springs left, or else with on
   (second, first_spring) = each((12, 1), (65, 2))
   latest_year = each(1, 2, 3)
   var world = World(1)
-  run_until(edit world, 1, second)
+  run_to(edit world, at_second(second))
   meddle(edit world, :back(backed))
   for id, edit male in world.males {
     identity = Identity { ..male.identity, last_year: min(prospects[id].last_year, latest_year) }
@@ -586,14 +574,14 @@ test "hens who hardly copy aren't taken in by a feeble male's decoys" {
   world.copying = 5
   underdog = world.underdog()
   meddle(edit world, :back(underdog))
-  run_to_winter(edit world)
+  run_to(edit world, start_of(:winter))
   expect world.season.matings[underdog] <= 1
 }
 
 test "a hen counts the decoys and the other hens at a ring, but not herself" {
   var world = World(1)
   backed = back_ordinary_male(edit world)
-  run_to_winter(edit world)
+  run_to(edit world, start_of(:winter))
   visits = world.season.hens.flat_map(hen => hen.visits)
   expect visits.any(visit => visit.hens == 0) and visits.any(visit => visit.hens >= 4)
   expect visits.any(visit => visit.decoys == 3)

@@ -2,7 +2,8 @@ import shading { vec2 }
 import ../rules/opinion { male_count }
 import ../rules/season { hen_count }
 import ./calendar { Phase }
-import ./scenes { entries, run_until, with_ike_backed }
+import ./running { run_for, run_to, start_of }
+import ./scenes { entries, with_ike_backed }
 
 fn favorites(world: World) -> List<Text> {
   entries(world.annals).map(entry => "{entry.name} {entry.matings}")
@@ -10,7 +11,7 @@ fn favorites(world: World) -> List<Text> {
 
 test "backing Ike changes five years of favorites on one prairie, and none on the other" {
   var worlds = with_ike_backed()
-  run_until(edit worlds, 5, :summer)
+  run_to(edit worlds, start_of(:summer, year: 5))
   expect favorites(worlds.own) == ["Ike 33", "Ike 21", "Harlan 23", "Pike 23", "Flint 19"]
   expect favorites(worlds.other()) == ["Milo 20", "Pike 35", "Pike 32", "Pike 26", "Roscoe 36"]
 }
@@ -71,11 +72,9 @@ test "each prairie is just what it would have been by itself" (seed: u16, acts: 
     }
 
     if not is_away { meddled.decoys = decoys }
-    for _ in 0..420 {
-      worlds.step()
-      meddled.step()
-      left_alone.step()
-    }
+    run_for(edit worlds, 7)
+    run_for(edit meddled, 7)
+    run_for(edit left_alone, 7)
 
     expect_alike(worlds.own, meddled)
     expect_alike(worlds.other(), left_alone)
@@ -113,13 +112,13 @@ test "a bird is on both prairies while it lives on both, if it saw the first dec
   (year, phase) = each((1, Phase.spring), (2, :winter), (3, :spring))
   var worlds = Worlds(1)
   worlds.meddle(:gather)
-  run_until(edit worlds, year, phase)
+  run_to(edit worlds, start_of(phase, year: year))
   var witnesses = all_birds().map(bird => (bird, worlds.own.individual(bird)))
   expect all_birds().all(bird => worlds.is_on_both(bird))
 
   for later in year + 1..=year + 4 {
     worlds.meddle(:back(worlds.own.underdog()))
-    run_until(edit worlds, later, :summer)
+    run_to(edit worlds, start_of(:summer, year: later))
     worlds.meddle(:gather)
     witnesses.retain(
       ((bird, who)) => worlds.own.individual(bird) == who and worlds.other().individual(bird) == who
@@ -133,7 +132,7 @@ test "a bird is on both prairies while it lives on both, if it saw the first dec
 test "birds born after a decoy that changed nothing are different birds, though they're just alike" {
   var worlds = Worlds(1)
   worlds.meddle(:put(vec2(30, 0), none))
-  run_until(edit worlds, 8, :spring)
+  run_to(edit worlds, start_of(:spring, year: 8))
   expect worlds.own.males == worlds.other().males and worlds.own.hens == worlds.other().hens
   for bird in all_birds() {
     expect worlds.is_on_both(bird) == (bird is :hen(id) and worlds.own.hens[id].first_year == 1)

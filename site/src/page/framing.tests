@@ -1,4 +1,5 @@
 import shading { vec2 }
+import ../life/running { run_for }
 import ../life/worlds { Worlds }
 
 fn panel(left: F32, top: F32, right: F32, bottom: F32) -> Area {
@@ -39,7 +40,7 @@ test "a male is shown with his decoys from any view, wherever he is, and then th
 ) {
   set_time_limit(5m)
   var worlds = Worlds(seed), start = Camera(layout.width, layout.height)
-  for _ in 0..second * 60 { worlds.step() }
+  run_for(edit worlds, second)
   panels = panels_of(layout)
   start.zoom_at(start.window / 2, F32(zoom) / 10)
   start.drag(vec2(F32(drag.0), F32(drag.1)))

@@ -1,6 +1,7 @@
 import shading { vec2 }
 import ../life/annals { Entry, Tally }
-import ../life/scenes { entries, run_until, with_ike_backed }
+import ../life/running { at_second, run_to, start_of }
+import ../life/scenes { entries, with_ike_backed }
 
 test "the headlines follow a backed male from obscurity to a tradition" {
   var worlds = Worlds(1)
@@ -9,22 +10,22 @@ test "the headlines follow a backed male from obscurity to a tradition" {
   worlds.meddle(:back(backed))
   expect headline(worlds) == "Nobody is in fashion yet."
 
-  while worlds.own.date.second() < 40 { worlds.step() }
+  run_to(edit worlds, at_second(40))
   expect headline(worlds) == "{name}, an ordinary dancer, is all the rage, with a little help."
 
-  while worlds.own.date.phase() != :winter { worlds.step() }
+  run_to(edit worlds, start_of(:winter))
   expect headline(worlds) == "The rings where {name} danced will outlast the snow."
 
-  while worlds.own.date.year() < 3 or worlds.own.date.phase() != :winter { worlds.step() }
+  run_to(edit worlds, start_of(:winter, year: 3))
   expect headline(worlds) == "{name}'s Ground is a tradition, begun with decoys in year 1."
 }
 
 test "on a prairie without decoys, the news counts the hens who chose and credits no help" {
   var worlds = Worlds(1)
-  while worlds.own.date.second() < 45 { worlds.step() }
+  run_to(edit worlds, at_second(45))
   expect headline(worlds).ends_with(" is in fashion.")
 
-  while worlds.own.date.phase() != :summer { worlds.step() }
+  run_to(edit worlds, start_of(:summer))
   mates = worlds.own.season.hens.filter_map(hen => hen.mate).sorted()
   star = mates.max_by(one => mates.count(other => other == one)) else panic("nobody mated")
   (identity, won) = (worlds.own.males[star].identity, mates.count(mate => mate == star))
@@ -38,7 +39,7 @@ test "the standings and the annals name the same favorite, even after a tie" {
   for seed in 0..40 {
     var world = World(seed)
     world.copying = 5
-    while world.date.phase() != :summer { world.step() }
+    run_to(edit world, start_of(:summer))
     (top, entry) = (standings(world), entries(world.annals)[0])
     expect (top[0].name, top[0].matings) == (entry.name, entry.matings)
     if top[1].matings == top[0].matings { ties += 1 }
@@ -59,7 +60,7 @@ test "a spring's result says what he won without decoys, and who won there" {
     (4, "Without decoys, he won 26."),
     (5, "Without decoys, Roscoe won 36."),
   ] {
-    run_until(edit worlds, year, :summer)
+    run_to(edit worlds, start_of(:summer, year: year))
     expect second_sentence(worlds) == expected
     worlds.switch()
     expect headline(worlds).ends_with(" matings.")
@@ -73,7 +74,7 @@ test "a spring's result says what he won without decoys, and who won there" {
 test "the comparison begins with the first decoy, and outlasts it" {
   var worlds = Worlds(1)
   worlds.meddle(:gather)
-  run_until(edit worlds, 1, :summer)
+  run_to(edit worlds, start_of(:summer))
   expect headline(worlds) == "Milo, an ordinary dancer, won 20 of this spring's 40 matings."
   expect matings_without_decoys(worlds, 20) is none
   worlds.meddle(:back(0))
@@ -88,7 +89,7 @@ test "the second sentence names the other prairie's favorite as its standings do
     var worlds = Worlds(seed)
     worlds.set_copying(5)
     worlds.meddle(:back(0))
-    run_until(edit worlds, 1, :summer)
+    run_to(edit worlds, start_of(:summer))
     (ours, theirs) = (standings(worlds.own)[0], standings(worlds.other()))
     who = if theirs[0].id == ours.id { "Without decoys, he" } else { " and {theirs[0].name}" }
     expect headline(worlds).ends_with("{who} won {theirs[0].matings}.")

@@ -1,18 +1,13 @@
 import shading { direction, vec2 }
 import ../life/decoys { Decoy }
 import ../life/prairie
+import ../life/running { run_for, run_until }
 import ../life/worlds { Worlds }
 import ../picture/grouse { Figure }
 import ../picture/light { Light }
 
+// Any time in a prairie's first two springs, or between them.
 type Second = Int where 0 <= it < 150
-
-// A prairie at any time in its first two springs, or between them.
-fn prairie_at(seed: u16, second: Second) -> Worlds {
-  var worlds = Worlds(seed)
-  for _ in 0..second * 60 { worlds.step() }
-  worlds
-}
 
 fn middle(male: Male) -> Vec2 {
   camera.to_picture(male.body.at, height: male.body.height + 0.5)
@@ -39,7 +34,8 @@ test "a decoy that's put beside a dancer, and nearer to no other male, is his al
   second: Second,
 ) {
   set_time_limit(5m)
-  worlds = prairie_at(seed, second)
+  var worlds = Worlds(seed)
+  run_for(edit worlds, second)
   for id, male in worlds.own.males {
     if not male.is_dancing() { continue }
     for at in places_round(male) {
@@ -54,7 +50,8 @@ test "a decoy that's put beside a dancer, and nearer to no other male, is his al
 
 test "a decoy with no male at his ring near it goes by the rings" (seed: u16, second: Second) {
   set_time_limit(5m)
-  worlds = prairie_at(seed, second)
+  var worlds = Worlds(seed)
+  run_for(edit worlds, second)
   males = worlds.own.males
   at_home = males.filter(male => prairie.distance(male.body.at, male.ring()) < 1.21)
   for at in males.flat_map(places_round) + prairie.sites.map(site => camera.to_picture(site)) {
@@ -66,8 +63,9 @@ test "a decoy with no male at his ring near it goes by the rings" (seed: u16, se
 }
 
 test "a decoy in a feeding male's ring is his when he's back, and one beside him at the berries isn't" {
-  var worlds = prairie_at(1, 20), tried = 0
-  while not worlds.own.males.any(male => male.stamina.activity == :feeding) { worlds.step() }
+  var worlds = Worlds(1), tried = 0
+  run_for(edit worlds, 20)
+  run_until(edit worlds, now => now.own.males.any(male => male.stamina.activity == :feeding))
   for id, male in worlds.own.males {
     if male.stamina.activity != :feeding { continue }
     ring = camera.to_picture(male.ring())
@@ -76,7 +74,7 @@ test "a decoy in a feeding male's ring is his when he's back, and one beside him
     if not put_decoy(edit later, ring) { continue }
     for at in places_round(male)[20..] { _ = put_decoy(edit later, at) }
     expect later.own.decoys.all.size > 1
-    while not later.own.males[id].is_dancing() { later.step() }
+    run_until(edit later, now => now.own.males[id].is_dancing())
     expect later.own.company()[id].decoys == 1
       and later.own.decoys.all[0].ring == later.own.males[id].ring()
     tried += 1
@@ -124,7 +122,7 @@ test "a tap on a body goes to its owner, unless another is painted in front ther
   set_time_limit(5m)
   var worlds = Worlds(seed)
   for _ in 0..2 { worlds.meddle(:back(worlds.own.underdog())) }
-  for _ in 0..second * 60 { worlds.step() }
+  run_for(edit worlds, second)
   world = worlds.own
   figures = poses.figures(world, Light(world.date, 0).time)
   for figure in figures {

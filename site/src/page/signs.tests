@@ -1,4 +1,5 @@
 import ../life/prairie
+import ../life/running { run_for }
 import ../life/scenes { with_ike_backed }
 import ../life/world { World }
 
@@ -58,7 +59,7 @@ test "at any zoom, a label shows on open grass just while its ground's middle is
   set_time_limit(5m)
   var world = with_ike_backed().own
   var view = if is_phone { Camera(390, 800) } else { Camera(960, 600) }
-  for _ in 0..second * 60 { world.step() }
+  run_for(edit world, second)
   sign = Sign { ground: prairie.sites[site % prairie.sites.size], size: vec2(170, 44) }
   view.zoom_at(view.window / 2, F32(zoom) / 10)
   aim = view.window * (vec2(F32(shift.0), F32(shift.1)) / 220 + 0.5)

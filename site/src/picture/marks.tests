@@ -1,4 +1,5 @@
 import ../life/prairie { distance }
+import ../life/running { at_second, run_to }
 import ../rules/season { hen_count }
 
 fn is_between(place: Vec2, from: Vec2, to: Vec2) -> Bool {
@@ -7,8 +8,7 @@ fn is_between(place: Vec2, from: Vec2, to: Vec2) -> Bool {
 
 test "every hen's dotted lines run all the way to the males she has visited, and nowhere else" {
   var world = World(each(1, 2))
-  second = each(F32(12), 25, 50)
-  while world.date.second() < second { world.step() }
+  run_to(edit world, at_second(each(12, 25, 50)))
   expect world.season.hens.any(hen => not hen.visits.is_empty())
 
   for id in 0..hen_count {
