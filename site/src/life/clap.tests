@@ -1,6 +1,7 @@
 // What a clap does to one prairie.
 import ../rules/opinion { MaleId, Visit }
 import ../rules/season { HenId, hen_count }
+import ./acts { act_on }
 import ./calendar { Date, ticks_per_second }
 import ./hen { Plan }
 import ./running { run_for, run_to, run_until, start_of }
@@ -23,7 +24,7 @@ fn is_at_home(world: World, id: HenId) -> Bool { world.hens[id].body.at == world
 
 test "hens who are out forget at once and take fright, and nothing else changes" {
   var world = World(each(1, 2))
-  world.decoys.surround(world.males[world.underdog()].ring())
+  act_on(edit world, :back(world.underdog()))
   run_for(edit world, each(6, 20, 35))
   before = copy world
   world.clap()
@@ -175,7 +176,7 @@ fn later_visits(edit world: World, id: HenId, male: MaleId) -> List<Visit> {
 test "a male whom she visits again is judged by the new visit alone, without his old decoys" {
   var world = World(1), revisits = 0
   ike = world.underdog()
-  world.decoys.surround(world.males[ike].ring())
+  act_on(edit world, :back(ike))
   while world.date.phase() == :spring {
     world.step()
     for id, hen in world.hens {
@@ -229,7 +230,7 @@ test "an underdog who is backed halfway through the spring does far better after
     var world = World(seed)
     run_for(edit world, 22)
     underdog = world.underdog()
-    world.decoys.surround(world.males[underdog].ring())
+    act_on(edit world, :back(underdog))
     var flushed = copy world
     flushed.clap()
     run_to(edit world, start_of(:summer))

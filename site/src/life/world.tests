@@ -1,6 +1,7 @@
 import shading
 import ../rules/opinion { Visit }
 import ../rules/stamina { stamp_cost }
+import ./acts { Act, act_on }
 import ./running { at_second, last_tick_of, run_for, run_to, run_until, start_of }
 import ./scenes { entries }
 
@@ -142,7 +143,7 @@ test "a hen keeps to the favorite whom she set off back to, though the copying i
 fn back_ordinary_male(edit world: World) -> Int {
   id = world.males.find_where(male => male.identity.vigor is 10..=11)
     else panic("nobody is ordinary")
-  world.decoys.surround(world.males[id].ring())
+  act_on(edit world, :back(id))
 
   id
 }
@@ -206,7 +207,7 @@ test "a male who is given decoys in the middle of a fight keeps them" {
 
   duel = copy (world.duels.first_where(duel => duel.ticks == 50) else panic("it was just found"))
   id = if is_challenger { duel.challenger } else { duel.holder }
-  meddle(edit world, :back(id))
+  act_on(edit world, :back(id))
   run_for(edit world, 5)
   expect world.company()[id].decoys == 3
   expect world.males[id].is_dancing() and not world.males[id].body.is_flying()
@@ -292,47 +293,20 @@ test "the fighting stops with the spring, and every male spends the autumn feedi
   }
 }
 
-type Meddling = put(x: i8, y: i8) | back(MaleId) | gather | set_copying(Copying)
-
-fn meddle(edit world: World, meddling: Meddling) {
-  match meddling {
-    :put(x, y) => world.decoys.put(
-      decoys.Decoy(shading.vec2(F32(x), F32(y)) / 5, world.males.map(male => male.ring()))
-    )
-    :back(id) => world.decoys.surround(world.males[id].ring())
-    :gather => world.decoys.gather()
-    :set_copying(copying) => world.copying = copying
-  }
-}
-
-test "the rules hold however the viewer meddles" (seed: u16, acts: [Meddling; 12]) {
-  set_time_limit(5m)
-  var world = World(seed)
-  for act in acts {
-    meddle(edit world, act)
-    for _ in 0..300 {
-      (males, season) = (copy world.males, copy world.season)
-      world.step()
-      for id, male in world.males { expect_honest_energy(males[id], male) }
-      expect_made_in_person(world, season)
-    }
-  }
-
-  expect 30 <= world.season.matings.sum() <= 40
-  expect entries(world.annals)[0].matings == world.season.matings.max()
-}
-
-test "the rules hold however the viewer claps and meddles" (
+test "the rules hold however the viewer meddles, with claps or without" (
   seed: u16,
-  acts: [(Meddling, Bool); 12],
+  turns: [[Act; 2]; 12],
 ) {
   set_time_limit(5m)
+  may_clap = each(false, true)
   var world = World(seed)
-  for (act, has_clap) in acts {
-    meddle(edit world, act)
+  for turn in turns {
     mates = world.season.hens.map(hen => hen.mate)
-    if has_clap { world.clap() }
-    for _ in 0..300 {
+    for act in turn {
+      if may_clap or act != :clap { act_on(edit world, act) }
+    }
+
+    for _ in 0..5 * calendar.ticks_per_second {
       (males, season) = (copy world.males, copy world.season)
       world.step()
       for id, male in world.males { expect_honest_energy(males[id], male) }
@@ -342,7 +316,10 @@ test "the rules hold however the viewer claps and meddles" (
     for id, hen in world.season.hens { expect mates[id] is none or hen.mate == mates[id] }
   }
 
-  expect world.annals.springs[0].matings() == world.season.hens.count(hen => hen.mate is not none)
+  spring = world.annals.springs[0]
+  expect spring.matings() == world.season.hens.count(hen => hen.mate is not none)
+  expect (spring.favorite?.matings else 0) == world.season.matings.max()
+  expect may_clap or 30 <= world.season.matings.sum() <= 40
 }
 
 // How many hens kept this dancer company through a tick. One who is coming back to him counts only
@@ -458,7 +435,7 @@ test "the annals count the hens who chose, and credit decoys only in the spring 
 test "each ring's tally is the hens whom an onlooker saw choosing there that spring" {
   var world = World(each(1, 2))
   for year in 1..=3 {
-    if year == 2 { meddle(edit world, :back(world.underdog())) }
+    if year == 2 { act_on(edit world, :back(world.underdog())) }
     var seen = List.filled(prairie.sites.size, 0)
     while world.date.year() < year or world.date.phase() != :winter {
       before = copy world.season
@@ -482,7 +459,7 @@ test "each ring's tally is the hens whom an onlooker saw choosing there that spr
 test "decoys get credit for swaying a hen, though they're gathered before she gets back to him" {
   var world = World(1)
   underdog = world.underdog()
-  meddle(edit world, :back(underdog))
+  act_on(edit world, :back(underdog))
   while not world.hens.any(hen => hen.plan == :accepting(underdog)) { world.step() }
   world.decoys.gather()
   run_to(edit world, start_of(:winter))
@@ -514,7 +491,7 @@ test "the underdog is a little-known male who has no decoys yet" {
   for _ in 0..6 { world.males[feeblest].be_chosen() }
   unknown = world.underdog()
   expect unknown != feeblest and world.males[unknown].fame < 1
-  meddle(edit world, :back(unknown))
+  act_on(edit world, :back(unknown))
   expect world.underdog() != unknown
 }
 
@@ -533,7 +510,7 @@ test "an underdog who is backed in year 6, or in the summer before it, dances in
   run_to(edit world, at_second(second, year: year))
   id = world.underdog()
   underdog = copy world.males[id].identity
-  meddle(edit world, :back(id))
+  act_on(edit world, :back(id))
   for spring in [6, 7] {
     run_to(edit world, at_second(10, year: spring))
     stamps = world.males[id].stamina.stamps
@@ -553,7 +530,7 @@ test "the underdog is the least promising with two springs left, or else with on
   latest_year = each(1, 2, 3)
   var world = World(1)
   run_to(edit world, at_second(second))
-  meddle(edit world, :back(backed))
+  act_on(edit world, :back(backed))
   for id, edit male in world.males {
     identity = Identity { ..male.identity, last_year: min(prospects[id].last_year, latest_year) }
     male = Male(identity, male.site, edit world.dice)
@@ -573,7 +550,7 @@ test "hens who hardly copy aren't taken in by a feeble male's decoys" {
   var world = World(each(0..4))
   world.copying = 5
   underdog = world.underdog()
-  meddle(edit world, :back(underdog))
+  act_on(edit world, :back(underdog))
   run_to(edit world, start_of(:winter))
   expect world.season.matings[underdog] <= 1
 }

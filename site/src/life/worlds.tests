@@ -1,6 +1,7 @@
 import shading { vec2 }
 import ../rules/opinion { male_count }
 import ../rules/season { hen_count }
+import ./acts { Act, act_on, place }
 import ./calendar { Phase }
 import ./running { run_for, run_to, start_of }
 import ./scenes { entries, with_ike_backed }
@@ -23,55 +24,31 @@ fn expect_alike(a: World, b: World) {
   expect a.season == b.season and a.rings == b.rings and a.annals == b.annals
 }
 
-type Act =
-  | put(x: i8, y: i8)
-  | back(MaleId)
-  | pick_up_oldest
-  | gather
-  | set_copying(Copying)
-  | clap
-  | switch
+// Asks for an act as the page would.
+fn ask_for(edit worlds: Worlds, act: Act) {
+  match act {
+    :put(x, y) => worlds.meddle(:put(place(x, y), none))
+    :back(id) => worlds.meddle(:back(id))
+    :pick_up_oldest => if worlds.own.decoys.all.first()?.at is some(at) {
+      worlds.meddle(:pick_up(at))
+    }
+    :gather => worlds.meddle(:gather)
+    :set_copying(copying) => worlds.set_copying(copying)
+    :clap => worlds.clap()
+    :switch => worlds.switch()
+  }
+}
 
 // Each of the two plain worlds is told only what its prairie should hear of.
 test "each prairie is just what it would have been by itself" (seed: u16, acts: [Act; 12]) {
   set_time_limit(5m)
   var worlds = Worlds(seed), meddled = World(seed), left_alone = World(seed), is_away = false
   for act in acts {
-    var decoys = copy meddled.decoys
-    match act {
-      :put(x, y) => {
-        at = vec2(F32(x), F32(y)) / 5
-        worlds.meddle(:put(at, none))
-        decoys.put(Decoy(at, meddled.males.map(male => male.ring())))
-      }
-      :back(id) => {
-        worlds.meddle(:back(id))
-        decoys.surround(meddled.males[id].ring())
-      }
-      :pick_up_oldest => if meddled.decoys.all.first() is some(oldest) {
-        worlds.meddle(:pick_up(oldest.at))
-        decoys.pick_up(oldest.at)
-      }
-      :gather => {
-        worlds.meddle(:gather)
-        decoys.gather()
-      }
-      :set_copying(copying) => {
-        worlds.set_copying(copying)
-        (meddled.copying, left_alone.copying) = (copying, copying)
-      }
-      :clap => {
-        worlds.clap()
-        meddled.clap()
-        left_alone.clap()
-      }
-      :switch => {
-        worlds.switch()
-        is_away = not is_away
-      }
-    }
+    ask_for(edit worlds, act)
+    if act == :switch { is_away = not is_away }
+    if not (act.moves_decoys() and is_away) { act_on(edit meddled, act) }
+    if not act.moves_decoys() { act_on(edit left_alone, act) }
 
-    if not is_away { meddled.decoys = decoys }
     run_for(edit worlds, 7)
     run_for(edit meddled, 7)
     run_for(edit left_alone, 7)
