@@ -12,8 +12,8 @@ import ./picture/poses
 // The test's GPU is slow, so there are four frames a second, and it only draws the ones looked at.
 const ticks_per_frame = 15
 
-// Each shape that the style sheets tell apart, with the smallest windows that have it, and two
-// more.
+// Phones held each way, windows on both sides of the break at 700 pixels, and a desktop. None is
+// from 861 to 920 pixels wide, which toolbar.css also tells apart.
 pub const windows = [
   (320, 480), (320, 568), (360, 640), (390, 800), (700, 501), (568, 320), (844, 360), (701, 501),
   (960, 600), (700, 600), (800, 390),

@@ -99,7 +99,8 @@ test "the second sentence names the other prairie's favorite as its standings do
   expect ties > 0
 }
 
-// No seed is known to give a whole spring without a mating, so this asks before one is over.
+// Claps can leave a spring without a mating, but both prairies hear them. To find just one that has
+// no mating, this asks before the spring is over.
 test "nothing is added if no hen chose on one of the prairies" {
   var seen = Set<(Bool, Bool)>()
   for seed in 0..6 {

@@ -13,14 +13,16 @@ fn middle(male: Male) -> Vec2 {
   camera.to_picture(male.body.at, height: male.body.height + 0.5)
 }
 
-fn length_of(male: Male) -> F32 { 1.5 * poses.size_of(male) * camera.scale_at(male.body.at) }
+// A body is 1.6 long. These keep a little to each side of that, so that rounding decides no tap.
+const within_a_body: F32 = 1.5
+const beyond_a_body: F32 = 1.65
 
-// Places all round a male, up to a body's length from him.
+fn scale_of(male: Male) -> F32 { poses.size_of(male) * camera.scale_at(male.body.at) }
+
+// Places all round a male, within a body's length of him.
 fn places_round(male: Male) -> List<Vec2> {
-  List.filled_by(
-    24,
-    k => middle(male) + direction(F32(k) * 2.4) * (length_of(male) * F32(k + 17) / 40),
-  )
+  farthest = within_a_body * scale_of(male)
+  List.filled_by(24, k => middle(male) + direction(F32(k) * 2.4) * (farthest * F32(k + 17) / 40))
 }
 
 // Returns false if the tap isn't on the grass.
@@ -55,7 +57,7 @@ test "a decoy with no male at his ring near it goes by the rings" (seed: u16, se
   males = worlds.own.males
   at_home = males.filter(male => prairie.distance(male.body.at, male.ring()) < 1.21)
   for at in males.flat_map(places_round) + prairie.sites.map(site => camera.to_picture(site)) {
-    is_alone = at_home.all(male => (middle(male) - at).length() > length_of(male) * 1.1)
+    is_alone = at_home.all(male => (middle(male) - at).length() > beyond_a_body * scale_of(male))
     var tried = copy worlds
     if not is_alone or not put_decoy(edit tried, at) { continue }
     expect tried.own.decoys.all == [Decoy(camera.to_ground(at), males.map(male => male.ring()))]

@@ -4,7 +4,7 @@ test "a place on the ground is found again from its pixel" (x: i8, y: i8) {
   expect (found - ground).length() < 0.001
 }
 
-test "no window sees past the picture's edges" (
+test "while its opening is the whole window, no window sees past the picture's edges" (
   width: u16,
   height: u16,
   moves: List<(i16, i16, u8)>,
