@@ -6,7 +6,7 @@ import ./life/decoys { Decoy }
 import ./life/hen { Hen }
 import ./life/prairie
 import ./life/running { run_to, start_of }
-import ./life/scenes { entries, with_ike_backed }
+import ./life/scenes { with_ike_backed }
 import ./life/world { Bird, World }
 import ./life/worlds { Worlds }
 import ./page/placing { Area }
@@ -565,7 +565,7 @@ test "three years of backing found a tradition, which is labeled and written up"
   viewer = Viewer()
   var twin = copy viewer.twin
   twin.decoys.surround(twin.males[twin.underdog()].ring())
-  while entries(twin.annals).size < 3 { twin.step() }
+  run_to(edit twin, start_of(:summer, year: 3))
 
   tab = viewer.tab
   tab.click("Back an underdog")
@@ -578,7 +578,8 @@ test "three years of backing found a tradition, which is labeled and written up"
   tab.click("Field notes")
   tab.click("Years")
   years = tab.texts(css("td")).filter(cell => not cell.is_empty())
-  (first, third) = (entries(twin.annals)[0], entries(twin.annals)[2])
+  [some(first), some(_), some(third)] =
+    twin.annals.springs.map(spring => spring.favorite) else panic("a spring had no favorite")
   expect years[..2] == ["3", third.name]
   expect years[10..] == ["1", name, "7", "{first.matings}", "Decoys"]
   tab.click("Males")

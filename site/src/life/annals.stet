@@ -12,10 +12,15 @@ const years_kept = 100
 pub data Mating { male: Int, ring: Vec2, had_decoys: Bool }
 
 // A spring's most chosen male.
-pub data Entry { year: Int, name: Text, vigor: Int, matings: Int, had_decoys: Bool }
+pub data Favorite { year: Int, name: Text, vigor: Int, matings: Int, had_decoys: Bool }
 
 // A place that was made fashionable by its founder. A good year there has a quarter of all matings.
-pub data Ground { founder: Entry, center: Vec2, good_years: Int = 1, poor_years_running: Int = 0 }
+pub data Ground {
+  founder: Favorite,
+  center: Vec2,
+  good_years: Int = 1,
+  poor_years_running: Int = 0,
+}
 
 pub fn Ground.name(self) -> Text { "{@founder.name}'s Ground" }
 pub fn Ground.is_tradition(self) -> Bool { @good_years >= 3 }
@@ -26,10 +31,10 @@ pub data Tally { ring: Vec2, matings: Int }
 
 // A finished spring, which has no favorite if no hen chose. The grounds are as they were once it
 // had been written up.
-pub data Spring { year: Int, favorite: Entry?, tallies: List<Tally>, grounds: List<Ground> }
+pub data Spring { year: Int, favorite: Favorite?, tallies: List<Tally>, grounds: List<Ground> }
 
 pub fn Spring.matings(self) -> Int { @tallies.sum(tally => tally.matings) }
-pub fn Spring.was_helped(self) -> Bool { @favorite is some(entry) and entry.had_decoys }
+pub fn Spring.was_helped(self) -> Bool { @favorite is some(favorite) and favorite.had_decoys }
 
 pub type Annals {
   pub readonly grounds: List<Ground> = [],
@@ -48,10 +53,10 @@ pub spec fn Annals.has_written_up(self, year: Int, season: Season, males: [Ident
   @springs.last() is some(spring)
     and spring.year == year
     and if season.most_chosen() is some(star) {
-      spring.favorite is some(entry)
-        and entry.year == year
-        and entry.name == males[star].name
-        and entry.matings == season.hens.count(hen => hen.mate == star)
+      spring.favorite is some(favorite)
+        and favorite.year == year
+        and favorite.name == males[star].name
+        and favorite.matings == season.hens.count(hen => hen.mate == star)
     } else {
       spring.favorite is none
     }
@@ -87,7 +92,21 @@ pub fn Annals.close_spring(edit self, year: Int, season: Season, males: [Identit
 
   matings = replace(edit @this_spring, [])
   @review_grounds(matings)
-  favorite = season.most_chosen().map(star => @enter_favorite(year, star, season, males, matings))
+
+  var favorite: Favorite? = none
+  if season.most_chosen() is some(id) {
+    his = matings.filter(mating => mating.male == id)
+    star = Favorite {
+      year,
+      name: males[id].name,
+      vigor: males[id].vigor,
+      matings: season.matings[id],
+      had_decoys: his.any(mating => mating.had_decoys),
+    }
+
+    @found_ground(star, his)
+    favorite = star
+  }
 
   if @springs.size == years_kept { _ = @springs.remove(0) }
   @springs.push(Spring { year, favorite, tallies: tally_by_ring(matings), grounds: @grounds })
@@ -108,29 +127,12 @@ fn tally_by_ring(matings: [Mating]) -> List<Tally> {
   tallies
 }
 
-fn Annals.enter_favorite(
-  edit self,
-  year: Int,
-  star: Int,
-  season: Season,
-  males: [Identity],
-  matings: [Mating],
-) -> Entry {
-  his = matings.filter(mating => mating.male == star)
-  first = his.first() else panic("a mating wasn't noted")
-  entry = Entry {
-    year,
-    name: males[star].name,
-    vigor: males[star].vigor,
-    matings: season.matings[star],
-    had_decoys: his.any(mating => mating.had_decoys),
-  }
-
+// His ground is round the ring where he was first chosen, unless another covers that already.
+fn Annals.found_ground(edit self, founder: Favorite, his_matings: [Mating]) {
+  first = his_matings.first() else panic("a mating wasn't noted")
   if not @grounds.any(ground => ground.covers(first.ring)) {
-    @grounds.push(Ground { founder: entry, center: first.ring })
+    @grounds.push(Ground { founder, center: first.ring })
   }
-
-  entry
 }
 
 fn Annals.review_grounds(edit self, matings: [Mating]) {

@@ -1,6 +1,5 @@
 import ../rules/opinion { Visit, male_count }
 import ./dice { Dice }
-import ./scenes { entries }
 
 const otis = Mating { male: 0, ring: shading.vec2(-10, 0), had_decoys: true }
 const bram = Mating { male: 1, ring: shading.vec2(10, 0), had_decoys: false }
@@ -27,12 +26,12 @@ fn Annals.traditions(self) -> List<Text> {
   @grounds.filter(ground => ground.is_tradition()).map(ground => ground.name())
 }
 
-test "each spring's entry is for its most chosen male" {
+test "each spring's favorite is its most chosen male" {
   var annals = Annals()
   annals.spring([bram, otis, otis])
   annals.spring([])
-  expect entries(annals)
-    == [Entry { year: 1, name: "Otis", vigor: 9, matings: 2, had_decoys: true }]
+  expect annals.springs.map(spring => spring.favorite)
+    == [some(Favorite { year: 1, name: "Otis", vigor: 9, matings: 2, had_decoys: true }), none]
   expect annals.grounds.is_empty()
 }
 
@@ -61,7 +60,7 @@ test "a male who founds two grounds gives his name to both" {
 test "a tie goes to the male who is listed first, as it does in the standings" {
   var annals = Annals()
   annals.spring([bram, otis, otis, bram])
-  expect entries(annals).map(entry => entry.name) == ["Otis"]
+  expect annals.springs.size == 1 and annals.springs[0].favorite?.name == "Otis"
 }
 
 test "a favorite had help if decoys stood by at any of his own matings" {
@@ -69,13 +68,14 @@ test "a favorite had help if decoys stood by at any of his own matings" {
   annals.spring([otis, bram, bram])
   annals.spring([bram, Mating { ..bram, had_decoys: true }, bram])
   annals.spring([bram])
-  expect entries(annals).map(entry => entry.had_decoys) == [false, true, false]
+  expect annals.springs.map(spring => spring.favorite?.had_decoys) == [false, true, false]
 }
 
 test "only the last hundred years are kept" {
   var annals = Annals()
   for _ in 0..102 { annals.spring([otis]) }
-  expect entries(annals).map(entry => entry.year) == List.filled_by(100, k => k + 3)
+  expect annals.springs.map(spring => spring.favorite?.year)
+    == List.filled_by(100, k => some(k + 3))
 }
 
 test "a mating stays at the ring where it took place, whoever has that ring later" {

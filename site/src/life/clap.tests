@@ -5,7 +5,6 @@ import ./acts { act_on }
 import ./calendar { Date, ticks_per_second }
 import ./hen { Plan }
 import ./running { run_for, run_to, run_until, start_of }
-import ./scenes { entries }
 import ./world { World }
 
 fn every_hen() -> List<Int> { List.filled_by(hen_count, id => id) }
@@ -186,7 +185,7 @@ test "a male whom she visits again is judged by the new visit alone, without his
       var clapped = copy world
       seen = later_visits(edit clapped, id, ike)
       expect clapped.season.hens[id].visits.filter(visit => visit.male == ike) == seen
-      expect entries(clapped.annals)[0].had_decoys
+      expect clapped.annals.springs[0].favorite?.had_decoys
         == (clapped.season.most_chosen() == ike and world.season.matings[ike] > 0)
       revisits += seen.size
     }

@@ -3,7 +3,6 @@ import ../rules/opinion { Visit }
 import ../rules/stamina { stamp_cost }
 import ./acts { Act, act_on }
 import ./running { at_second, last_tick_of, run_for, run_to, run_until, start_of }
-import ./scenes { entries }
 
 fn expect_honest_energy(before: Male, after: Male) {
   (at, gain) = (after.body.at, after.stamina.energy - before.stamina.energy)
@@ -257,7 +256,7 @@ test "the first prairie has no second Pike, and its favorites win what they alwa
   }
 
   run_to(edit world, start_of(:winter, year: 12))
-  expect entries(world.annals).map(entry => entry.matings)
+  expect world.annals.springs.map(spring => spring.favorite?.matings)
     == [20, 35, 32, 26, 36, 30, 25, 25, 21, 25, 21, 25]
 }
 
@@ -427,8 +426,9 @@ test "the annals count the hens who chose, and credit decoys only in the spring 
     won = List.filled_by(male_count, id => world.season.hens.count(hen => hen.mate == id))
     star = won.find(won.max() else 0) else panic("there are always males")
     (name, vigor) = (world.males[star].identity.name, world.males[star].identity.vigor)
-    expect entries(world.annals)[year - 1..]
-      == [annals.Entry { year, name, vigor, matings: won[star], had_decoys: year == 2 }]
+    expect world.annals.springs.size == year
+    expect world.annals.springs[year - 1].favorite
+      == annals.Favorite { year, name, vigor, matings: won[star], had_decoys: year == 2 }
   }
 }
 
@@ -463,9 +463,9 @@ test "decoys get credit for swaying a hen, though they're gathered before she ge
   while not world.hens.any(hen => hen.plan == :accepting(underdog)) { world.step() }
   world.decoys.gather()
   run_to(edit world, start_of(:winter))
-  entry = entries(world.annals)[0]
-  expect entry.name == world.males[underdog].identity.name
-  expect entry.had_decoys and world.annals.grounds[0].founder.had_decoys
+  favorite = world.annals.springs[0].favorite else panic("no hen chose")
+  expect favorite.name == world.males[underdog].identity.name
+  expect favorite.had_decoys and world.annals.grounds[0].founder.had_decoys
 }
 
 test "decoys on empty grass lure a male to them" {

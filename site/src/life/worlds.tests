@@ -4,10 +4,10 @@ import ../rules/season { hen_count }
 import ./acts { Act, act_on, place }
 import ./calendar { Phase }
 import ./running { run_for, run_to, start_of }
-import ./scenes { entries, with_ike_backed }
+import ./scenes { with_ike_backed }
 
-fn favorites(world: World) -> List<Text> {
-  entries(world.annals).map(entry => "{entry.name} {entry.matings}")
+fn favorites(world: World) -> List<Text?> {
+  world.annals.springs.map(spring => spring.favorite.map(star => "{star.name} {star.matings}"))
 }
 
 test "backing Ike changes five years of favorites on one prairie, and none on the other" {

@@ -1,5 +1,5 @@
 import random
-import ../life/annals { Entry }
+import ../life/annals { Favorite }
 import ../life/prairie { distance, sites }
 import ../rules/season { hen_count }
 
@@ -28,7 +28,7 @@ fn expect_clear_names(seed: Int, count: Int) {
   var rng = random.new(seed), rings = copy sites
   rng.shuffle(edit rings)
   tallies = rings[..count].map(ring => Tally { ring, matings: hen_count / count })
-  founder = Entry { year: 1, name: "Chester", vigor: 7, matings: 1, had_decoys: false }
+  founder = Favorite { year: 1, name: "Chester", vigor: 7, matings: 1, had_decoys: false }
   var grounds = List<Ground>()
   for center in rings {
     if grounds.all(ground => distance(ground.center, center) >= ground_radius) {

@@ -1,7 +1,7 @@
 import shading { vec2 }
-import ../life/annals { Entry, Tally }
+import ../life/annals { Favorite, Tally }
 import ../life/running { at_second, run_to, start_of }
-import ../life/scenes { entries, with_ike_backed }
+import ../life/scenes { with_ike_backed }
 
 test "the headlines follow a backed male from obscurity to a tradition" {
   var worlds = Worlds(1)
@@ -40,8 +40,8 @@ test "the standings and the annals name the same favorite, even after a tie" {
     var world = World(seed)
     world.copying = 5
     run_to(edit world, start_of(:summer))
-    (top, entry) = (standings(world), entries(world.annals)[0])
-    expect (top[0].name, top[0].matings) == (entry.name, entry.matings)
+    (top, favorite) = (standings(world), world.annals.springs[0].favorite)
+    expect favorite?.name == top[0].name and favorite?.matings == top[0].matings
     if top[1].matings == top[0].matings { ties += 1 }
   }
 
@@ -118,7 +118,7 @@ test "nothing is added if no hen chose on one of the prairies" {
 }
 
 fn caption(won: Int, at_each_ring: [Int]) -> Text {
-  favorite = Entry { year: 1, name: "Otis", vigor: 9, matings: won, had_decoys: false }
+  favorite = Favorite { year: 1, name: "Otis", vigor: 9, matings: won, had_decoys: false }
   tallies = at_each_ring.map(matings => Tally { ring: vec2(0, 0), matings })
   summary(Spring { year: 1, favorite: if won > 0 { favorite } else { none }, tallies, grounds: [] })
 }
