@@ -1,5 +1,4 @@
 // A dialog that explains the world, and lists its males and its years.
-import fields
 import icons { Icon }
 import extra/data_table { Table, column }
 import widgets/dialog { Dialog }
@@ -92,12 +91,8 @@ view Guide() {
   <p class="muted">"Scroll or pinch to look closer, and drag to look around."</p>
 }
 
-data Row { name: Text, vigor: Int, matings: Int }
-Row is fields.Fields
-
 view Males() {
   live rows = news.standings(play.world)
-    .map(male => Row { name: male.name, vigor: male.vigor, matings: male.matings })
   live columns = [
     column("name", "Male", width: 90),
     column("vigor", "Stamps a bout", width: 140, numeric: true),

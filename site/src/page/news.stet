@@ -19,8 +19,9 @@ pub table talent(vigor: Int) -> Str {
 }
 
 pub data Standing { key id: Int, name: Text, vigor: Int, matings: Int }
+pub Standing is fields.Fields
 
-// Every male, with the most chosen first.
+// Every male, with the most chosen first. These are the rows of the Males table.
 pub fn standings(world: World) -> List<Standing> {
   claim result.size == male_count
   claim every standing in result {
