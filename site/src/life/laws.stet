@@ -1,9 +1,10 @@
 // The terms in which world.stet states its claims. None of this runs.
 import ../rules/opinion { MaleId }
 import ../rules/season { HenId }
+import ../rules/stamina { Stamina }
 import ./calendar
 import ./hen { is_true_account }
-import ./lek { Lek }
+import ./lek { Company, Lek }
 import ./lineage { Identity }
 import ./male { Male }
 import ./world { World }
@@ -30,15 +31,36 @@ pub spec fn goes_by_favorite(before: World, after: World, id: HenId) -> Bool {
 }
 
 // Whether any visit that's new to this hen's record is to the male whom she was watching, and holds
-// his stamps since she began, the decoys at his ring and the other hens there.
-pub spec fn records_what_she_saw(before: World, after: World, id: HenId) -> Bool {
+// his stamps since she began, and the decoys and other hens in his `company`.
+pub spec fn records_what_she_saw(
+  before: World,
+  after: World,
+  company: [Company],
+  id: HenId,
+) -> Bool {
+  lek = Lek { males: after.males, company, rings: after.rings }
   every visit in after.season.hens[id].visits {
-    before.season.hens[id].visits.has(visit) or is_true_account(visit, before.hens[id].plan, Lek {
-      males: after.males,
-      company: before.company(),
-      rings: after.rings,
-    })
+    before.season.hens[id].visits.has(visit) or is_true_account(visit, before.hens[id].plan, lek)
   }
+}
+
+// Whether this hen, if the summer has just started or she had finished courting, recorded nothing
+// and has finished now.
+pub spec fn stops_courting_for_good(before: World, after: World, id: HenId) -> Bool {
+  if after.date.is_start_of(:summer) or before.hens[id].plan.is_after_courting() {
+    identical(after.season, before.season) and after.hens[id].plan.is_after_courting()
+  }
+}
+
+// The same, of all the hens together.
+pub spec fn nobody_courts_after_spring(before: World, after: World) -> Bool {
+  if after.date.is_start_of(:summer) or is_courting_over(before) {
+    identical(after.season, before.season) and is_courting_over(after)
+  }
+}
+
+spec fn is_courting_over(world: World) -> Bool {
+  every hen in world.hens { hen.plan.is_after_courting() }
 }
 
 // Whether this hen did as she should at a clap in the spring. If she was hidden or already fleeing,
@@ -88,6 +110,15 @@ pub spec fn notes_each_choice(before: World, after: World) -> Bool {
       == after.season.matings.sum() - before.season.matings.sum()
 }
 
+// Whether the spring was written up if it has just ended. At any other tick, no spring may change.
+pub spec fn writes_up_spring_as_it_ends(before: World, after: World) -> Bool {
+  if after.date.is_start_of(:summer) {
+    after.annals.has_written_up(after.date.year(), before.season, before.identities())
+  } else {
+    identical(after.annals.springs, before.annals.springs)
+  }
+}
+
 // Whether each hen who has chosen this year is counted once: in the notes while the spring lasts,
 // and on its map from then on, when no more can choose.
 pub spec fn maps_every_choice(world: World) -> Bool {
@@ -98,7 +129,7 @@ pub spec fn maps_every_choice(world: World) -> Bool {
       world.annals.this_spring.size == choices
     } else {
       world.annals.this_spring.is_empty()
-        and (every hen in world.hens { hen.plan.is_after_courting() })
+        and is_courting_over(world)
         and world.annals.springs.last() is some(spring)
         and spring.year == world.date.year()
         and spring.tallies.sum(tally => tally.matings) == choices
@@ -137,12 +168,69 @@ pub spec fn have_same_stores(before: [Male], after: [Male]) -> Bool {
   }
 }
 
+// Whether nothing but stamping and feeding changed a male's energy in this tick. A yearling has
+// only what he eats.
+pub spec fn accounts_for_energy(before: World, after: World) -> Bool {
+  every id, male in after.males {
+    male.stamina.follows(before.males[id].stamina)
+      or (gives_way(before, after, id) and male.stamina.follows(Stamina()))
+  }
+}
+
 // Whether the wear is the same everywhere, apart from growing where one of these males was dancing.
 pub spec fn is_worn_by_dancers(before: [Int], after: [Int], males: [Male]) -> Bool {
   after.size == before.size and every site, wear in after {
     wear == before[site]
       or (wear > before[site] and males.any(male => male.site == site and male.is_dancing()))
   }
+}
+
+// Whether only dancers wore the rings in this tick. The grass regrows just as a spring starts.
+pub spec fn accounts_for_wear(before: World, after: World) -> Bool {
+  if after.date.is_start_of(:spring) {
+    is_worn_by_dancers(before.rings.wear.map(wear => wear * 3 / 4), after.rings.wear, before.males)
+  } else {
+    is_worn_by_dancers(before.rings.wear, after.rings.wear, before.males)
+  }
+}
+
+// Whether the male who had this id before has had his last year by now.
+pub spec fn is_past_his_years(before: World, after: World, id: Int) -> Bool {
+  before.males[id].identity.last_year < after.date.year()
+}
+
+// Whether this is the tick at which he should give way to a yearling.
+pub spec fn gives_way(before: World, after: World, id: Int) -> Bool {
+  after.date.is_start_of(:spring) and is_past_his_years(before, after, id)
+}
+
+// Whether each male is who he was a tick ago, apart from those who should give way to yearlings.
+pub spec fn keeps_lineage(before: World, after: World) -> Bool {
+  every id, male in after.males {
+    if gives_way(before, after, id) {
+      is_yearling(male.identity, before, after)
+    } else {
+      male.identity == before.males[id].identity
+    }
+  }
+}
+
+// Whether each male who's past his years has left his ring to a yearling who hasn't eaten yet, and
+// every other is untouched.
+pub spec fn replaces_just_the_old(before: World, after: World) -> Bool {
+  every id, male in after.males {
+    if is_past_his_years(before, after, id) {
+      is_yearling(male.identity, before, after)
+        and male.stamina == Stamina()
+        and male.site == before.males[id].site
+    } else {
+      identical(male, before.males[id])
+    }
+  }
+}
+
+spec fn is_yearling(son: Identity, before: World, after: World) -> Bool {
+  is_born_of(son, before) and son.first_year == after.date.year()
 }
 
 // Whether his father is a male whom a hen chose in that world's season. He has no known father only

@@ -3,18 +3,19 @@ import math { tau }
 import shading { Vec2 }
 import ../rules/opinion { Copying, MaleId, male_count }
 import ../rules/season { HenId, Season, hen_count, keeps_choices }
-import ../rules/stamina { Stamina }
 import ./ambition
 import ./annals { Annals, Mating }
 import ./calendar { Date }
 import ./decoys { Decoys }
 import ./dice { Dice }
 import ./duel { Duel }
-import ./hen { Hen, is_true_account }
+import ./hen { Hen }
 import ./laws {
-  goes_by_favorite, has_new_name, has_own_rings, has_two_springs, have_same_stores, heeds_clap,
-  hides_no_decoys, invents_no_decoys, is_born_of, is_worn_by_dancers, is_worth_backing,
-  maps_every_choice, notes_each_choice, recalls_decoys, records_what_she_saw, stays_with_decoys,
+  accounts_for_energy, accounts_for_wear, gives_way, goes_by_favorite, has_new_name, has_own_rings,
+  has_two_springs, have_same_stores, heeds_clap, hides_no_decoys, invents_no_decoys,
+  is_past_his_years, is_worn_by_dancers, is_worth_backing, keeps_lineage, maps_every_choice,
+  nobody_courts_after_spring, notes_each_choice, recalls_decoys, records_what_she_saw,
+  replaces_just_the_old, stays_with_decoys, stops_courting_for_good, writes_up_spring_as_it_ends,
 }
 import ./lek { Company, Lek }
 import ./lineage { Identity }
@@ -128,7 +129,7 @@ pub fn World.first_year(self, bird: Bird) -> Int {
   }
 }
 
-fn World.identities(self) -> List<Identity> { @males.map(male => male.identity) }
+pub fn World.identities(self) -> List<Identity> { @males.map(male => male.identity) }
 fn World.is_dueling(self, id: MaleId) -> Bool { @duels.any(duel => duel.involves(id)) }
 
 pub fn World.can_clap(self) -> Bool { @date.phase() == :spring }
@@ -160,57 +161,28 @@ pub fn World.clap(edit self) {
   }
 }
 
+// One tick. Any new year begins, or any spring that's over is written up. Then the males dance or
+// feed, and compete for places, and last the hens move.
 pub fn World.step(edit self) {
-  claim every id in 0..hen_count { records_what_she_saw(old self, self, id) }
+  // A hen goes by what she has seen, and only a new spring frees her to choose again.
+  claim every id in 0..hen_count { records_what_she_saw(old self, self, old @company(), id) }
   claim every id in 0..hen_count { goes_by_favorite(old self, self, id) }
-
-  // Only a new spring frees a hen to choose again.
   claim @date.is_start_of(:spring) or keeps_choices(old @season, @season)
 
-  // The spring is written up as it ends, and decoys get no credit unless some have been put out.
-  claim if @date.is_start_of(:summer) {
-    @annals.has_written_up(@date.year(), old @season, old @identities())
-  }
-
-  claim invents_no_decoys(old self, self)
-
-  // A spring's map adds up to the hens who chose, and the maps change only as a spring ends.
+  // The annals gain a spring just as it ends, and its map adds up to the hens who chose.
+  claim writes_up_spring_as_it_ends(old self, self)
   claim if maps_every_choice(old self) { maps_every_choice(self) }
-  claim @date.is_start_of(:summer) or identical(@annals.springs, old @annals.springs)
 
-  // The decoys that the viewer gives to one male never pass to a rival.
+  // Decoys get no credit unless some have been put out, and a male's never pass to a rival.
+  claim invents_no_decoys(old self, self)
   claim stays_with_decoys(old self, self)
 
-  // The grass regrows once a year, as the spring starts.
-  claim if @date.is_start_of(:spring) {
-    is_worn_by_dancers((old @rings).wear.map(wear => wear * 3 / 4), @rings.wear, old @males)
-  } else {
-    is_worn_by_dancers((old @rings).wear, @rings.wear, old @males)
-  }
-
-  // Nothing but stamping and feeding changes a male's energy, and a yearling has only what he eats.
-  claim every id, male in @males {
-    male.stamina.follows((old @males)[id].stamina)
-      or (@date.is_start_of(:spring)
-        and (old @males)[id].identity.last_year < @date.year()
-        and male.stamina.follows(Stamina()))
-  }
-
-  // A male gives way only when his years are up, and to the son of a male whom a hen chose.
-  claim every id, male in @males {
-    before = (old @males)[id].identity
-    if @date.is_start_of(:spring) and before.last_year < @date.year() {
-      is_born_of(male.identity, old self) and male.identity.first_year == @date.year()
-    } else {
-      male.identity == before
-    }
-  }
-
-  // One name never stands for two birds.
-  claim every id, male in old @males {
-    if @date.is_start_of(:spring) and male.identity.last_year < @date.year() {
-      has_new_name(old self, self, id)
-    }
+  // Males pay for their stamps and wear their rings, until they give way to yearlings.
+  claim accounts_for_energy(old self, self)
+  claim accounts_for_wear(old self, self)
+  claim keeps_lineage(old self, self)
+  claim every id in 0..male_count {
+    if gives_way(old self, self, id) { has_new_name(old self, self, id) }
   }
 
   @date.ticks += 1
@@ -285,46 +257,27 @@ fn World.move_hens(edit self, company: [Company]) {
   proved require company.size == male_count
   claim keeps_choices(old @season, @season)
   claim notes_each_choice(old self, self)
-  claim if @date.is_start_of(:summer) or (every hen in old @hens { hen.plan.is_after_courting() }) {
-    identical(@season, old @season) and every hen in @hens { hen.plan.is_after_courting() }
-  }
-
+  claim nobody_courts_after_spring(old self, self)
   claim invents_no_decoys(old self, self)
   claim have_same_stores(old @males, @males)
   claim every id in 0..hen_count { goes_by_favorite(old self, self, id) }
-  claim every id in 0..hen_count {
-    every visit in @season.hens[id].visits {
-      (old @season).hens[id].visits.has(visit) or is_true_account(visit, (old @hens)[id].plan, Lek {
-        males: @males,
-        company,
-        rings: @rings,
-      })
-    }
-  }
+  claim every id in 0..hen_count { records_what_she_saw(old self, self, company, id) }
 
   for id in 0..hen_count { @move_hen(id, company) }
 }
 
 fn World.move_hen(edit self, id: HenId, company: [Company]) {
   proved require every around in company { around.decoys == 0 or not @decoys.all.is_empty() }
+  claim records_what_she_saw(old self, self, company, id)
   claim goes_by_favorite(old self, self, id)
   claim hides_no_decoys(old self, self, id)
   claim notes_each_choice(old self, self)
-  claim if @date.is_start_of(:summer) or (old @hens)[id].plan.is_after_courting() {
-    identical(@season, old @season) and @hens[id].plan.is_after_courting()
-  }
-
+  claim stops_courting_for_good(old self, self, id)
   claim invents_no_decoys(old self, self)
   claim every other in 0..hen_count {
     other == id
       or (identical(@hens[other], (old @hens)[other])
         and identical(@season.hens[other], (old @season).hens[other]))
-  }
-
-  // Her record gains nothing but what she has just seen.
-  claim every visit in @season.hens[id].visits {
-    (old @season).hens[id].visits.has(visit)
-      or is_true_account(visit, (old @hens)[id].plan, Lek { males: @males, company, rings: @rings })
   }
 
   lek = Lek { males: @males, company, rings: @rings }
@@ -357,18 +310,7 @@ fn World.mate(edit self, hen: HenId, male: MaleId) {
 fn World.begin_year(edit self) {
   claim every hen in @season.hens { hen.visits.is_empty() and hen.mate is none }
   claim every hen in @hens { hen.plan == :waiting }
-  claim every id, male in @males {
-    before = (old @males)[id]
-    if before.identity.last_year < @date.year() {
-      is_born_of(male.identity, old self)
-        and male.identity.first_year == @date.year()
-        and male.stamina == Stamina()
-        and male.site == before.site
-    } else {
-      identical(male, before)
-    }
-  }
-
+  claim replaces_just_the_old(old self, self)
   claim @rings.wear == (old @rings).wear.map(wear => wear * 3 / 4)
 
   @replace_old_males()
@@ -389,20 +331,9 @@ fn World.begin_year(edit self) {
 }
 
 fn World.replace_old_males(edit self) {
-  claim every id, male in @males {
-    before = (old @males)[id]
-    if before.identity.last_year < @date.year() {
-      is_born_of(male.identity, old self)
-        and male.identity.first_year == @date.year()
-        and male.stamina == Stamina()
-        and male.site == before.site
-    } else {
-      identical(male, before)
-    }
-  }
-
-  claim every id, male in old @males {
-    if male.identity.last_year < @date.year() { has_new_name(old self, self, id) }
+  claim replaces_just_the_old(old self, self)
+  claim every id in 0..male_count {
+    if is_past_his_years(old self, self, id) { has_new_name(old self, self, id) }
   }
 
   // A father is listed once for each mating. He may die this winter too, and leave his id to a
@@ -416,9 +347,7 @@ fn World.replace_old_males(edit self) {
     invariant every male in old @males { taken.has(male.identity.name) }
     invariant every male in @males { taken.has(male.identity.name) }
     invariant every earlier in 0..id {
-      if (old @males)[earlier].identity.last_year < @date.year() {
-        has_new_name(old self, self, earlier)
-      }
+      if is_past_his_years(old self, self, earlier) { has_new_name(old self, self, earlier) }
     }
 
     if @males[id].identity.last_year >= @date.year() { continue }
