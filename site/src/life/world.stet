@@ -1,4 +1,6 @@
 // Everything that lives on the prairie, moved on one tick at a time. Nothing here draws.
+// Read World.step first. Its parts follow in the order that it calls them, and after those come the
+// clap and what can be asked of a world. The terms that the claims use are in laws.stet.
 import math { tau }
 import shading { Vec2 }
 import ../rules/opinion { Copying, MaleId, male_count }
@@ -78,89 +80,6 @@ fn young_hen(first_year: Int, edit dice: Dice) -> Hen {
   Hen(home, home, edit dice, first_year: first_year)
 }
 
-// Who is standing at each male's ring.
-pub fn World.company(self) -> List<Company> {
-  claim result.size == male_count
-  claim every id, company in result {
-    company.decoys == @decoys.all.count(decoy => decoy.ring == @males[id].ring())
-      and company.hens == @hens.count(hen => hen.host(@males) == id)
-  }
-
-  var company = @males.map(male => Company { decoys: u16(@decoys.watching(male.ring())) })
-  for hen in @hens {
-    if hen.host(@males) is some(id) { company[id].hens += 1 }
-  }
-
-  company
-}
-
-// The male who has least going for him, of those at a ring that's safe and has no decoys. He has
-// two springs left if any of them has, and failing that, one.
-pub fn World.underdog(self) -> MaleId {
-  claim if any id in 0..male_count { is_worth_backing(self, id) } { is_worth_backing(self, result) }
-  claim if any id in 0..male_count { is_worth_backing(self, id) and has_two_springs(self, id) } {
-    has_two_springs(self, result)
-  }
-
-  first_spring = if @date.phase() == :spring { @date.year() } else { @date.year() + 1 }
-  least = List.filled_by(male_count, id => id).min_by(id => {
-    male = @males[id]
-    is_spoken_for = @is_dueling(id) or @decoys.watching(male.ring()) > 0
-    has_danced_his_last = @date.phase() != :spring and male.identity.last_year <= @date.year()
-    is_ruled_out = is_spoken_for or has_danced_his_last
-    is_second_best = is_ruled_out or male.identity.last_year <= first_spring
-    (is_ruled_out, is_second_best, male.fame.to_int_clamped(0, 99), male.identity.vigor)
-  })
-
-  least else panic("there are always males")
-}
-
-pub fn World.individual(self, bird: Bird) -> Individual {
-  match bird {
-    :male(id) => :named(@males[id].identity.name)
-    :hen(id) => :nesting_at(@hens[id].home)
-  }
-}
-
-pub fn World.first_year(self, bird: Bird) -> Int {
-  match bird {
-    :male(id) => @males[id].identity.first_year
-    :hen(id) => @hens[id].first_year
-  }
-}
-
-pub fn World.identities(self) -> List<Identity> { @males.map(male => male.identity) }
-fn World.is_dueling(self, id: MaleId) -> Bool { @duels.any(duel => duel.involves(id)) }
-
-pub fn World.can_clap(self) -> Bool { @date.phase() == :spring }
-
-pub fn World.clap(edit self) {
-  claim if @date.phase() == :spring {
-    every id in 0..hen_count { heeds_clap(old self, self, id) }
-  } else {
-    identical(self, old self)
-  }
-
-  // It touches no male, ring or decoy, takes no time, and leaves the dice alone.
-  claim identical(self, World { ..old self, hens: @hens, season: @season })
-
-  // It neither makes nor undoes a choice, and a hen who has chosen keeps her reasons.
-  claim @season.matings == (old @season).matings
-  claim every id, before in (old @season).hens {
-    if before.mate is none { @season.hens[id].mate is none } else { @season.hens[id] == before }
-  }
-
-  claim invents_no_decoys(old self, self)
-  claim if maps_every_choice(old self) { maps_every_choice(self) }
-
-  if not @can_clap() { return }
-  for id in 0..hen_count {
-    if @hens[id].is_in_long_grass() { continue }
-    @hens[id].take_fright(@season.hens[id].mate is not none)
-    @season.forget(id)
-  }
-}
-
 // One tick. Any new year begins, or any spring that's over is written up. Then the males dance or
 // feed, and compete for places, and last the hens move.
 pub fn World.step(edit self) {
@@ -200,6 +119,56 @@ pub fn World.step(edit self) {
   @compete_for_places(company)
   prove stays_with_decoys(old self, self)
   @move_hens(company)
+}
+
+fn World.begin_year(edit self) {
+  claim every hen in @season.hens { hen.visits.is_empty() and hen.mate is none }
+  claim every hen in @hens { hen.plan == :waiting }
+  claim replaces_just_the_old(old self, self)
+  claim @rings.wear == (old @rings).wear.map(wear => wear * 3 / 4)
+
+  @replace_old_males()
+
+  // A young hen has no habits, so it's mostly through them that a new fashion can catch on.
+  for id, edit hen in @hens {
+    invariant every earlier in 0..id { @hens[earlier].plan == :waiting }
+
+    hen = if @dice.chance(0.35) {
+      young_hen(@date.year(), edit @dice)
+    } else {
+      hen.next_spring(edit @dice)
+    }
+  }
+
+  @rings.regrow()
+  @season = Season()
+}
+
+fn World.replace_old_males(edit self) {
+  claim replaces_just_the_old(old self, self)
+  claim every id in 0..male_count {
+    if is_past_his_years(old self, self, id) { has_new_name(old self, self, id) }
+  }
+
+  // A father is listed once for each mating. He may die this winter too, and leave his id to a
+  // yearling, so they're all listed before anyone is replaced.
+  fathers = @season.hens.filter_map(hen => hen.mate).map(id => @males[id].identity)
+
+  // The names of those who die this winter stay taken.
+  var taken =
+    @males.map(male => male.identity.name) + @annals.grounds.map(ground => ground.founder.name)
+  for id in 0..male_count {
+    invariant every male in old @males { taken.has(male.identity.name) }
+    invariant every male in @males { taken.has(male.identity.name) }
+    invariant every earlier in 0..id {
+      if is_past_his_years(old self, self, earlier) { has_new_name(old self, self, earlier) }
+    }
+
+    if @males[id].identity.last_year >= @date.year() { continue }
+    identity = lineage.hatch(@date.year(), fathers, taken, edit @dice)
+    taken.push(identity.name)
+    @males[id] = Male(identity, @males[id].site, edit @dice)
+  }
 }
 
 fn World.move_males(edit self, company: [Company]) {
@@ -307,52 +276,85 @@ fn World.mate(edit self, hen: HenId, male: MaleId) {
   @annals.note(Mating { male, ring, had_decoys: saw_decoys or @decoys.watching(ring) > 0 })
 }
 
-fn World.begin_year(edit self) {
-  claim every hen in @season.hens { hen.visits.is_empty() and hen.mate is none }
-  claim every hen in @hens { hen.plan == :waiting }
-  claim replaces_just_the_old(old self, self)
-  claim @rings.wear == (old @rings).wear.map(wear => wear * 3 / 4)
+pub fn World.can_clap(self) -> Bool { @date.phase() == :spring }
 
-  @replace_old_males()
-
-  // A young hen has no habits, so it's mostly through them that a new fashion can catch on.
-  for id, edit hen in @hens {
-    invariant every earlier in 0..id { @hens[earlier].plan == :waiting }
-
-    hen = if @dice.chance(0.35) {
-      young_hen(@date.year(), edit @dice)
-    } else {
-      hen.next_spring(edit @dice)
-    }
+pub fn World.clap(edit self) {
+  claim if @date.phase() == :spring {
+    every id in 0..hen_count { heeds_clap(old self, self, id) }
+  } else {
+    identical(self, old self)
   }
 
-  @rings.regrow()
-  @season = Season()
-}
+  // It touches no male, ring or decoy, takes no time, and leaves the dice alone.
+  claim identical(self, World { ..old self, hens: @hens, season: @season })
 
-fn World.replace_old_males(edit self) {
-  claim replaces_just_the_old(old self, self)
-  claim every id in 0..male_count {
-    if is_past_his_years(old self, self, id) { has_new_name(old self, self, id) }
+  // It neither makes nor undoes a choice, and a hen who has chosen keeps her reasons.
+  claim @season.matings == (old @season).matings
+  claim every id, before in (old @season).hens {
+    if before.mate is none { @season.hens[id].mate is none } else { @season.hens[id] == before }
   }
 
-  // A father is listed once for each mating. He may die this winter too, and leave his id to a
-  // yearling, so they're all listed before anyone is replaced.
-  fathers = @season.hens.filter_map(hen => hen.mate).map(id => @males[id].identity)
+  claim invents_no_decoys(old self, self)
+  claim if maps_every_choice(old self) { maps_every_choice(self) }
 
-  // The names of those who die this winter stay taken.
-  var taken =
-    @males.map(male => male.identity.name) + @annals.grounds.map(ground => ground.founder.name)
-  for id in 0..male_count {
-    invariant every male in old @males { taken.has(male.identity.name) }
-    invariant every male in @males { taken.has(male.identity.name) }
-    invariant every earlier in 0..id {
-      if is_past_his_years(old self, self, earlier) { has_new_name(old self, self, earlier) }
-    }
-
-    if @males[id].identity.last_year >= @date.year() { continue }
-    identity = lineage.hatch(@date.year(), fathers, taken, edit @dice)
-    taken.push(identity.name)
-    @males[id] = Male(identity, @males[id].site, edit @dice)
+  if not @can_clap() { return }
+  for id in 0..hen_count {
+    if @hens[id].is_in_long_grass() { continue }
+    @hens[id].take_fright(@season.hens[id].mate is not none)
+    @season.forget(id)
   }
 }
+
+// Who is standing at each male's ring.
+pub fn World.company(self) -> List<Company> {
+  claim result.size == male_count
+  claim every id, company in result {
+    company.decoys == @decoys.all.count(decoy => decoy.ring == @males[id].ring())
+      and company.hens == @hens.count(hen => hen.host(@males) == id)
+  }
+
+  var company = @males.map(male => Company { decoys: u16(@decoys.watching(male.ring())) })
+  for hen in @hens {
+    if hen.host(@males) is some(id) { company[id].hens += 1 }
+  }
+
+  company
+}
+
+// The male who has least going for him, of those at a ring that's safe and has no decoys. He has
+// two springs left if any of them has, and failing that, one.
+pub fn World.underdog(self) -> MaleId {
+  claim if any id in 0..male_count { is_worth_backing(self, id) } { is_worth_backing(self, result) }
+  claim if any id in 0..male_count { is_worth_backing(self, id) and has_two_springs(self, id) } {
+    has_two_springs(self, result)
+  }
+
+  first_spring = if @date.phase() == :spring { @date.year() } else { @date.year() + 1 }
+  least = List.filled_by(male_count, id => id).min_by(id => {
+    male = @males[id]
+    is_spoken_for = @is_dueling(id) or @decoys.watching(male.ring()) > 0
+    has_danced_his_last = @date.phase() != :spring and male.identity.last_year <= @date.year()
+    is_ruled_out = is_spoken_for or has_danced_his_last
+    is_second_best = is_ruled_out or male.identity.last_year <= first_spring
+    (is_ruled_out, is_second_best, male.fame.to_int_clamped(0, 99), male.identity.vigor)
+  })
+
+  least else panic("there are always males")
+}
+
+pub fn World.individual(self, bird: Bird) -> Individual {
+  match bird {
+    :male(id) => :named(@males[id].identity.name)
+    :hen(id) => :nesting_at(@hens[id].home)
+  }
+}
+
+pub fn World.first_year(self, bird: Bird) -> Int {
+  match bird {
+    :male(id) => @males[id].identity.first_year
+    :hen(id) => @hens[id].first_year
+  }
+}
+
+pub fn World.identities(self) -> List<Identity> { @males.map(male => male.identity) }
+fn World.is_dueling(self, id: MaleId) -> Bool { @duels.any(duel => duel.involves(id)) }
