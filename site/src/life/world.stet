@@ -329,17 +329,27 @@ pub fn World.underdog(self) -> MaleId {
     has_two_springs(self, result)
   }
 
-  first_spring = if @date.phase() == :spring { @date.year() } else { @date.year() + 1 }
+  // A fashion takes two springs, so his outlook matters most. Fame comes before vigor, since even a
+  // feeble male is no underdog once he's known. It's rounded down, so that the little known all tie
+  // and vigor decides among them.
   least = List.filled_by(male_count, id => id).min_by(id => {
     male = @males[id]
-    is_spoken_for = @is_dueling(id) or @decoys.watching(male.ring()) > 0
-    has_danced_his_last = @date.phase() != :spring and male.identity.last_year <= @date.year()
-    is_ruled_out = is_spoken_for or has_danced_his_last
-    is_second_best = is_ruled_out or male.identity.last_year <= first_spring
-    (is_ruled_out, is_second_best, male.fame.to_int_clamped(0, 99), male.identity.vigor)
+    (Int(@outlook(id)), male.fame.to_int_clamped(0, 99), male.identity.vigor)
   })
 
   least else panic("there are always males")
+}
+
+// How well a male would do as the underdog, with the best first.
+type Outlook = two_springs | one_spring | ruled_out
+
+fn World.outlook(self, id: MaleId) -> Outlook {
+  male = @males[id]
+  first_spring = if @date.phase() == :spring { @date.year() } else { @date.year() + 1 }
+  is_spoken_for = @is_dueling(id) or @decoys.watching(male.ring()) > 0
+  has_danced_his_last = @date.phase() != :spring and male.identity.last_year <= @date.year()
+  if is_spoken_for or has_danced_his_last { return :ruled_out }
+  if male.identity.last_year > first_spring { :two_springs } else { :one_spring }
 }
 
 pub fn World.individual(self, bird: Bird) -> Individual {
