@@ -59,7 +59,7 @@ pub spec fn nobody_courts_after_spring(before: World, after: World) -> Bool {
   }
 }
 
-spec fn is_courting_over(world: World) -> Bool {
+pub spec fn is_courting_over(world: World) -> Bool {
   every hen in world.hens { hen.plan.is_after_courting() }
 }
 

@@ -15,9 +15,10 @@ import ./hen { Hen }
 import ./laws {
   accounts_for_energy, accounts_for_wear, gives_way, goes_by_favorite, has_new_name, has_own_rings,
   has_two_springs, have_same_stores, heeds_clap, hides_no_decoys, invents_no_decoys,
-  is_past_his_years, is_worn_by_dancers, is_worth_backing, keeps_lineage, maps_every_choice,
-  nobody_courts_after_spring, notes_each_choice, recalls_decoys, records_what_she_saw,
-  replaces_just_the_old, stays_with_decoys, stops_courting_for_good, writes_up_spring_as_it_ends,
+  is_courting_over, is_past_his_years, is_worn_by_dancers, is_worth_backing, keeps_lineage,
+  maps_every_choice, nobody_courts_after_spring, notes_each_choice, recalls_decoys,
+  records_what_she_saw, replaces_just_the_old, stays_with_decoys, stops_courting_for_good,
+  writes_up_spring_as_it_ends,
 }
 import ./lek { Company, Lek }
 import ./lineage { Identity }
@@ -109,15 +110,15 @@ pub fn World.step(edit self) {
   if @date.is_start_of(:summer) { @annals.close_spring(@date.year(), @season, @identities()) }
 
   company = @company()
+
+  // These two keep the proof of stays_with_decoys quick.
   prove every id, male in old @males { @males[id].site == male.site }
   prove every id, male in old @males {
     if (old @decoys).all.any(decoy => decoy.ring == male.ring()) { company[id].decoys > 0 }
   }
 
   @move_males(company)
-  prove every id, male in old @males { @males[id].site == male.site }
   @compete_for_places(company)
-  prove stays_with_decoys(old self, self)
   @move_hens(company)
 }
 
@@ -174,6 +175,7 @@ fn World.replace_old_males(edit self) {
 fn World.move_males(edit self, company: [Company]) {
   claim is_worn_by_dancers((old @rings).wear, @rings.wear, old @males)
   claim every id, male in @males { male.stamina.follows((old @males)[id].stamina) }
+  claim every id, male in old @males { @males[id].site == male.site }
 
   is_spring = @date.phase() == :spring
   for id, edit male in @males {
@@ -232,7 +234,15 @@ fn World.move_hens(edit self, company: [Company]) {
   claim every id in 0..hen_count { goes_by_favorite(old self, self, id) }
   claim every id in 0..hen_count { records_what_she_saw(old self, self, company, id) }
 
-  for id in 0..hen_count { @move_hen(id, company) }
+  for id in 0..hen_count {
+    // Without this, nobody_courts_after_spring takes a long search to prove.
+    invariant if @date.is_start_of(:summer) or is_courting_over(old self) {
+      identical(@season, old @season)
+        and every earlier in 0..id { @hens[earlier].plan.is_after_courting() }
+    }
+
+    @move_hen(id, company)
+  }
 }
 
 fn World.move_hen(edit self, id: HenId, company: [Company]) {
