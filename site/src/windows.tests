@@ -3,8 +3,8 @@ import shading { Vec2, vec2 }
 import test_tabs { BoundingBox, css, wait }
 import ./life/prairie
 import ./life/scenes { with_ike_backed }
+import ./page/outlines
 import ./page/placing { Area }
-import ./page/signs
 import ./picture/camera { bottom, half_width, to_ground }
 import ./viewer { Viewer, area_of, is_decoy_blue, windows }
 
@@ -137,7 +137,7 @@ fn expect_any_ring_can_be_cleared(edit viewer: Viewer) {
 
   taken = panels(viewer).map(area_of) + outside
   for site in prairie.sites {
-    ring = signs.around_dancer(site, viewer.camera)
+    ring = outlines.around_dancer(site, viewer.camera)
     from_origin = ring.center - viewer.camera.to_window(vec2(0, 0))
     reach = Area { center: (least + most) / 2 + from_origin, size: most - least + ring.size * 1.1 }
     expect placing.find_room(Area { ..ring, center: reach.center }, taken, reach) is not none

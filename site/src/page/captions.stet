@@ -5,6 +5,7 @@ import ../life/calendar
 import ../picture/camera
 import ../rules/season { hen_count }
 import ./news
+import ./outlines
 import ./panels
 import ./placing { Area }
 import ./play
@@ -46,7 +47,7 @@ pub view Labels() {
   <Traditions/>
   for id, male in play.world.males key id {
     if not has_name_tag(id) { continue }
-    <Label at={signs.name_tag_foot(male)} class="name">{male.identity.name}</Label>
+    <Label at={outlines.name_tag_foot(male)} class="name">{male.identity.name}</Label>
   }
 }
 
@@ -58,8 +59,8 @@ fn has_name_tag(id: Int) -> Bool {
 fn around_males() -> List<Area> {
   var areas = List<Area>()
   for id, male in play.world.males {
-    areas.push(signs.around_male(male, stage.camera))
-    if has_name_tag(id) { areas.push(signs.around_name_tag(male, stage.camera)) }
+    areas.push(outlines.around_male(male, stage.camera))
+    if has_name_tag(id) { areas.push(outlines.around_name_tag(male, stage.camera)) }
   }
 
   areas
@@ -71,9 +72,9 @@ view Traditions() {
   var sizes: List<Vec2> = []
   live grounds = play.world.annals.grounds.filter(ground => ground.is_tradition())
   live rings = play.world.males.map(male => male.ring())
-  live around_rings = @rings.map(ring => signs.around_dancer(ring, stage.camera))
+  live around_rings = @rings.map(ring => outlines.around_dancer(ring, stage.camera))
   live decoys = play.world.decoys.all.map(decoy => decoy.at)
-  live taken = @covered + @decoys.map(at => signs.around_decoy(at, stage.camera))
+  live taken = @covered + @decoys.map(at => outlines.around_decoy(at, stage.camera))
 
   // A new label has no place until it has been measured.
   live measured = List.filled_by(min(@grounds.size, @sizes.size), k => Sign {

@@ -2,23 +2,19 @@
 import shading { Vec2 }
 import ../life/male { Male }
 import ../life/world { World }
-import ../picture/camera { Camera, to_picture }
+import ../picture/camera { Camera }
+import ./outlines
 import ./placing { Area }
-import ./signs
 
 // A strip that's narrower than this many pixels is of little use, however long it is.
 const useful_breadth: F32 = 80
 
 // Tells the camera which part of the window the panels leave open, and returns that.
 pub fn look_between(edit camera: Camera, panels: [Area]) -> ignorable Area {
-  opening = placing.largest_room(panels, window_of(camera), useful_breadth) else window_of(camera)
+  window = outlines.of_window(camera)
+  opening = placing.largest_room(panels, window, useful_breadth) else window
   camera.set_opening(opening.top_left(), opening.bottom_right())
   opening
-}
-
-pub fn is_out_of_view(male: Male, camera: Camera) -> Bool {
-  feet = Area { center: camera.to_window(to_picture(male.body.at)), size: Vec2.zero() }
-  not window_of(camera).contains(feet)
 }
 
 // Brings a male and his decoys to the middle of the opening, unless they're all clear already. If
@@ -29,7 +25,7 @@ pub fn show(edit camera: Camera, male: Male, world: World, panels: [Area]) {
   while not fits(placing.around(parts_of(male, world, camera)), opening) and camera.back_away() {}
 
   whole = placing.around(parts_of(male, world, camera))
-  subject = if fits(whole, opening) { whole } else { signs.around_male(male, camera) }
+  subject = if fits(whole, opening) { whole } else { outlines.around_male(male, camera) }
   camera.drag(opening.center - subject.center)
 }
 
@@ -37,9 +33,9 @@ pub fn show(edit camera: Camera, male: Male, world: World, panels: [Area]) {
 fn parts_of(male: Male, world: World, camera: Camera) -> List<Area> {
   var parts = world.decoys.all
     .filter(decoy => decoy.ring == male.ring())
-    .map(decoy => signs.around_decoy(decoy.at, camera))
-  if male.is_at_ring() { parts.push(signs.around_dancer(male.ring(), camera)) }
-  parts + [signs.around_male(male, camera)]
+    .map(decoy => outlines.around_decoy(decoy.at, camera))
+  if male.is_at_ring() { parts.push(outlines.around_dancer(male.ring(), camera)) }
+  parts + [outlines.around_male(male, camera)]
 }
 
 fn fits(area: Area, opening: Area) -> Bool {
@@ -47,7 +43,5 @@ fn fits(area: Area, opening: Area) -> Bool {
 }
 
 fn is_clear(area: Area, camera: Camera, panels: [Area]) -> Bool {
-  window_of(camera).contains(area) and not panels.any(panel => panel.overlaps(area))
+  outlines.of_window(camera).contains(area) and not panels.any(panel => panel.overlaps(area))
 }
-
-fn window_of(camera: Camera) -> Area { Area { center: camera.window / 2, size: camera.window } }

@@ -1,6 +1,7 @@
 import shading { vec2 }
 import ../life/running { run_for }
 import ../life/worlds { Worlds }
+import ../picture/camera { to_picture }
 
 fn panel(left: F32, top: F32, right: F32, bottom: F32) -> Area {
   Area.between(vec2(left, top), vec2(right, bottom))
@@ -48,8 +49,8 @@ test "a male is shown with his decoys from any view, wherever he is, and then th
     var world = copy worlds.own, view = copy start
     world.decoys.surround(male.ring())
     show(edit view, male, world, panels)
-    for area in world.decoys.all.map(decoy => signs.around_decoy(decoy.at, view))
-        + [signs.around_male(male, view)] {
+    for area in world.decoys.all.map(decoy => outlines.around_decoy(decoy.at, view))
+        + [outlines.around_male(male, view)] {
       expect Area.between(vec2(0, 0), view.window).contains(area)
       expect not panels.any(other => other.overlaps(area))
     }
@@ -64,7 +65,7 @@ test "a phone turns to a male who's out of view, and a wide window has no need t
   world = World(1)
   tad = world.males[14]
   var phone = Camera(390, 800), desktop = Camera(1280, 800)
-  expect is_out_of_view(tad, phone) and not is_out_of_view(tad, desktop)
+  expect not outlines.is_in_view(tad.body.at, phone) and outlines.is_in_view(tad.body.at, desktop)
   show(edit phone, tad, world, [])
   show(edit desktop, tad, world, [])
   expect (phone.to_window(to_picture(tad.ring())).x - 195).abs() < 0.01

@@ -8,6 +8,7 @@ import ../picture/camera { Camera }
 import ../picture/scene { Scene }
 import ../rules/opinion { MaleId }
 import ./framing
+import ./outlines
 import ./panels
 import ./picking
 import ./play
@@ -56,7 +57,7 @@ task show_followed_male {
 
   await next_draw()
   some(:male(id)) = play.followed else return
-  if framing.is_out_of_view(play.world.males[id], @camera) { show(id) }
+  if not outlines.is_in_view(play.world.males[id].body.at, @camera) { show(id) }
 }
 
 // Backing him may open a card, which has to be drawn before it can be measured.
