@@ -1,6 +1,7 @@
 // The viewer's wooden hens. A decoy has no id in the season's record, so it has no way to choose
 // anyone.
 import shading { Vec2 }
+import ../rules/opinion { MaleId }
 import ./prairie { distance }
 
 pub const limit = 6
@@ -10,8 +11,12 @@ const reach: F32 = 3.2
 // so that the males who crowd in later can't take it from the one it was meant for.
 pub data Decoy { at: Vec2, ring: Vec2? }
 
-// It watches the nearest ring that's in use, or failing that an empty site, which may lure a male.
-pub fn Decoy.new(at: Vec2, rings_in_use: [Vec2]) -> Decoy {
+// Settles the ring of a decoy that's put down by a tap. `rings_in_use` has each male's, by his id.
+// If it's `beside` a male, it watches his, though another may be nearer. Otherwise it watches the
+// nearest that's in use, or failing that an empty site, which may lure a male. Who it's beside
+// depends on the picture, so page/picking.stet measures that.
+pub fn Decoy.new(at: Vec2, rings_in_use: [Vec2], beside: MaleId? = none) -> Decoy {
+  if beside is some(id) { return Decoy { at, ring: rings_in_use[id] } }
   Decoy { at, ring: nearest_in_reach(rings_in_use, at) else nearest_in_reach(prairie.sites, at) }
 }
 

@@ -13,6 +13,11 @@ test "a decoy prefers a ring that's in use, and watches nothing from outside the
   expect Decoy(shading.vec2(30, 0), [near]).ring is none
 }
 
+test "a decoy that's beside a male watches his ring, though another's is nearer" {
+  (near, next) = (prairie.sites[0], prairie.sites[1])
+  expect Decoy(near.mix(next, 0.4), [next, near], beside: 0).ring == next
+}
+
 test "a decoy watches a ring only from within a few steps of it" {
   far_ring = shading.vec2(40, 0)
   expect Decoy(shading.vec2(43, 0), [far_ring]).ring == far_ring

@@ -5,7 +5,7 @@ import ./decoys { Decoy }
 import ./laws { maps_every_choice, recalls_decoys }
 import ./world { Bird, World }
 
-// A decoy that's put beside a male watches his ring, though another's may be nearer.
+// What the viewer can do with the decoys.
 pub type Meddling = put(at: Vec2, beside: MaleId?) | back(MaleId) | pick_up(Vec2) | gather
 
 // The two have one history until the first decoy is put down, so only then is the other copied.
@@ -124,8 +124,10 @@ pub fn Worlds.meddle(edit self, meddling: Meddling) -> ignorable Bool {
   }
 
   match meddling {
-    :put(at, some(id)) => @own.decoys.put(Decoy { at, ring: @own.males[id].ring() })
-    :put(at, none) => @own.decoys.put(Decoy(at, @own.males.map(male => male.ring())))
+    :put(at, beside) => {
+      rings = @own.males.map(male => male.ring())
+      @own.decoys.put(Decoy(at, rings, beside: beside))
+    }
     :back(id) => @own.decoys.surround(@own.males[id].ring())
     :pick_up(at) => @own.decoys.pick_up(at)
     :gather => @own.decoys.gather()

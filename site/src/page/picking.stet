@@ -9,8 +9,8 @@ import ../picture/light { Light }
 import ../picture/poses
 import ../rules/opinion { MaleId, male_count }
 
-// A tap that's on no body still counts this near the middle of one. It's no more, so that it's easy
-// to put a decoy right beside a bird.
+// A tap that's on no body still counts this near the middle of one, at life size. It's no more, so
+// that it's easy to put a decoy right beside a bird.
 const near_miss: F32 = 0.6
 
 pub type Target = bird(Bird) | decoy(Vec2) | grass(at: Vec2, beside: MaleId?) | sky
@@ -24,29 +24,31 @@ pub fn target_at(world: World, at: Vec2) -> Target {
     return if pose.bird is some(bird) { :bird(bird) } else { :decoy(pose.figure.body.at) }
   }
 
-  nearest = things_in(world).min_by(((_, body)) => distance_to(body, at))
-  if nearest is some((target, body)) and distance_to(body, at) < near_miss { return target }
+  nearest = things_in(world).min_by(((_, body)) => life_size_distance(body, at))
+  if nearest is some((target, body)) and life_size_distance(body, at) < near_miss { return target }
   if at.y > camera.skyline { :grass(camera.to_ground(at), male_beside(world, at)) } else { :sky }
 }
 
-// The male whom a decoy at this place in the picture is meant for.
+// The nearest male who's at his ring and within a body's length of this place in the picture.
+// Decoy.new takes it from there, and settles which ring a decoy watches.
 fn male_beside(world: World, at: Vec2) -> MaleId? {
   claim (result is none) == every male in world.males { not is_beside(male, at) }
   claim if result is some(id) {
     is_beside(world.males[id], at) and every other in world.males {
-      not is_beside(other, at) or gap(world.males[id].body, at) <= gap(other.body, at)
+      not is_beside(other, at)
+        or picture_distance(world.males[id].body, at) <= picture_distance(other.body, at)
     }
   }
 
   List
     .filled_by(male_count, id => id)
     .filter(id => is_beside(world.males[id], at))
-    .min_by(id => gap(world.males[id].body, at))
+    .min_by(id => picture_distance(world.males[id].body, at))
 }
 
 fn is_beside(male: Male, at: Vec2) -> Bool {
   length = grouse.body_length * poses.size_of(male) * camera.scale_at(male.body.at)
-  male.is_at_ring() and gap(male.body, at) <= length
+  male.is_at_ring() and picture_distance(male.body, at) <= length
 }
 
 fn things_in(world: World) -> List<(Target, Body)> {
@@ -60,9 +62,13 @@ fn things_in(world: World) -> List<(Target, Body)> {
   things
 }
 
-// How far a place in the picture is from the middle of a body.
-fn gap(body: Body, at: Vec2) -> F32 {
+// How far a place in the picture is from the middle of a body, in the picture's own measure.
+fn picture_distance(body: Body, at: Vec2) -> F32 {
   (at - camera.to_picture(body.at, height: body.height + 0.5)).length()
 }
 
-fn distance_to(body: Body, at: Vec2) -> F32 { gap(body, at) / camera.scale_at(body.at) }
+// The same with the perspective undone, so that it's measured as the ground is where the body
+// stands.
+fn life_size_distance(body: Body, at: Vec2) -> F32 {
+  picture_distance(body, at) / camera.scale_at(body.at)
+}
