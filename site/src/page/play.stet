@@ -3,6 +3,7 @@ import ../life/calendar
 import ../life/world { Bird, Individual }
 import ../life/worlds { Worlds }
 import ../rules/opinion { Copying, MaleId }
+import ./news
 import ./picking { Target }
 
 // A hidden tab gets no frames, and the world shouldn't leap ahead when it's shown again.
@@ -40,6 +41,11 @@ pub fn pass_time(seconds: F64) {
 }
 
 fn followed_individual() -> Individual? { @world.individual(try @followed) }
+
+pub fn has_name_tag(id: Int) -> Bool {
+  is_notable = @world.males[id].fame >= news.notable_fame and @world.date.phase() == :spring
+  is_notable or @followed == :male(id)
+}
 
 pub fn tap(target: Target) {
   match target {
