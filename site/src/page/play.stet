@@ -23,9 +23,15 @@ pub live followed: Bird? = if @subject is some(:living(bird)) { bird } else { no
 pub var is_paused = false
 pub var is_hurried = false
 pub var is_reading = false
-pub var has_meddled = false
-pub var backings = 0
 var unspent_ticks = 0.0
+
+// The opening hint goes for good at the viewer's first decoy. Unlike Worlds.have_parted, this is
+// about the viewer, so it outlasts a new prairie.
+pub var needs_hint = true
+
+// Nothing shows this count. Each change to it makes stage.stet aim the camera, even if the same
+// male is backed again.
+pub var backings = 0
 
 pub fn pass_time(seconds: F64) {
   if @is_paused or @is_reading { return }
@@ -49,7 +55,7 @@ pub fn has_name_tag(id: Int) -> Bool {
 
 pub fn tap(target: Target) {
   match target {
-    :grass(at, beside) => if @worlds.meddle(:put(at, beside)) { @has_meddled = true }
+    :grass(at, beside) => if @worlds.meddle(:put(at, beside)) { @needs_hint = false }
     :decoy(at) => @worlds.meddle(:pick_up(at))
     :bird(bird) => follow(bird)
     :sky => follow(none)
@@ -58,7 +64,7 @@ pub fn tap(target: Target) {
 
 pub fn back(id: MaleId) {
   if not @worlds.meddle(:back(id)) { return }
-  @has_meddled = true
+  @needs_hint = false
   @backings += 1
   follow(:male(id))
 }

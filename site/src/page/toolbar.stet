@@ -42,7 +42,7 @@ pub view Toolbar() {
 
   if play.is_other_shown {
     <p class="panel hint other" role="status">{news.other_title}</p>
-  } else if not play.has_meddled {
+  } else if play.needs_hint {
     <p class="panel hint">
       "Tap the grass beside a dancer to put down a decoy hen, or tap a bird to follow it."
     </p>
