@@ -8,7 +8,6 @@ import ./life/prairie
 import ./life/running { run_to, start_of }
 import ./life/scenes { with_ike_backed }
 import ./life/world { Bird, World }
-import ./life/worlds { Worlds }
 import ./page/placing { Area }
 import ./page/toolbar
 import ./picture/camera { to_picture }
@@ -19,7 +18,9 @@ import ./picture/thickets
 import ./picture/windmill
 import ./rules/opinion { MaleId }
 import ./rules/season { HenId }
-import ./viewer { Color, Viewer, area_of, in_ikes_fourth_spring, is_decoy_blue, windows }
+import ./viewer {
+  Color, Viewer, area_of, hurrying_with_ike_backed, in_ikes_fourth_spring, is_decoy_blue, windows,
+}
 
 with test_tabs
 
@@ -165,8 +166,7 @@ test "a backed male's card counts the hens who chose him, and a hen's card marks
   set_time_limit(20m)
   var viewer = Viewer()
   (tab, backed) = (viewer.tab, viewer.twin.underdog())
-  tab.click("Back an underdog")
-  viewer.twin.decoys.surround(viewer.twin.males[backed].ring())
+  viewer.click("Back an underdog")
   var found: Int? = none
   while found is none {
     viewer.pass(1)
@@ -179,7 +179,7 @@ test "a backed male's card counts the hens who chose him, and a hen's card marks
       )
   }
 
-  tab.click("Pause")
+  viewer.click("Pause")
   (world, id) = (copy viewer.twin, found else panic("she was just found"))
   won = world.season.hens.count(hen => hen.mate == backed)
   expect tab.texts(css(".bird dd"))[4] == "{won} this year"
@@ -213,7 +213,7 @@ test "whatever a tap can do, the keys can do too" {
   var viewer = Viewer()
   viewer.pass(10)
   (tab, world) = (viewer.tab, copy viewer.twin)
-  tab.press("p")
+  viewer.press("p")
   male =
     world.males.first_where(one => viewer.sees_clearly(one.body)) else panic("none is in sight")
   viewer.tap_by_keys(male.body.at, height: 0.5)
@@ -318,7 +318,7 @@ test "on an upright phone, a card hides neither the date, the headline nor a dan
   var viewer = Viewer()
   viewer.resize(390, 800)
   tab = viewer.tab
-  tab.click("Back an underdog")
+  viewer.click("Back an underdog")
   wait(30s)
   expect tab.texts(css(".headline"))
     == ["Ike, a feeble dancer, is all the rage, with a little help."]
@@ -351,7 +351,7 @@ test "tapping a hen lights the grass under her, and shows what she saw of each m
   set_time_limit(20m)
   var viewer = Viewer()
   viewer.pass(10)
-  viewer.tab.click("Pause")
+  viewer.click("Pause")
   (tab, world) = (viewer.tab, copy viewer.twin)
   candidates = List.filled_by(40, id => id).filter(id => viewer.sees_clearly(world.hens[id].body))
   id = candidates.max_by(id => world.season.hens[id].visits.size) else panic("no hen is in sight")
@@ -377,7 +377,7 @@ fn pause_after_two_visits(edit viewer: Viewer) -> HenId {
   }
 
   viewer.pass(13)
-  viewer.tab.click("Pause")
+  viewer.click("Pause")
   expect viewer.twin.season.hens[21].visits.size == 2
   21
 }
@@ -443,9 +443,7 @@ test "the bars on a hen's card show the opinions by which she chooses" {
 
 test "the card of a male who dies gives way to a notice, and not to the yearling who takes his ring" {
   set_time_limit(20m)
-  tab = Viewer().tab
-  tab.click("Back an underdog")
-  tab.click("Hurry the years")
+  tab = hurrying_with_ike_backed().tab
   wait(103s)
   expect tab.texts(css(".date")) == ["Year 6 · Winter"] and tab.texts(css(".bird h2")) == ["Ike"]
   wait(3s)
@@ -498,7 +496,7 @@ test "a male or a hen is followed for just as long as it lives, and then its dea
     ((one, its_body)) => not its_body.is_flying() and (year_missed(one, world) is none) == survives
   ) else panic("no such bird is in sight")
   viewer.tap(body.at, height: 0.5)
-  tab.click("Hurry the years")
+  viewer.click("Hurry the years")
   missed = year_missed(bird, world) else 5
   who = if bird is :male(id) { world.males[id].identity.name } else { "She" }
   for year in 1..=4 {
@@ -528,7 +526,7 @@ fn outlive_a_hen(edit viewer: Viewer) {
       )
     else panic("no such hen is in sight")
   viewer.tap(world.hens[id].body.at, height: 0.5)
-  viewer.tab.click("Hurry the years")
+  viewer.click("Hurry the years")
   wait(15s)
 }
 
@@ -539,7 +537,7 @@ test "a notice of a death stays through other business, until it's closed or the
   var viewer = Viewer()
   outlive_a_hen(edit viewer)
   (tab, notice) = (viewer.tab, "She died in the winter of year 1.")
-  tab.click("Pause")
+  viewer.click("Pause")
   viewer.tap(vec2(24, -6))
   tab.click("Gather the decoys")
   tab.click("Field notes")
@@ -562,16 +560,10 @@ test "a notice of a death stays through other business, until it's closed or the
 
 test "three years of backing found a tradition, which is labeled and written up" {
   set_time_limit(20m)
-  viewer = Viewer()
-  var twin = copy viewer.twin
-  twin.decoys.surround(twin.males[twin.underdog()].ring())
-  run_to(edit twin, start_of(:summer, year: 3))
-
+  var viewer = hurrying_with_ike_backed()
   tab = viewer.tab
-  tab.click("Back an underdog")
   name = tab.texts(css(".bird h2"))[0]
-  tab.click("Hurry the years")
-  wait(47s)
+  viewer.pass(47)
   expect tab.texts(css(".ground b")).has("{name}'s Ground")
   expect tab.texts(css(".label .panel small")).has("begun with decoys in year 1")
 
@@ -579,7 +571,7 @@ test "three years of backing found a tradition, which is labeled and written up"
   tab.click("Years")
   years = tab.texts(css("td")).filter(cell => not cell.is_empty())
   [some(first), some(_), some(third)] =
-    twin.annals.springs.map(spring => spring.favorite) else panic("a spring had no favorite")
+    viewer.twin.annals.springs.map(spring => spring.favorite) else panic("a spring had no favorite")
   expect years[..2] == ["3", third.name]
   expect years[10..] == ["1", name, "7", "{first.matings}", "Decoys"]
   tab.click("Males")
@@ -596,9 +588,7 @@ test "three years of backing found a tradition, which is labeled and written up"
 
 test "a new prairie is started only if the viewer agrees to lose the old one" {
   set_time_limit(20m)
-  tab = Viewer().tab
-  tab.click("Back an underdog")
-  tab.click("Hurry the years")
+  tab = hurrying_with_ike_backed().tab
   wait(36s)
   tab.click("Field notes")
   tab.click("Years")
@@ -733,9 +723,7 @@ test "on an upright phone, both tables show every column without scrolling sidew
 
 test "in any window, no column of either table is cut off, even the one that it's sorted by" {
   set_time_limit(20m)
-  tab = Viewer().tab
-  tab.click("Back an underdog")
-  tab.click("Hurry the years")
+  tab = hurrying_with_ike_backed().tab
   wait(65s)
   tab.click("Field notes")
   for (width, height) in windows {
@@ -770,8 +758,8 @@ test "a name stays over its male's head as the viewer zooms in" {
   set_time_limit(20m)
   var viewer = Viewer()
   viewer.pass(1)
-  viewer.tab.click("Back an underdog")
   head = to_picture(viewer.twin.males[viewer.twin.underdog()].body.at, height: 1.7)
+  viewer.click("Back an underdog")
   before = viewer.tab.bounding_box(css(".label"))
   expect (before.x + before.width / 2 - viewer.camera.to_window(head).x).abs() < 2
   expect (before.y + before.height - viewer.camera.to_window(head).y).abs() < 2
@@ -779,14 +767,6 @@ test "a name stays over its male's head as the viewer zooms in" {
   viewer.tab.press_in(css("canvas"), "+")
   after = viewer.tab.bounding_box(css(".label"))
   expect (after.x + after.width / 2 - 480) / (before.x + before.width / 2 - 480) > 1.1
-}
-
-// Backs Ike on the first screen, and hurries from there on.
-fn back_ike() -> Viewer {
-  viewer = Viewer()
-  viewer.tab.click("Back an underdog")
-  viewer.tab.click("Hurry the years")
-  viewer
 }
 
 fn wait_for(tab: BrowserTab, date: Str) {
@@ -807,11 +787,11 @@ fn shows_decoy(viewer: Viewer, at: Vec2) -> Bool {
 
 test "the other prairie shows Ike's spring without decoys, and nothing done there moves one" {
   set_time_limit(20m)
-  var viewer = back_ike()
+  var viewer = hurrying_with_ike_backed()
   (tab, meadow) = (viewer.tab, vec2(19, 2))
   wait_for(tab, "Year 1 · Summer")
   wait(1s)
-  tab.click("Pause")
+  viewer.click("Pause")
   expect not is_other_shown(tab)
   expect tab.texts(css(".bird dt"))[4..] == ["Matings", "Without decoys", "First spring"]
   expect tab.texts(css(".bird dd"))[4..] == ["33 this year", "0", "Year 1"]
@@ -871,7 +851,7 @@ fn rows_of(tab: BrowserTab, chapter: Str) -> List<Text> {
 
 test "each prairie has its own tables, however often the viewer switches" {
   set_time_limit(20m)
-  tab = back_ike().tab
+  tab = hurrying_with_ike_backed().tab
   for _ in 0..10 {
     wait(7s)
     tab.click("Without decoys")
@@ -900,7 +880,7 @@ test "each prairie has its own tables, however often the viewer switches" {
 
 test "\"Hens copy\" acts on both prairies, whichever is shown" {
   set_time_limit(20m)
-  tab = back_ike().tab
+  tab = hurrying_with_ike_backed().tab
   wait_for(tab, "Year 1 · Summer")
   tab.press("w")
   tab.type(css("input"), "5")
@@ -913,16 +893,16 @@ test "\"Hens copy\" acts on both prairies, whichever is shown" {
 }
 
 // Backs Ike, and pauses at the first moment from this year on when a bird is found, and taps it.
-fn follow_when(year: Int, find: fn(Worlds) -> Body?) -> BrowserTab {
-  var viewer = back_ike(), twins = with_ike_backed()
+// `find` is given the viewer's own prairie, and then the other.
+fn follow_when(year: Int, find: fn(World, World) -> Body?) -> BrowserTab {
+  var viewer = hurrying_with_ike_backed(), other = World(1)
   loop {
-    wait(1s)
-    for _ in 0..300 { twins.step() }
-    if twins.own.date.year() < year { continue }
-    body = find(twins) else continue
-    viewer.twin = twins.own
+    viewer.pass(1)
+    if viewer.twin.date.year() < year { continue }
+    run_to(edit other, viewer.twin.date)
+    body = find(viewer.twin, other) else continue
     if not viewer.sees_clearly(body) { continue }
-    viewer.tab.click("Pause")
+    viewer.click("Pause")
     viewer.tab.click("Stop following")
     viewer.tap(body.at, height: 0.5)
     return viewer.tab
@@ -931,12 +911,12 @@ fn follow_when(year: Int, find: fn(Worlds) -> Body?) -> BrowserTab {
 
 test "two Flints who were born after the first decoy are different birds" {
   set_time_limit(20m)
-  tab = follow_when(5, twins => {
-    expect twins.other().males.any(
+  tab = follow_when(5, (own, other) => {
+    expect other.males.any(
       male => (male.identity.name, male.identity.father, male.identity.first_year)
         == ("Flint", "Pike", 5)
     )
-    twins.own.males.first_where(male => male.identity.name == "Flint")?.body
+    own.males.first_where(male => male.identity.name == "Flint")?.body
   })
 
   expect tab.texts(css(".bird h2")) == ["Flint, son of Pike"]
@@ -951,9 +931,9 @@ test "two Flints who were born after the first decoy are different birds" {
 test "a switch keeps following a hen only if she's alive on the other prairie too" {
   set_time_limit(20m)
   lives_on_both = each(true, false)
-  tab = follow_when(2, twins => {
-    for id, hen in twins.own.hens {
-      is_there = twins.other().hens[id].home == hen.home
+  tab = follow_when(2, (own, other) => {
+    for id, hen in own.hens {
+      is_there = other.hens[id].home == hen.home
       if hen.first_year == 1 and hen.presence == 1 and is_there == lives_on_both { return hen.body }
     }
 
@@ -972,7 +952,7 @@ test "with no decoy, a switch keeps any bird and the camera, and a new prairie e
   var viewer = Viewer()
   viewer.pass(88 + 54)
   tab = viewer.tab
-  tab.click("Pause")
+  viewer.click("Pause")
   tap_a_male(viewer)
   for _ in 0..6 { tab.press_in(css("canvas"), "+") }
   for _ in 0..30 { tab.press("up") }
@@ -1022,7 +1002,7 @@ fn expect_true_to_scale(tab: BrowserTab, side: Int, spring: Spring) {
 
 test "the maps show any spring on both prairies, with the grounds that were remembered then" {
   set_time_limit(20m)
-  tab = back_ike().tab
+  tab = hurrying_with_ike_backed().tab
   wait_for(tab, "Year 5 · Summer")
   tab.press("w")
   tab.click("Field notes")
@@ -1082,8 +1062,7 @@ fn is_lost_in_crowd(world: World, decoy: Decoy) -> Bool {
 test "a decoy is seen though several hens stand in front of it" {
   set_time_limit(20m)
   var viewer = Viewer()
-  viewer.tab.click("Back an underdog")
-  viewer.twin = with_ike_backed().own
+  viewer.click("Back an underdog")
   viewer.look_when(world => world.decoys.all.any(decoy => is_lost_in_crowd(world, decoy)))
   for decoy in viewer.twin.decoys.all {
     if is_lost_in_crowd(viewer.twin, decoy) { expect shows_decoy(viewer, decoy.at) }
@@ -1092,12 +1071,10 @@ test "a decoy is seen though several hens stand in front of it" {
 
 test "a tradition's label hides no dancer, and no panel hides it" {
   set_time_limit(20m)
-  var viewer = back_ike()
+  var viewer = hurrying_with_ike_backed()
   tab = viewer.tab
-  wait(58s)
-  tab.click("Pause")
-  viewer.twin = with_ike_backed().own
-  for _ in 0..58 * 300 { viewer.twin.step() }
+  viewer.pass(58)
+  viewer.click("Pause")
   dancers = viewer.twin.males.filter(male => male.is_dancing())
   expect dancers.size > 12 and tab.texts(css(".date")) == ["Year 4 · Spring dawn"]
 
@@ -1133,9 +1110,8 @@ test "a tradition's label stays as the viewer zooms in on its ground, and goes w
   expect not tab.is_visible("Ike's Ground") and tab.count(css(".pointers line")) == 0
 }
 
-// Pauses, and taps a hen who fits the description.
+// Taps a hen who fits the description.
 fn follow_hen(viewer: Viewer, fits: fn(HenId) -> Bool) -> HenId {
-  viewer.tab.click("Pause")
   id = List.filled_by(40, id => id).first_where(fits) else panic("there's no such hen")
   body = viewer.twin.hens[id].body
   viewer.tap(body.at, height: body.height + 0.5)
@@ -1151,30 +1127,26 @@ test "a clap while paused empties a hen's card and lines, and she starts over wh
   set_time_limit(20m)
   var viewer = Viewer()
   viewer.pass(6)
+  viewer.click("Pause")
   (tab, before) = (viewer.tab, copy viewer.twin)
   id = follow_hen(viewer, one => before.season.hens[one].visits.size == 2)
   judged = before.season.hens[id].visits.map(visit => visit.male)
   expect tab.is_visible("0 of 40 hens have chosen") and tab.count(css(".bar")) == 2
 
-  // The twin goes on while the page is paused, so it's put back after each look.
   viewer.look()
-  viewer.twin = before
   dotted = dots_toward(viewer, id, judged)
-  tab.press("c")
+  viewer.press("c")
   expect tab.texts(css(".bird p")) == ["Taking fright"] and tab.count(css(".bar")) == 0
   expect tab.is_visible("She hasn't judged anyone yet.")
   viewer.look()
-  viewer.twin = before
   bare = dots_toward(viewer, id, judged)
   tab.click("Stop following")
   viewer.look()
-  viewer.twin = before
   expect bare == dots_toward(viewer, id, judged) and bare != dotted
 
   // She's still where she was.
   viewer.tap(before.hens[id].body.at, height: before.hens[id].body.height + 0.5)
-  viewer.twin.clap()
-  tab.click("Pause")
+  viewer.click("Pause")
   while viewer.twin.hens[id].body.at != before.hens[id].home {
     expect tab.texts(css(".bird p")) == ["Taking fright"]
     viewer.pass(1)
@@ -1195,13 +1167,13 @@ test "a clap takes Ike's hens, and leaves him dancing among his decoys" {
   set_time_limit(20m)
   var viewer = Viewer()
   tab = viewer.tab
-  tab.click("Back an underdog")
+  viewer.click("Back an underdog")
   viewer.pass(6)
-  tab.click("Pause")
+  viewer.click("Pause")
   (tag, energy) = (tab.bounding_boxes(css(".name")), tab.attribute(css("meter"), "value"))
   expect tab.texts(css(".bird dd"))[3] != "0 hens, 3 decoys"
 
-  tab.click("Clap")
+  viewer.click("Clap")
   expect tab.texts(css(".bird h2")) == ["Ike"] and tab.texts(css(".bird p")) == ["Dancing"]
   expect tab.texts(css(".bird dd"))[3] == "0 hens, 3 decoys"
   expect tab.bounding_boxes(css(".name")) == tag
@@ -1280,12 +1252,13 @@ test "after the spring, \"Clap\" is disabled and C does nothing, until the next 
   viewer.pass(52)
   expect not tab.is_disabled("Clap")
   viewer.pass(7)
+  viewer.click("Pause")
   _ = follow_hen(
     viewer,
     id => viewer.twin.hens[id].plan == :leading_chicks
       and viewer.sees_clearly(viewer.twin.hens[id].body),
   )
-  tab.press("p")
+  viewer.press("p")
 
   for (season, seconds) in [("Summer", 5), ("Autumn", 14), ("Winter", 1)] {
     expect tab.texts(css(".date")) == ["Year 1 · {season}"] and tab.is_disabled("Clap")
@@ -1311,8 +1284,7 @@ test "the keys still work once the summer has disabled \"Clap\" while it had the
 
 test "\"Clap\" can be pressed in any window, with a card open" {
   set_time_limit(20m)
-  var viewer = Viewer()
-  tab = viewer.tab
+  tab = Viewer().tab
   tab.click("Back an underdog")
   for (width, height) in windows {
     tab.resize(width, height)
@@ -1336,11 +1308,11 @@ test "the Guide suggests clapping just after backing an underdog late, and still
 
 test "the button on Cyrus's card gives him three decoys, which win him the spring" {
   set_time_limit(20m)
-  viewer = Viewer()
+  var viewer = Viewer()
   tab = viewer.tab
   viewer.tap_pixel(vec2(383, 394))
   tab.click("Give him three decoys")
-  tab.click("Hurry the years")
+  viewer.click("Hurry the years")
   wait_for(tab, "Year 1 · Summer")
   expect tab.texts(css(".headline")) == [
     "Cyrus, an ordinary dancer, won 36 of this spring's 40 matings. Without decoys, he won 0 and Milo won 20.",
@@ -1349,7 +1321,7 @@ test "the button on Cyrus's card gives him three decoys, which win him the sprin
 
 test "after two springs of decoys, Ike's Ground outlives him" {
   set_time_limit(20m)
-  tab = back_ike().tab
+  tab = hurrying_with_ike_backed().tab
   wait_for(tab, "Year 2 · Summer")
   tab.click("Gather the decoys")
   wait_for(tab, "Year 8 · Autumn")

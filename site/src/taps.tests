@@ -1,7 +1,6 @@
 // Taps on the page, at the pixels that a viewer would aim for.
 import shading { vec2 }
 import test_tabs { css, wait }
-import ./life/scenes { with_ike_backed }
 import ./page/picking
 import ./picture/camera { to_picture }
 import ./viewer { Viewer, in_ikes_fourth_spring, is_decoy_blue }
@@ -10,9 +9,9 @@ with test_tabs
 
 test "three decoys that touch Ike are his, and win him the spring" {
   set_time_limit(20m)
-  viewer = Viewer()
+  var viewer = Viewer()
   tab = viewer.tab
-  tab.click("Pause")
+  viewer.click("Pause")
   for pixel in [vec2(559, 330), vec2(522, 330), vec2(541, 312)] { viewer.tap_pixel(pixel) }
   for male in viewer.twin.males {
     name = male.identity.name
@@ -23,20 +22,20 @@ test "three decoys that touch Ike are his, and win him the spring" {
       == (if name == "Ike" { "0 hens, 3 decoys" } else { "0 hens" })
   }
 
-  tab.click("Pause")
-  tab.click("Hurry the years")
+  viewer.click("Pause")
+  viewer.click("Hurry the years")
   wait(11s)
   expect tab.has_text(css(".headline"), "Ike, a feeble dancer, won 33 of this spring's 40 matings.")
 }
 
 test "a tap on a decoy picks it up, though a hen is right behind it" {
   set_time_limit(20m)
-  viewer = Viewer()
+  var viewer = Viewer()
   tab = viewer.tab
-  tab.press("u")
+  viewer.press("u")
   tab.click("Stop following")
   wait(25250ms)
-  tab.click("Pause")
+  viewer.click("Pause")
   viewer.tap_pixel(vec2(568, 345))
   expect tab.has_text("Gather the decoys", "2 of 6 decoys out") and tab.count(css(".bird")) == 0
 }
@@ -56,8 +55,7 @@ test "a tap on a famous male's air sac opens his card, and one on open grass put
 test "in a crowd, each pixel of a decoy's blue is that decoy's to tap" {
   set_time_limit(20m)
   var viewer = Viewer()
-  viewer.tab.press("u")
-  viewer.twin = with_ike_backed().own
+  viewer.press("u")
   viewer.pass(25)
   viewer.look()
   var blue = 0
@@ -75,9 +73,9 @@ test "in a crowd, each pixel of a decoy's blue is that decoy's to tap" {
 
 test "a near miss opens Finch's card, a wider one gives him a decoy, and the sky closes his card" {
   set_time_limit(20m)
-  viewer = Viewer()
+  var viewer = Viewer()
   tab = viewer.tab
-  tab.click("Pause")
+  viewer.click("Pause")
   viewer.tap_pixel(vec2(373, 441))
   expect tab.texts(css(".bird h2")) == ["Finch"]
   expect tab.has_text("Gather the decoys", "0 of 6 decoys out")
@@ -92,7 +90,7 @@ test "a tap on a chick opens its mother's card, and puts down no decoy" {
   var viewer = Viewer()
   tab = viewer.tab
   viewer.pass(60)
-  tab.click("Pause")
+  viewer.click("Pause")
   viewer.tap_pixel(vec2(753, 519))
   expect tab.texts(css(".bird p")) == ["Out with her chicks"]
   expect tab.texts(css(".bird b")) == ["Tad", "Milo", "Cyrus", "Sedge", "Zeke"]

@@ -1,7 +1,9 @@
 // Opens the page for a test, and keeps a twin of its world in step with it. The twin says where
-// everything should be, and the picture shows whether it's there.
+// everything should be, and the picture shows whether it's there. It knows only of what's done
+// through the Viewer, so once a test calls `wait` itself, or meddles through the tab, it's stale.
 import shading { Vec2, vec2 }
 import test_tabs { BoundingBox, BrowserTab, css, open_blank_tab, wait }
+import ./life/acts { act_on }
 import ./life/body { Body }
 import ./life/male { Male }
 import ./life/world { World }
@@ -11,6 +13,7 @@ import ./picture/poses
 
 // The test's GPU is slow, so there are four frames a second, and it only draws the ones looked at.
 const ticks_per_frame = 15
+const hurried_speed = 5
 
 // Phones held each way, windows on both sides of the break at 700 pixels, and a desktop. None is
 // from 861 to 920 pixels wide, which toolbar.css also tells apart.
@@ -33,6 +36,8 @@ pub data Viewer {
   camera: Camera,
   shift: Vec2 = vec2(0, 0),
   has_touch: Bool,
+  is_paused: Bool = false,
+  is_hurried: Bool = false,
 }
 
 pub fn is_decoy_blue(color: Color) -> Bool { color.b > 170 and color.b > color.r + 50 }
@@ -49,9 +54,35 @@ pub fn Viewer.new(width: Int = 960, height: Int = 600, has_touch: Bool = false) 
   Viewer { tab, twin: World(1), camera: Camera(F32(width), F32(height)), has_touch }
 }
 
+// Presses a button in the toolbar, with a finger if there's a touch screen.
+pub fn Viewer.click(edit self, button: Str) {
+  if @has_touch { @tab.tap(button) } else { @tab.click(button) }
+  @imitate(button)
+}
+
+pub fn Viewer.press(edit self, key: Str) {
+  @tab.press(key)
+  @imitate(key)
+}
+
+fn Viewer.imitate(edit self, control: Str) {
+  match control {
+    "Back an underdog" | "u" => act_on(edit @twin, :back(@twin.underdog()))
+    "Clap" | "c" => @twin.clap()
+    "Pause" | "p" => @is_paused = not @is_paused
+    "Hurry the years" | "h" => @is_hurried = not @is_hurried
+    else => panic("the twin doesn't know what {control} does")
+  }
+}
+
+fn Viewer.frame_ticks(self) -> Int {
+  if @is_paused { return 0 }
+  if @is_hurried { ticks_per_frame * hurried_speed } else { ticks_per_frame }
+}
+
 fn Viewer.run_frames(edit self, frames: Int) {
   wait(250ms * frames)
-  for _ in 0..frames * ticks_per_frame { @twin.step() }
+  for _ in 0..frames * @frame_ticks() { @twin.step() }
 }
 
 pub fn Viewer.pass(edit self, seconds: Int) { @run_frames(seconds * 4) }
@@ -184,23 +215,29 @@ fn Viewer.steer(self, pixels: F64, back: Str, forward: Str) {
 pub fn Viewer.look_when(edit self, is_due: fn(World) -> Bool) {
   loop {
     var ahead = copy @twin
-    for _ in 0..ticks_per_frame { ahead.step() }
+    for _ in 0..@frame_ticks() { ahead.step() }
     if is_due(ahead) { return @look() }
     @run_frames(1)
   }
 }
 
+// Backs Ike on the first screen, and hurries from there on.
+pub fn hurrying_with_ike_backed() -> Viewer {
+  var viewer = Viewer()
+  viewer.click("Back an underdog")
+  viewer.click("Hurry the years")
+  viewer
+}
+
 // Backs Ike on the first screen, closes his card, and pauses at second 34 of year 4.
 pub fn in_ikes_fourth_spring() -> Viewer {
   var viewer = Viewer()
-  viewer.tab.press("u")
+  viewer.press("u")
   viewer.tab.click("Stop following")
-  viewer.twin.decoys.surround(viewer.twin.males[viewer.twin.underdog()].ring())
-  viewer.tab.press("h")
-  wait(57s)
-  for _ in 0..57 * 300 { viewer.twin.step() }
-  viewer.tab.press("h")
+  viewer.press("h")
+  viewer.pass(57)
+  viewer.press("h")
   viewer.pass(4)
-  viewer.tab.click("Pause")
+  viewer.click("Pause")
   viewer
 }

@@ -2,7 +2,6 @@
 import shading { Vec2, vec2 }
 import test_tabs { BoundingBox, css, wait }
 import ./life/prairie
-import ./life/scenes { with_ike_backed }
 import ./page/outlines
 import ./page/placing { Area }
 import ./picture/camera { bottom, half_width, to_ground }
@@ -41,7 +40,7 @@ test "on a small phone, most of the dancers are clear, and Cyrus can be dragged 
   set_time_limit(20m)
   var viewer = Viewer(360, 640, has_touch: true)
   expect_most_dancers_clear(edit viewer)
-  viewer.tab.tap("Pause")
+  viewer.click("Pause")
   cyrus = viewer.twin.males[19]
   before = viewer.pixel(cyrus.body.at)
   viewer.drag(vec2(180, 300), vec2(0, -60))
@@ -50,16 +49,6 @@ test "on a small phone, most of the dancers are clear, and Cyrus can be dragged 
   expect is_clear(viewer.male_box(cyrus), viewer, panels(viewer))
   viewer.tap(cyrus.body.at, height: 0.5)
   expect viewer.tab.texts(css(".bird h2")) == ["Cyrus"]
-}
-
-fn back_ike(edit viewer: Viewer) {
-  if viewer.has_touch {
-    viewer.tab.tap("Back an underdog")
-  } else {
-    viewer.tab.click("Back an underdog")
-  }
-
-  viewer.twin = with_ike_backed().own
 }
 
 fn expect_clear_with_decoys(edit viewer: Viewer, id: Int) {
@@ -91,7 +80,7 @@ fn expect_decoys_and_card_seen(edit viewer: Viewer) {
 }
 
 fn expect_backing_seen(edit viewer: Viewer) {
-  back_ike(edit viewer)
+  viewer.click("Back an underdog")
   expect_clear_with_decoys(edit viewer, ike)
   viewer.pass(6)
   expect_clear_with_decoys(edit viewer, ike)
@@ -108,7 +97,7 @@ test "a backed underdog and his decoys are under no panel, and his card can be r
 test "a followed male stays clear of the panels when the phone is turned, and turned back" {
   set_time_limit(20m)
   var viewer = Viewer(390, 800, has_touch: true)
-  back_ike(edit viewer)
+  viewer.click("Back an underdog")
   for (width, height) in [(800, 390), (390, 800)] {
     viewer.resize(width, height)
     expect_clear_with_decoys(edit viewer, ike)
@@ -152,8 +141,7 @@ test "in any window, most dancers start clear, a drag clears any, and so does ba
   expect_any_ring_can_be_cleared(edit viewer)
 
   id = viewer.twin.underdog()
-  viewer.tab.press("u")
-  viewer.twin.decoys.surround(viewer.twin.males[id].ring())
+  viewer.press("u")
   expect_clear_with_decoys(edit viewer, id)
   expect_any_ring_can_be_cleared(edit viewer)
 }
@@ -161,7 +149,7 @@ test "in any window, most dancers start clear, a drag clears any, and so does ba
 test "the grass goes on where the picture is dragged out from under the panels" {
   set_time_limit(20m)
   var viewer = Viewer(844, 360)
-  back_ike(edit viewer)
+  viewer.click("Back an underdog")
   viewer.drag_to_end(vec2(1, -1))
   viewer.find_picture()
   viewer.look()
