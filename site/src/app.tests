@@ -16,6 +16,7 @@ import ./picture/motes
 import ./picture/poses
 import ./picture/thickets
 import ./picture/windmill
+import ./reading { is_other_shown, on_map, open_notes, table_rows, wait_for }
 import ./rules/opinion { MaleId }
 import ./rules/season { HenId }
 import ./viewer {
@@ -156,10 +157,8 @@ test "the captions and the Years table give the date, the famous males and the c
   expect tab.texts(css(".favorites li > span"))[0] == "{won}"
   expect tab.has_text(css(".headline"), "won {won} of this spring's {mates.size} matings.")
 
-  tab.click("Field notes")
-  tab.click("Years")
-  expect tab.texts(css("td")).filter(cell => not cell.is_empty())
-    == ["1", name, "{viewer.twin.males[star].identity.vigor}", "{won}", "None"]
+  open_notes(tab, "Years")
+  expect table_rows(tab) == ["1|{name}|{viewer.twin.males[star].identity.vigor}|{won}|None"]
 }
 
 test "a backed male's card counts the hens who chose him, and a hen's card marks her choice" {
@@ -567,22 +566,19 @@ test "three years of backing found a tradition, which is labeled and written up"
   expect tab.texts(css(".ground b")).has("{name}'s Ground")
   expect tab.texts(css(".label .panel small")).has("begun with decoys in year 1")
 
-  tab.click("Field notes")
-  tab.click("Years")
-  years = tab.texts(css("td")).filter(cell => not cell.is_empty())
+  open_notes(tab, "Years")
+  years = table_rows(tab)
   [some(first), some(_), some(third)] =
     viewer.twin.annals.springs.map(spring => spring.favorite) else panic("a spring had no favorite")
-  expect years[..2] == ["3", third.name]
-  expect years[10..] == ["1", name, "7", "{first.matings}", "Decoys"]
+  expect years[0].starts_with("3|{third.name}|")
+  expect years[2..] == ["1|{name}|7|{first.matings}|Decoys"]
   tab.click("Males")
-  males = tab.texts(css("td")).filter(cell => not cell.is_empty())
-  expect males[..3] == [third.name, "{third.vigor}", "{third.matings}"]
+  expect table_rows(tab)[0] == "{third.name}|{third.vigor}|{third.matings}"
 
   tab.click("Start a new prairie")
   tab.click("Start afresh")
   expect tab.count(css(".ground")) == 0 and tab.is_visible("Year 1 · Spring dawn")
-  tab.click("Field notes")
-  tab.click("Years")
+  open_notes(tab, "Years")
   expect tab.is_visible("The first spring isn't over yet.")
 }
 
@@ -590,28 +586,26 @@ test "a new prairie is started only if the viewer agrees to lose the old one" {
   set_time_limit(20m)
   tab = hurrying_with_ike_backed().tab
   wait(36s)
-  tab.click("Field notes")
-  tab.click("Years")
+  open_notes(tab, "Years")
   before = tab.screen()
   expect tab.texts(css(".date")) == ["Year 3 · Spring dawn"]
   expect tab.texts(css(".tools button"))[1] == "3 of 6 decoys out"
-  rows = tab.texts(css("td"))
-  expect rows.count(cell => cell == "Decoys") == 2
+  rows = table_rows(tab)
+  expect rows.count(row => row.ends_with("|Decoys")) == 2
 
   for by_key in [false, true] {
     tab.click("Start a new prairie")
     expect tab.is_visible("Leave this prairie?")
     wait(5s)
     if by_key { tab.press("escape") } else { tab.click("Keep it") }
-    expect tab.screen() == before and tab.texts(css("td")) == rows
+    expect tab.screen() == before and table_rows(tab) == rows
   }
 
   tab.click("Start a new prairie")
   tab.click("Start afresh")
   expect tab.is_visible("Year 1 · Spring dawn")
   expect tab.has_text("Gather the decoys", "0 of 6 decoys out")
-  tab.click("Field notes")
-  tab.click("Years")
+  open_notes(tab, "Years")
   expect tab.is_visible("The first spring isn't over yet.")
 }
 
@@ -769,16 +763,6 @@ test "a name stays over its male's head as the viewer zooms in" {
   expect (after.x + after.width / 2 - 480) / (before.x + before.width / 2 - 480) > 1.1
 }
 
-fn wait_for(tab: BrowserTab, date: Str) {
-  while tab.texts(css(".date")) != [date] { wait(1s) }
-}
-
-fn is_other_shown(tab: BrowserTab) -> Bool {
-  is_pressed = tab.attribute(css(".switch"), "aria-pressed") == "true"
-  expect tab.is_visible("Without your decoys") == is_pressed
-  is_pressed
-}
-
 fn ikes_decoys() -> List<Decoy> { with_ike_backed().own.decoys.all }
 
 fn shows_decoy(viewer: Viewer, at: Vec2) -> Bool {
@@ -838,17 +822,6 @@ test "W switches back, though it disabled the button that had the focus" {
   }
 }
 
-// Each row of a table in the field notes, which are closed again afterward.
-fn rows_of(tab: BrowserTab, chapter: Str) -> List<Text> {
-  tab.click("Field notes")
-  tab.click(chapter)
-  expect tab.count(css(".notes .other")) == tab.count(css(".hint.other"))
-  columns = tab.texts(css("th")).count(heading => not heading.is_empty())
-  cells = tab.texts(css("td")).filter(cell => not cell.is_empty())
-  tab.click("Close")
-  cells.chunks(columns).map(row => row.join(" "))
-}
-
 test "each prairie has its own tables, however often the viewer switches" {
   set_time_limit(20m)
   tab = hurrying_with_ike_backed().tab
@@ -858,23 +831,28 @@ test "each prairie has its own tables, however often the viewer switches" {
   }
 
   wait_for(tab, "Year 5 · Summer")
-  expect rows_of(tab, "Males")[0] == "Flint 11 19"
-  expect rows_of(tab, "Years") == [
-    "5 Flint 11 19 None",
-    "4 Pike 13 23 None",
-    "3 Harlan 13 23 None",
-    "2 Ike 7 21 Decoys",
-    "1 Ike 7 33 Decoys",
+  open_notes(tab, "Males")
+  expect table_rows(tab)[0] == "Flint|11|19"
+  tab.click("Years")
+  expect table_rows(tab) == [
+    "5|Flint|11|19|None",
+    "4|Pike|13|23|None",
+    "3|Harlan|13|23|None",
+    "2|Ike|7|21|Decoys",
+    "1|Ike|7|33|Decoys",
   ]
 
+  tab.click("Close")
   tab.press("w")
-  expect rows_of(tab, "Males")[0] == "Roscoe 13 36"
-  expect rows_of(tab, "Years") == [
-    "5 Roscoe 13 36 None",
-    "4 Pike 13 26 None",
-    "3 Pike 13 32 None",
-    "2 Pike 13 35 None",
-    "1 Milo 11 20 None",
+  open_notes(tab, "Males")
+  expect table_rows(tab)[0] == "Roscoe|13|36"
+  tab.click("Years")
+  expect table_rows(tab) == [
+    "5|Roscoe|13|36|None",
+    "4|Pike|13|26|None",
+    "3|Pike|13|32|None",
+    "2|Pike|13|35|None",
+    "1|Milo|11|20|None",
   ]
 }
 
@@ -976,14 +954,8 @@ test "with no decoy, a switch keeps any bird and the camera, and a new prairie e
   expect not is_other_shown(tab)
   tab.press("w")
   expect tab.texts(css(".date")) == ["Year 1 · Spring dawn"]
-  tab.click("Field notes")
-  tab.click("Maps")
+  open_notes(tab, "Maps")
   expect tab.is_visible("The first spring isn't over yet.") and tab.count(css(".maps")) == 0
-}
-
-// The viewer's own map is the first, and the other is the second.
-fn on_map(tab: BrowserTab, side: Int, selector: Str) -> List<Text> {
-  tab.texts(css(".maps figure:nth-child({side}) {selector}"))
 }
 
 // Each disc is where its ring is, as judged by two of the thickets, and has an area in proportion.
@@ -1005,8 +977,7 @@ test "the maps show any spring on both prairies, with the grounds that were reme
   tab = hurrying_with_ike_backed().tab
   wait_for(tab, "Year 5 · Summer")
   tab.press("w")
-  tab.click("Field notes")
-  tab.click("Maps")
+  open_notes(tab, "Maps")
   expect tab.value("Spring") == "5" and tab.is_visible("Year 5")
   expect tab.texts(css(".maps h3")) == ["Your prairie", "Without your decoys"]
   expect on_map(tab, 1, "figcaption") == ["Flint won 19 of 40 matings. Hens chose at 3 rings."]
@@ -1202,46 +1173,38 @@ test "clapping all spring leaves no hen a mate on either prairie, and the next s
   expect tab.is_visible("40 of 40 hens have chosen")
 }
 
-// The cells of the Years table, with a line for each row.
-fn years_shown(tab: BrowserTab) -> List<Text> {
-  tab.texts(css("td:nth-child(-n + 5)")).chunks(5).map(row => row.join("|"))
-}
-
 test "a spring in which no hen chose has its row in the Years table, which still sorts" {
   set_time_limit(20m)
   tab = Viewer().tab
   while not tab.is_disabled("Clap") {
-    tab.click("Field notes")
-    tab.click("Years")
+    open_notes(tab, "Years")
     expect tab.is_visible("The first spring isn't over yet.")
     tab.click("Close")
     tab.click("Clap")
     wait(5s)
   }
 
-  tab.click("Field notes")
-  tab.click("Years")
+  open_notes(tab, "Years")
   expect not tab.is_visible("The first spring isn't over yet.")
   (first, second) = ("1|Nobody||0|None", "2|Pike|13|26|None")
-  expect years_shown(tab) == [first]
+  expect table_rows(tab) == [first]
   tab.click("Close")
 
   tab.click("Hurry the years")
   wait_for(tab, "Year 2 · Summer")
-  tab.click("Field notes")
-  tab.click("Years")
-  expect years_shown(tab) == [second, first]
+  open_notes(tab, "Years")
+  expect table_rows(tab) == [second, first]
   for heading in ["Year", "Favorite", "Matings"] {
     tab.click(css("th button", text: heading))
-    expect years_shown(tab) == [first, second]
+    expect table_rows(tab) == [first, second]
     tab.click(css("th button", text: heading))
-    expect years_shown(tab) == [second, first]
+    expect table_rows(tab) == [second, first]
   }
 
   for heading in ["Stamps a bout", "Help"] {
     tab.click(css("th button", text: heading))
     expect tab.texts(css("th[aria-sort='ascending']")) == [heading]
-    expect years_shown(tab).sorted() == [first, second]
+    expect table_rows(tab).sorted() == [first, second]
   }
 }
 
@@ -1328,15 +1291,16 @@ test "after two springs of decoys, Ike's Ground outlives him" {
   expect tab.texts(css(".notice p")) == ["Ike died in the winter of year 6."]
   expect tab.texts(css(".headline"))
     == ["Ike's Ground is a tradition, begun with decoys in year 1."]
-  expect rows_of(tab, "Years").reversed() == [
-    "1 Ike 7 33 Decoys",
-    "2 Ike 7 21 Decoys",
-    "3 Harlan 13 26 None",
-    "4 Harlan 13 26 None",
-    "5 Silas 12 17 None",
-    "6 Wilbur 11 16 None",
-    "7 Hiram 11 15 None",
-    "8 Dusty 12 22 None",
+  open_notes(tab, "Years")
+  expect table_rows(tab).reversed() == [
+    "1|Ike|7|33|Decoys",
+    "2|Ike|7|21|Decoys",
+    "3|Harlan|13|26|None",
+    "4|Harlan|13|26|None",
+    "5|Silas|12|17|None",
+    "6|Wilbur|11|16|None",
+    "7|Hiram|11|15|None",
+    "8|Dusty|12|22|None",
   ]
 }
 
@@ -1380,8 +1344,7 @@ test "a spring in which no hen chose has an empty map on both prairies" {
 
   tab.click("Hurry the years")
   wait_for(tab, "Year 2 · Summer")
-  tab.click("Field notes")
-  tab.click("Maps")
+  open_notes(tab, "Maps")
   for side in [1, 2] {
     expect on_map(tab, side, "figcaption") == ["Pike won 26 of 40 matings. Hens chose at 5 rings."]
   }
