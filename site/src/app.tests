@@ -1,5 +1,6 @@
-import shading { Vec2, vec2 }
-import test_tabs { BoundingBox, BrowserTab, css, open_tab, role, wait }
+import shading { vec2 }
+import test_tabs { BrowserTab, css, open_tab, role, wait }
+import ./boxes { area_of, fits_across, is_within, window_box, windows }
 import ./life/annals { Spring }
 import ./life/body { Body }
 import ./life/decoys { Decoy }
@@ -20,7 +21,7 @@ import ./reading { is_other_shown, on_map, open_notes, table_rows, wait_for }
 import ./rules/opinion { MaleId }
 import ./rules/season { HenId }
 import ./viewer {
-  Color, Viewer, area_of, hurrying_with_ike_backed, in_ikes_fourth_spring, is_decoy_blue, windows,
+  Color, Viewer, hurrying_with_ike_backed, in_ikes_fourth_spring, is_decoy_blue, year_missed,
 }
 
 with test_tabs
@@ -333,19 +334,6 @@ test "on an upright phone, a card hides neither the date, the headline nor a dan
   expect tab.has_text(css(".headline"), "Without decoys") and tab.bounding_box(css(".bird")) == card
 }
 
-fn tap_a_male(viewer: Viewer) {
-  male = viewer.twin.males.first_where(one => viewer.sees_clearly(one.body))
-    else panic("none is in sight")
-  viewer.tap(male.body.at, height: 0.5)
-}
-
-test "the opening hint doesn't run under a male's card" {
-  set_time_limit(20m)
-  viewer = Viewer()
-  tap_a_male(viewer)
-  expect not viewer.tab.bounding_box(css(".bird")).overlaps(viewer.tab.bounding_box(css(".hint")))
-}
-
 test "tapping a hen lights the grass under her, and shows what she saw of each male" {
   set_time_limit(20m)
   var viewer = Viewer()
@@ -384,13 +372,6 @@ fn pause_after_two_visits(edit viewer: Viewer) -> HenId {
 // Another hen stands in front of her middle.
 fn tap_her_back(viewer: Viewer, hen: Body) { viewer.tap(hen.at - vec2(0.15, 0), height: 0.55) }
 
-// The colors at each half step from a male toward a hen, short of the circle round her.
-fn colors_between(viewer: Viewer, male: Body, hen: Body) -> List<Color> {
-  steps = (prairie.distance(male.at, hen.at) * 2).to_int_clamped(3, 99) - 3
-  way = (hen.at - male.at).normalize_or_zero()
-  List.filled_by(steps, k => viewer.color(male.at + way * (F32(k) / 2)))
-}
-
 test "a dotted line is drawn from a hen to each of the two males she has visited, and no other" {
   set_time_limit(20m)
   var viewer = Viewer()
@@ -398,13 +379,13 @@ test "a dotted line is drawn from a hen to each of the two males she has visited
   world = copy viewer.twin
   hen = world.hens[id].body
   viewer.look()
-  before = world.males.map(male => colors_between(viewer, male.body, hen))
+  before = world.males.map(male => viewer.colors_between(male.body, hen))
 
   tap_her_back(viewer, hen)
   viewer.look()
   for k, male in world.males {
     var dots = 0
-    for step, color in colors_between(viewer, male.body, hen) {
+    for step, color in viewer.colors_between(male.body, hen) {
       if color.b > before[k][step].b + 60 { dots += 1 }
     }
 
@@ -460,22 +441,6 @@ test "the card of a male who dies gives way to a notice, and not to the yearling
   expect tab.is_visible("Give him three decoys") and not tab.is_visible(notice)
 }
 
-// The first of the three springs ahead that a bird doesn't see. No two hens have the same nest.
-fn year_missed(bird: Bird, world: World) -> Int? {
-  var later = copy world
-  while later.date.year() < 4 {
-    later.step()
-    is_alive = match bird {
-      :male(id) => world.males[id].identity.last_year >= later.date.year()
-      :hen(id) => later.hens.any(hen => hen.home == world.hens[id].home)
-    }
-
-    if not is_alive { return later.date.year() }
-  }
-
-  none
-}
-
 test "a male or a hen is followed for just as long as it lives, and then its death is told" {
   set_time_limit(20m)
   (is_male, survives) = (each(true, false), each(true, false))
@@ -512,29 +477,12 @@ test "a male or a hen is followed for just as long as it lives, and then its dea
   }
 }
 
-// Follows a hen through the first winter, which she doesn't survive.
-fn outlive_a_hen(edit viewer: Viewer) {
-  viewer.pass(10)
-  world = copy viewer.twin
-  id = List
-      .filled_by(40, id => id)
-      .first_where(
-        id => world.hens[id].presence == 1
-          and viewer.sees_clearly(world.hens[id].body)
-          and year_missed(:hen(id), world) == 2
-      )
-    else panic("no such hen is in sight")
-  viewer.tap(world.hens[id].body.at, height: 0.5)
-  viewer.click("Hurry the years")
-  wait(15s)
-}
-
 type Dismissal = button | sky | switch | new_prairie
 
 test "a notice of a death stays through other business, until it's closed or the prairie goes" {
   set_time_limit(20m)
   var viewer = Viewer()
-  outlive_a_hen(edit viewer)
+  viewer.outlive_a_hen()
   (tab, notice) = (viewer.tab, "She died in the winter of year 1.")
   viewer.click("Pause")
   viewer.tap(vec2(24, -6))
@@ -641,9 +589,9 @@ fn expect_panels_apart(card: Card, is_away: Bool, has_touch: Bool) {
   if is_away { tab.press("w") }
   match card {
     :nothing => viewer.pass(55)
-    :male => tap_a_male(viewer)
+    :male => viewer.tap_a_male()
     :hen => tap_a_well_traveled_hen(edit viewer)
-    :notice => outlive_a_hen(edit viewer)
+    :notice => viewer.outlive_a_hen()
   }
 
   expect tab.count(css(".bird, .notice")) == (if card == :nothing { 0 } else { 1 })
@@ -657,14 +605,13 @@ fn expect_panels_apart(card: Card, is_away: Bool, has_touch: Bool) {
 
     panels = tab.bounding_boxes(css(".masthead, .favorites, .bird, .notice, .hint, .tools"))
     for k, panel in panels {
-      expect 0 <= panel.x and panel.x + panel.width <= F64(width)
-      expect 0 <= panel.y and panel.y + panel.height <= F64(height)
+      expect is_within(panel, window_box(width, height))
       for other in panels[..k] { expect not panel.overlaps(other) }
     }
 
     // They leave room to see a dancer, and each control can be pressed.
     areas = panels.map(area_of)
-    window = area_of(BoundingBox { x: 0, y: 0, width: F64(width), height: F64(height) })
+    window = area_of(window_box(width, height))
     expect placing.find_room(Area { ..window, size: vec2(120, 80) }, areas, window) is not none
     tools = area_of(tab.bounding_box(css(".tools")))
     for control in tab.bounding_boxes(css(".tools button")) {
@@ -677,10 +624,6 @@ fn expect_panels_apart(card: Card, is_away: Bool, has_touch: Bool) {
         .contains(area_of(tab.bounding_box(css(".close"))))
     }
   }
-}
-
-fn fits_across(inner: BoundingBox, outer: BoundingBox) -> Bool {
-  outer.x <= inner.x and inner.x + inner.width <= outer.x + outer.width
 }
 
 fn expect_whole_table(tab: BrowserTab, chapter: Str, headings: [Text]) {
@@ -698,23 +641,6 @@ fn expect_whole_table(tab: BrowserTab, chapter: Str, headings: [Text]) {
   }
 }
 
-fn expect_whole_tables(tab: BrowserTab) {
-  expect_whole_table(tab, "Years", ["Year", "Favorite", "Stamps a bout", "Matings", "Help"])
-  expect_whole_table(tab, "Males", ["Male", "Stamps a bout", "Matings"])
-}
-
-test "on an upright phone, both tables show every column without scrolling sideways" {
-  set_time_limit(20m)
-  tab = Viewer().tab
-  tab.resize(390, 800)
-  tab.click("Back an underdog")
-  tab.click("Hurry the years")
-  wait(17s)
-  expect tab.texts(css(".date")) == ["Year 2 · Spring dawn"]
-  tab.click("Field notes")
-  expect_whole_tables(tab)
-}
-
 test "in any window, no column of either table is cut off, even the one that it's sorted by" {
   set_time_limit(20m)
   tab = hurrying_with_ike_backed().tab
@@ -722,7 +648,8 @@ test "in any window, no column of either table is cut off, even the one that it'
   tab.click("Field notes")
   for (width, height) in windows {
     tab.resize(width, height)
-    expect_whole_tables(tab)
+    expect_whole_table(tab, "Years", ["Year", "Favorite", "Stamps a bout", "Matings", "Help"])
+    expect_whole_table(tab, "Males", ["Male", "Stamps a bout", "Matings"])
   }
 }
 
@@ -731,7 +658,7 @@ test "every word that lies over the picture has a panel or a tag behind it" {
   set_time_limit(20m)
   viewer = Viewer()
   tab = viewer.tab
-  tap_a_male(viewer)
+  viewer.tap_a_male()
   tab.click("Hurry the years")
   while tab.count(css(".ground")) == 0 { wait(1s) }
   tab.press_in(css("canvas"), "shift+up")
@@ -763,12 +690,6 @@ test "a name stays over its male's head as the viewer zooms in" {
   expect (after.x + after.width / 2 - 480) / (before.x + before.width / 2 - 480) > 1.1
 }
 
-fn ikes_decoys() -> List<Decoy> { with_ike_backed().own.decoys.all }
-
-fn shows_decoy(viewer: Viewer, at: Vec2) -> Bool {
-  viewer.colors(at, 0.45, 0.5).count(is_decoy_blue) >= 4
-}
-
 test "the other prairie shows Ike's spring without decoys, and nothing done there moves one" {
   set_time_limit(20m)
   var viewer = hurrying_with_ike_backed()
@@ -792,21 +713,21 @@ test "the other prairie shows Ike's spring without decoys, and nothing done ther
   expect tab.texts(css(".favorites b"))[0] == "Milo"
 
   viewer.tap(meadow)
-  viewer.tap(ikes_decoys()[0].at, height: 0.5)
+  viewer.tap(viewer.twin.decoys.all[0].at, height: 0.5)
   for key in ["u", "g"] { tab.press(key) }
   for button in ["Give him three decoys", "Back an underdog", "Gather the decoys"] {
     expect tab.is_disabled(button)
   }
 
   viewer.look()
-  expect not ikes_decoys().any(decoy => shows_decoy(viewer, decoy.at))
-  expect not shows_decoy(viewer, meadow) and tab.texts(css(".bird h2")) == ["Ike"]
+  expect not viewer.twin.decoys.all.any(decoy => viewer.shows_decoy(decoy.at))
+  expect not viewer.shows_decoy(meadow) and tab.texts(css(".bird h2")) == ["Ike"]
 
   tab.press("w")
   viewer.look()
   expect not is_other_shown(tab) and tab.has_text("Gather the decoys", "3 of 6 decoys out")
-  expect ikes_decoys().all(decoy => shows_decoy(viewer, decoy.at))
-  expect not shows_decoy(viewer, meadow)
+  expect viewer.twin.decoys.all.all(decoy => viewer.shows_decoy(decoy.at))
+  expect not viewer.shows_decoy(meadow)
 }
 
 test "W switches back, though it disabled the button that had the focus" {
@@ -931,7 +852,7 @@ test "with no decoy, a switch keeps any bird and the camera, and a new prairie e
   viewer.pass(88 + 54)
   tab = viewer.tab
   viewer.click("Pause")
-  tap_a_male(viewer)
+  viewer.tap_a_male()
   for _ in 0..6 { tab.press_in(css("canvas"), "+") }
   for _ in 0..30 { tab.press("up") }
   words = css(".masthead, .favorites, .bird")
@@ -1036,7 +957,7 @@ test "a decoy is seen though several hens stand in front of it" {
   viewer.click("Back an underdog")
   viewer.look_when(world => world.decoys.all.any(decoy => is_lost_in_crowd(world, decoy)))
   for decoy in viewer.twin.decoys.all {
-    if is_lost_in_crowd(viewer.twin, decoy) { expect shows_decoy(viewer, decoy.at) }
+    if is_lost_in_crowd(viewer.twin, decoy) { expect viewer.shows_decoy(decoy.at) }
   }
 }
 
@@ -1054,7 +975,7 @@ test "a tradition's label hides no dancer, and no panel hides it" {
     wait(500ms)
     expect tab.is_visible("Ike's Ground") and tab.count(css(".pointers line")) == 1
     label = tab.bounding_box(css(".ground"))
-    expect 0 <= label.x and label.x + label.width <= F64(width) and 0 <= label.y
+    expect is_within(label, viewer.window())
     for other in tab.bounding_boxes(css(".panels > *, .name")) { expect not label.overlaps(other) }
     for male in dancers { expect not label.overlaps(viewer.male_box(male)) }
   }
@@ -1069,7 +990,7 @@ test "a tradition's label stays as the viewer zooms in on its ground, and goes w
     wait(500ms)
     expect tab.is_visible("Ike's Ground") and tab.count(css(".pointers line")) == 1
     label = tab.bounding_box(css(".ground"))
-    expect 0 <= label.x <= 960 - label.width and 0 <= label.y <= 600 - label.height
+    expect is_within(label, viewer.window())
     others = tab.bounding_boxes(css(".panels > *, .name"))
       + world.males.filter(male => male.is_dancing()).map(male => viewer.male_box(male))
       + world.decoys.all.map(decoy => viewer.decoy_box(decoy.at))
@@ -1091,7 +1012,7 @@ fn follow_hen(viewer: Viewer, fits: fn(HenId) -> Bool) -> HenId {
 
 fn dots_toward(viewer: Viewer, hen: HenId, males: [MaleId]) -> List<Color> {
   world = viewer.twin
-  males.flat_map(male => colors_between(viewer, world.males[male].body, world.hens[hen].body))
+  males.flat_map(male => viewer.colors_between(world.males[male].body, world.hens[hen].body))
 }
 
 test "a clap while paused empties a hen's card and lines, and she starts over when time goes on" {
@@ -1150,7 +1071,7 @@ test "a clap takes Ike's hens, and leaves him dancing among his decoys" {
   expect tab.bounding_boxes(css(".name")) == tag
   expect energy is not none and tab.attribute(css("meter"), "value") == energy
   viewer.look()
-  expect ikes_decoys().all(decoy => shows_decoy(viewer, decoy.at))
+  expect viewer.twin.decoys.all.all(decoy => viewer.shows_decoy(decoy.at))
 }
 
 test "clapping all spring leaves no hen a mate on either prairie, and the next spring recovers" {
@@ -1364,8 +1285,7 @@ test "with a touch screen, the panels stay apart in the least windows that have 
     expect tab.is_visible(css(".bird"))
     panels = tab.bounding_boxes(css(".panels > *"))
     for k, panel in panels {
-      expect 0 <= panel.x and panel.x + panel.width <= F64(width)
-      expect 0 <= panel.y and panel.y + panel.height <= F64(height)
+      expect is_within(panel, window_box(width, height))
       for other in panels[..k] { expect not panel.overlaps(other) }
     }
   }

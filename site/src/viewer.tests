@@ -6,26 +6,14 @@ import test_tabs { BoundingBox, BrowserTab, css, open_blank_tab, wait }
 import ./life/acts { act_on }
 import ./life/body { Body }
 import ./life/male { Male }
-import ./life/world { World }
-import ./page/placing { Area }
+import ./life/prairie
+import ./life/world { Bird, World }
 import ./picture/camera { Camera, to_picture }
 import ./picture/poses
 
 // The test's GPU is slow, so there are four frames a second, and it only draws the ones looked at.
 const ticks_per_frame = 15
 const hurried_speed = 5
-
-// Phones held each way, windows on both sides of the break at 700 pixels, and a desktop. None is
-// from 861 to 920 pixels wide, which toolbar.css also tells apart.
-pub const windows = [
-  (320, 480), (320, 568), (360, 640), (390, 800), (700, 501), (568, 320), (844, 360), (701, 501),
-  (960, 600), (700, 600), (800, 390),
-]
-
-pub fn area_of(box: BoundingBox) -> Area {
-  size = vec2(F32(box.width), F32(box.height))
-  Area { center: vec2(F32(box.x), F32(box.y)) + size / 2, size }
-}
 
 pub data Color { r: Int, g: Int, b: Int }
 
@@ -93,6 +81,10 @@ pub fn Viewer.resize(edit self, width: Int, height: Int) {
   @run_frames(1)
 }
 
+pub fn Viewer.window(self) -> BoundingBox {
+  BoundingBox { x: 0, y: 0, width: @camera.window.x, height: @camera.window.y }
+}
+
 pub fn Viewer.look(edit self) {
   @tab.set_gpu_drawing(true)
   @run_frames(1)
@@ -125,6 +117,17 @@ pub fn Viewer.colors(self, ground: Vec2, height: F32, width: F32) -> List<Color>
   List.filled_by(7, k => @color(ground + vec2((F32(k) / 6 - 0.5) * width, 0), height: height))
 }
 
+// The colors at each half step from a male toward a hen, short of the circle round her.
+pub fn Viewer.colors_between(self, male: Body, hen: Body) -> List<Color> {
+  steps = (prairie.distance(male.at, hen.at) * 2).to_int_clamped(3, 99) - 3
+  way = (hen.at - male.at).normalize_or_zero()
+  List.filled_by(steps, k => @color(male.at + way * (F32(k) / 2)))
+}
+
+pub fn Viewer.shows_decoy(self, at: Vec2) -> Bool {
+  @colors(at, 0.45, 0.5).count(is_decoy_blue) >= 4
+}
+
 // Whether a bird stands side on, out of the haze, and with no other bird that could hide it.
 pub fn Viewer.sees_clearly(self, body: Body) -> Bool {
   everyone = @twin.males.map(male => male.body) + @twin.hens.map(hen => hen.body)
@@ -150,6 +153,11 @@ fn Viewer.box(self, body: Body, half_width: F32, height: F32) -> BoundingBox {
 
 pub fn Viewer.tap(self, ground: Vec2, height: F32 = 0) {
   @tap_pixel(@pixel(ground, height: height))
+}
+
+pub fn Viewer.tap_a_male(self) {
+  male = @twin.males.first_where(one => @sees_clearly(one.body)) else panic("none is in sight")
+  @tap(male.body.at, height: 0.5)
 }
 
 pub fn Viewer.tap_pixel(self, pixel: Vec2) {
@@ -219,6 +227,39 @@ pub fn Viewer.look_when(edit self, is_due: fn(World) -> Bool) {
     if is_due(ahead) { return @look() }
     @run_frames(1)
   }
+}
+
+// The first of the three springs ahead that a bird doesn't see. No two hens have the same nest.
+pub fn year_missed(bird: Bird, world: World) -> Int? {
+  var later = copy world
+  while later.date.year() < 4 {
+    later.step()
+    is_alive = match bird {
+      :male(id) => world.males[id].identity.last_year >= later.date.year()
+      :hen(id) => later.hens.any(hen => hen.home == world.hens[id].home)
+    }
+
+    if not is_alive { return later.date.year() }
+  }
+
+  none
+}
+
+// Follows a hen through the first winter, which she doesn't survive.
+pub fn Viewer.outlive_a_hen(edit self) {
+  @pass(10)
+  world = copy @twin
+  id = List
+      .filled_by(40, id => id)
+      .first_where(
+        id => world.hens[id].presence == 1
+          and @sees_clearly(world.hens[id].body)
+          and year_missed(:hen(id), world) == 2
+      )
+    else panic("no such hen is in sight")
+  @tap(world.hens[id].body.at, height: 0.5)
+  @click("Hurry the years")
+  wait(15s)
 }
 
 // Backs Ike on the first screen, and hurries from there on.

@@ -1,38 +1,30 @@
 // What the panels leave in view in small windows, with a mouse and with a finger.
 import shading { Vec2, vec2 }
-import test_tabs { BoundingBox, css, wait }
+import test_tabs { BoundingBox, BrowserTab, css }
+import ./boxes { area_of, is_within, windows }
 import ./life/prairie
 import ./page/outlines
 import ./page/placing { Area }
 import ./picture/camera { bottom, half_width, to_ground }
-import ./viewer { Viewer, area_of, is_decoy_blue, windows }
+import ./viewer { Viewer, is_decoy_blue }
 
 with test_tabs
 
 const ike = 13
 
-fn panels(viewer: Viewer) -> List<BoundingBox> { viewer.tab.bounding_boxes(css(".panels > *")) }
-
-fn is_within(box: BoundingBox, outer: BoundingBox) -> Bool {
-  outer.x <= box.x <= outer.x + outer.width - box.width
-    and outer.y <= box.y <= outer.y + outer.height - box.height
-}
-
-fn window(viewer: Viewer) -> BoundingBox {
-  BoundingBox { x: 0, y: 0, width: viewer.camera.window.x, height: viewer.camera.window.y }
-}
+fn panels(tab: BrowserTab) -> List<BoundingBox> { tab.bounding_boxes(css(".panels > *")) }
 
 fn is_clear(box: BoundingBox, viewer: Viewer, covers: [BoundingBox]) -> Bool {
-  is_within(box, window(viewer)) and not covers.any(panel => panel.overlaps(box))
+  is_within(box, viewer.window()) and not covers.any(panel => panel.overlaps(box))
 }
 
 // Nobody has a name over him at first, so it takes a few seconds to learn where the picture is.
 fn expect_most_dancers_clear(edit viewer: Viewer) {
-  (covers, dancers) = (panels(viewer), viewer.twin.males.filter(male => male.is_dancing()))
+  (covers, dancers) = (panels(viewer.tab), viewer.twin.males.filter(male => male.is_dancing()))
   while viewer.tab.count(css(".name")) == 0 { viewer.pass(2) }
   viewer.find_picture()
   boxes = dancers.map(male => viewer.male_box(male))
-  across = boxes.count(box => -box.width < box.x < window(viewer).width)
+  across = boxes.count(box => -box.width < box.x < viewer.window().width)
   expect boxes.count(box => is_clear(box, viewer, covers)) * 2 > across > 10
 }
 
@@ -46,14 +38,14 @@ test "on a small phone, most of the dancers are clear, and Cyrus can be dragged 
   viewer.drag(vec2(180, 300), vec2(0, -60))
   viewer.find_picture()
   expect viewer.pixel(cyrus.body.at).y < before.y - 30
-  expect is_clear(viewer.male_box(cyrus), viewer, panels(viewer))
+  expect is_clear(viewer.male_box(cyrus), viewer, panels(viewer.tab))
   viewer.tap(cyrus.body.at, height: 0.5)
   expect viewer.tab.texts(css(".bird h2")) == ["Cyrus"]
 }
 
 fn expect_clear_with_decoys(edit viewer: Viewer, id: Int) {
   viewer.find_picture()
-  covers = panels(viewer)
+  covers = panels(viewer.tab)
   expect is_clear(viewer.male_box(viewer.twin.males[id]), viewer, covers)
   for decoy in viewer.twin.decoys.all {
     expect is_clear(viewer.decoy_box(decoy.at), viewer, covers)
@@ -118,13 +110,13 @@ fn farthest(edit viewer: Viewer, way: F32) -> Vec2 {
 fn expect_any_ring_can_be_cleared(edit viewer: Viewer) {
   least = farthest(edit viewer, -1)
   most = farthest(edit viewer, 1)
-  whole = area_of(window(viewer))
+  whole = area_of(viewer.window())
   outside = [vec2(-1, 0), vec2(1, 0), vec2(0, -1), vec2(0, 1)].map(side => Area {
     center: whole.center + side * (whole.size / 2 + 5000),
     size: vec2(10000, 10000),
   })
 
-  taken = panels(viewer).map(area_of) + outside
+  taken = panels(viewer.tab).map(area_of) + outside
   for site in prairie.sites {
     ring = outlines.around_dancer(site, viewer.camera)
     from_origin = ring.center - viewer.camera.to_window(vec2(0, 0))
