@@ -3,7 +3,6 @@ import ../rules/opinion { MaleId, Visit }
 import ../rules/season { HenId, hen_count }
 import ./acts { act_on }
 import ./calendar { Date, ticks_per_second }
-import ./hen { Plan }
 import ./running { run_for, run_to, run_until, start_of }
 import ./world { World }
 

@@ -1,5 +1,4 @@
 // Aims the camera between the panels.
-import shading { Vec2 }
 import ../life/male { Male }
 import ../life/world { World }
 import ../picture/camera { Camera }
