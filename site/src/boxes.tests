@@ -4,7 +4,8 @@ import test_tabs { BoundingBox }
 import ./page/placing { Area }
 
 // Phones held each way, windows on both sides of the break at 700 pixels, and a desktop. None is
-// from 861 to 920 pixels wide, which toolbar.css also tells apart.
+// from 861 to 920 pixels wide, which toolbar.css also tells apart, so windows.tests tries that by
+// itself.
 pub const windows = [
   (320, 480), (320, 568), (360, 640), (390, 800), (700, 501), (568, 320), (844, 360), (701, 501),
   (960, 600), (700, 600), (800, 390),
