@@ -1,3 +1,5 @@
+// The page as a whole: opening it, leaving it running, and starting afresh. Each other subject has
+// its own file of tests beside this one.
 import test_tabs { css, open_tab, wait }
 import ./reading { open_notes, table_rows, wait_for }
 import ./viewer { Viewer, hurrying_with_ike_backed }
@@ -6,6 +8,24 @@ with test_tabs
 
 test "a browser without a GPU is told what it lacks" {
   expect open_tab("/").is_visible("This page needs WebGPU.")
+}
+
+test "the example in README.md gives its rows, however slowly the reader clicks" {
+  set_time_limit(20m)
+  (tab, delay) = (Viewer().tab, each(0s, 1s, 10s))
+  for button in ["Back an underdog", "Hurry the years"] {
+    wait(delay)
+    tab.click(button)
+  }
+
+  wait_for(tab, "Year 4 · Spring dawn")
+  for button in ["Without decoys", "Field notes", "Years"] {
+    wait(delay)
+    tab.click(button)
+  }
+
+  rows = table_rows(tab)
+  expect rows[rows.size - 3..] == ["3|Pike|13|32|None", "2|Pike|13|35|None", "1|Milo|11|20|None"]
 }
 
 test "a new prairie is started only if the viewer agrees to lose the old one" {

@@ -1,5 +1,4 @@
-// How the page fits small windows, and what its panels leave in view, with a mouse and with a
-// finger.
+// How the page fits small windows, and what its panels leave in view, with a mouse or a finger.
 import shading { Vec2, vec2 }
 import test_tabs { BoundingBox, BrowserTab, css, open_tab, wait }
 import ./boxes { area_of, fits_across, is_within, window_box, windows }
