@@ -460,7 +460,7 @@ test "decoys get credit for swaying a hen, though they're gathered before she ge
   var world = World(1)
   underdog = world.underdog()
   act_on(edit world, :back(underdog))
-  while not world.hens.any(hen => hen.plan == :accepting(underdog)) { world.step() }
+  run_until(edit world, now => now.hens.any(hen => hen.plan == :accepting(underdog)))
   world.decoys.gather()
   run_to(edit world, start_of(:winter))
   favorite = world.annals.springs[0].favorite else panic("no hen chose")
